@@ -1,0 +1,32 @@
+// What a running order is made of: stories, and breaks at fixed times.
+import ./times { Seconds }
+
+// The name by which producers refer to an item.
+pub type Slug = Text where is_slug(it), "must be one word of letters, digits, - and _"
+
+fn is_slug(text: Str) -> Bool {
+  not text.is_empty()
+    and not text.starts_with("-")
+    and text.bytes.all(byte => byte.is_letter() or byte.is_digit() or byte is '-' | '_')
+}
+
+// An introduction is a part of its report's story, so no change can separate the two.
+pub data Story { intro: Seconds? = none, length: Seconds, is_optional: Bool = false }
+
+// `at` is on the show's clock. The end of the show is a break with no length.
+pub data Break { at: Seconds, length: Seconds }
+
+pub type Kind = story(Story) | fixed(Break)
+pub data Item { slug: Slug, kind: Kind }
+
+pub fn Item.is_break(self) -> Bool { @kind is :fixed(_) }
+pub fn Item.is_optional(self) -> Bool { @kind is :story(story) and story.is_optional }
+pub fn Item.has_intro(self) -> Bool { @kind is :story(story) and story.intro is not none }
+
+// The planned length, with the introduction if there is one.
+pub fn Item.length(self) -> Int {
+  match @kind {
+    :story(story) => (story.intro else 0) + story.length
+    :fixed(fixed) => fixed.length
+  }
+}

@@ -1,0 +1,81 @@
+// Reads the text file that a show starts from. README.md describes its lines.
+import ./items { Break, Item, Slug, Story }
+import ./times { Seconds }
+
+pub table Problem | message: LogLine {
+  unknown_line    | "a line must begin with story, break or end"
+  bad_story       | "expected: story SLUG LENGTH [intro LENGTH] [optional]"
+  bad_break       | "expected: break SLUG LENGTH at TIME"
+  bad_end         | "expected: end at TIME"
+  bad_slug        | "a slug must be one word of letters, digits, - and _"
+  bad_time        | "a time must be M:SS or H:MM:SS, from 0:01 to 24:00:00"
+  repeated_slug   | "that slug is already in use"
+  overlap         | "that time is before the previous break is over"
+  after_end       | "nothing can follow the end"
+  no_end          | "the last line must be: end at TIME"
+}
+
+pub data BadPlan { line_number: Int, problem: Problem }
+
+pub BadPlan is Shown {
+  fn text(self) -> LogLine { "line {@line_number} of the plan: {@problem.message}" }
+}
+
+pub fn parse(text: Str) -> List<Item> {
+  var planned = List<Item>(), slugs = Set<Text>(), previous_break_end = 0, has_ended = false
+  lines = text.lines()
+  for index, line in lines {
+    words = line.cut('#').0.words().list()
+    if words.is_empty() { continue }
+
+    line_number = index + 1
+    if has_ended { fail BadPlan { line_number, problem: :after_end } }
+    item = parse_item(words) catch problem { fail BadPlan { line_number, problem } }
+    if not slugs.add(item.slug) { fail BadPlan { line_number, problem: :repeated_slug } }
+    if item.kind is :fixed(fixed) {
+      if fixed.at < previous_break_end { fail BadPlan { line_number, problem: :overlap } }
+      previous_break_end = fixed.at + fixed.length
+    }
+
+    has_ended = words[0] == "end"
+    planned.push(item)
+  }
+
+  if not has_ended {
+    fail BadPlan { line_number: lines.size + 1, problem: :no_end }
+  }
+
+  planned
+}
+
+fn parse_item(words: [Str]) -> Item {
+  match words {
+    ["story", slug, length, ..] => Item {
+      slug: parse_slug(slug),
+      kind: :story(parse_story(length, words[3..])),
+    }
+    ["story", ..] => fail Problem.bad_story
+    ["break", slug, length, "at", at] => Item {
+      slug: parse_slug(slug),
+      kind: :fixed(Break { at: parse_time(at), length: parse_time(length) }),
+    }
+    ["break", ..] => fail Problem.bad_break
+    ["end", "at", at] => Item { slug: "end", kind: :fixed(Break { at: parse_time(at), length: 0 }) }
+    ["end", ..] => fail Problem.bad_end
+    else => fail Problem.unknown_line
+  }
+}
+
+fn parse_story(length: Str, extras: [Str]) -> Story {
+  story = Story { length: parse_time(length) }
+  match extras {
+    [] => story
+    ["optional"] => Story { ..story, is_optional: true }
+    ["intro", intro] => Story { ..story, intro: parse_time(intro) }
+    ["intro", intro, "optional"] => Story { ..story, intro: parse_time(intro), is_optional: true }
+    else => fail Problem.bad_story
+  }
+}
+
+fn parse_slug(word: Str) -> Slug { Slug.of(word) else fail Problem.bad_slug }
+fn parse_time(word: Str) -> Seconds { times.parse(word) else fail Problem.bad_time }
