@@ -1,6 +1,6 @@
 // A running order, and how far playout has got through it. It knows nothing of files or processes,
 // so its rules can be proved.
-import ./items { Item, Slug }
+import ./items { Item, Slug, Story }
 
 // A story's `main` part is its report. A break has only that part.
 pub type Part = intro | main
@@ -11,12 +11,37 @@ pub data Cue { slug: Slug, part: Part }
 // When an item went to air. If it has an introduction, `report_at` is when its report followed.
 pub data Airing { slug: Slug, at: Moment, report_at: Moment? = none }
 
-pub type Refusal = in_use(Slug) | no_end | out_of_turn(Slug)
+// A place is named by a neighbor, since positions shift while a producer types.
+pub type Place = before(Slug) | after(Slug)
+
+pub type Change = insert(Slug, Story, Place) | move(Slug, Place) | drop(List<Slug>)
+
+pub type Refusal =
+  | unknown(Slug)
+  | in_use(Slug)
+  | is_break(Slug)
+  | too_late(Slug)
+  | too_late_for(Place)
+  | no_end
+  | out_of_turn(Slug)
+
+pub Place is Shown {
+  fn text(self) -> LogLine {
+    match self {
+      :before(slug) => "before {slug}"
+      :after(slug) => "after {slug}"
+    }
+  }
+}
 
 pub Refusal is Shown {
   fn text(self) -> LogLine {
     match self {
       :in_use(slug) => "{slug} is already in the running order"
+      :unknown(slug) => "{slug} isn't in the running order"
+      :is_break(slug) => "{slug} is a fixed break"
+      :too_late(slug) => "too late: {slug} is next, on air or aired"
+      :too_late_for(place) => "too late: playout has locked the place {place}"
       :no_end => "nothing can follow the end of the show"
       :out_of_turn(slug) => "{slug} isn't next to air"
     }
@@ -97,4 +122,113 @@ pub fn Show.air(edit self, cue: Cue, at: Moment) {
   } else {
     @aired.push(Airing { slug: cue.slug, at })
   }
+}
+
+// How many items at the top can no longer change: those that have aired, the one that's on air and
+// the next.
+pub fn Show.locked_count(self) -> Size {
+  if @aired.is_empty() { 0 } else { min(@aired.size + 1, @items.size) }
+}
+
+fn Show.position(self, slug: Slug) -> Size {
+  @items.find_where(item => item.slug == slug) else fail Refusal.unknown(slug)
+}
+
+// Returns the position of a story that may still be moved or dropped.
+pub fn Show.open_story(self, slug: Slug) -> Size {
+  claim succeeds
+    == any i in @locked_count()..@items.size { @items[i].slug == slug and not @items[i].is_break() }
+
+  position = @position(slug)
+  if @items[position].is_break() { fail Refusal.is_break(slug) }
+  if position < @locked_count() { fail Refusal.too_late(slug) }
+  position
+}
+
+// Returns the position of the item that follows a place where a story may still be put.
+pub fn Show.open_gap(self, place: Place) -> Size {
+  claim succeeds == any i in @locked_count()..@items.size { is_gap(@items, i, place) }
+
+  gap = match place {
+    :before(slug) => @position(slug)
+    :after(slug) => @position(slug) + 1
+  }
+
+  if gap == @items.size { fail Refusal.no_end }
+  if gap < @locked_count() { fail Refusal.too_late_for(place) }
+  gap
+}
+
+spec fn is_gap(order: [Item], gap: Int, place: Place) -> Bool {
+  match place {
+    :before(slug) => order.get(gap)?.slug == slug
+    :after(slug) => order.get(gap - 1)?.slug == slug
+  }
+}
+
+pub fn Show.change(edit self, change: Change) {
+  claim if fails { identical(self, old self) }
+  claim @aired == old @aired
+
+  // What has aired, what's on air and what's next all stay as they are.
+  claim if not @aired.is_empty() {
+    every i in 0..=@aired.size { @items.get(i) == (old @items).get(i) }
+  }
+
+  // Only a drop takes anything out, and no story is copied or parted from its introduction.
+  claim if succeeds {
+    match change {
+      :insert(slug, story, _) =>
+        is_permutation(@items, old @items + [Item { slug, kind: :story(story) }])
+      :move(_, _) => is_permutation(@items, old @items)
+      :drop(slugs) => @items == without(old @items, slugs)
+    }
+  }
+
+  match change {
+    :insert(slug, story, place) => @insert(Item { slug, kind: :story(story) }, place)
+    :move(slug, place) => @move(slug, place)
+    :drop(slugs) => @drop(slugs)
+  }
+}
+
+fn Show.insert(edit self, story: Item, place: Place) {
+  claim if succeeds { is_permutation(@items, old @items + [story]) }
+
+  gap = @open_gap(place)
+  if @items.any(item => item.slug == story.slug) { fail Refusal.in_use(story.slug) }
+  @items.insert(gap, story)
+}
+
+fn Show.move(edit self, slug: Slug, place: Place) {
+  claim is_permutation(@items, old @items)
+
+  from = @open_story(slug)
+  gap = @open_gap(place)
+  story = @items.remove(from)
+  @items.insert(if gap > from { gap - 1 } else { gap }, story)
+}
+
+fn Show.drop(edit self, slugs: [Slug]) {
+  claim if succeeds { @items == without(old @items, slugs) }
+
+  for slug in slugs { _ = @open_story(slug) }
+  prove every i in 0..@locked_count() { not slugs.has(@items[i].slug) }
+  prove not slugs.has(@items[@items.size - 1].slug)
+  proof keeps_top(@items, slugs, @locked_count())
+  @items.retain(item => not slugs.has(item.slug))
+}
+
+pub spec fn without(order: [Item], slugs: [Slug]) -> [Item] {
+  order.filter(item => not slugs.has(item.slug))
+}
+
+proof fn keeps_top(order: [Item], slugs: [Slug], count: Int) {
+  require 0 <= count <= order.size
+  require every i in 0..count { not slugs.has(order[i].slug) }
+  claim order[..count].is_prefix_of(without(order, slugs))
+
+  prove order == order[..count] + order[count..]
+  prove without(order[..count], slugs) == order[..count]
+  prove without(order, slugs) == without(order[..count], slugs) + without(order[count..], slugs)
 }

@@ -25,3 +25,99 @@ test "a show needs an end, and a slug for each item" {
   expect Show.new(planned[..2]) fails :no_end
   expect Show.new(planned + planned) fails :in_use("headlines")
 }
+
+fn Show.slugs(self) -> List<Text> { @items.map(item => "{item.slug}") }
+
+test "the place just behind the next story is the first that can change" {
+  var show = show_of(evening)
+  air_at(edit show, [0])
+  expect show.change(:move("sport", :before("fire"))) fails :too_late_for(_)
+  expect show.change(:move("fire", :after("panda"))) fails :too_late("fire")
+  show.change(:move("sport", :after("fire")))
+  expect show.slugs().join(" ") == "headlines fire sport council panda ads weather end"
+  expect show.items[2].has_intro()
+}
+
+test "a drop of several stories is refused whole" {
+  var show = show_of(evening)
+  air_at(edit show, [0])
+  expect show.change(:drop(["panda", "fire"])) fails :too_late("fire")
+  expect show.change(:drop(["panda", "ads"])) fails :is_break("ads")
+  expect show.change(:drop(["panda", "otter"])) fails :unknown("otter")
+  expect show.items == show_of(evening).items
+}
+
+type Name = a | b | c | d | e | ads | end
+type Step = advance | insert(Name, Spot) | move(Name, Spot) | drop(Name, Name)
+data Spot { neighbor: Name, is_after: Bool }
+
+fn Name.slug(self) -> Slug { Slug.of(@name) else panic("each name is a slug") }
+
+fn Spot.place(self) -> Place {
+  if @is_after { :after(@neighbor.slug()) } else { :before(@neighbor.slug()) }
+}
+
+// The model keeps what playout has reached apart from what producers may still change.
+data Model { reached: List<Text> = [], open: List<Text> }
+
+fn Model.can_remove(self, story: Name) -> Bool {
+  story is not :ads | :end and @open.has(story.name)
+}
+
+// Puts a story at a spot, and takes it out of wherever it was.
+fn Model.put(edit self, story: Name, spot: Spot) -> Bool {
+  var rebuilt = List<Text>(), previous = copy (@reached.last() else ""), is_placed = false
+  for name in @open {
+    if spot.neighbor.name == (if spot.is_after { previous } else { name }) {
+      rebuilt.push(story.name)
+      is_placed = true
+    }
+
+    if name != story.name { rebuilt.push(name) }
+    previous = name
+  }
+
+  if is_placed { @open = rebuilt }
+  is_placed
+}
+
+fn Model.accepts(edit self, step: Step) -> Bool {
+  match step {
+    :advance => {
+      for _ in 0..min(if @reached.is_empty() { 2 } else { 1 }, @open.size) {
+        @reached.push(@open.remove(0))
+      }
+
+      true
+    }
+    :insert(story, spot) => not (@reached + @open).has(story.name) and @put(story, spot)
+    :move(story, spot) => @can_remove(story) and @put(story, spot)
+    :drop(first, second) => {
+      if not (@can_remove(first) and @can_remove(second)) { return false }
+      @open.retain(name => name != first.name and name != second.name)
+      true
+    }
+  }
+}
+
+fn Show.take_step(edit self, step: Step) {
+  match step {
+    :advance => if not @is_over() { air_at(edit self, [0]) }
+    :insert(story, spot) => @change(:insert(story.slug(), Story { length: 10 }, spot.place()))
+    :move(story, spot) => @change(:move(story.slug(), spot.place()))
+    :drop(first, second) => @change(:drop([first.slug(), second.slug()]))
+  }
+}
+
+test "changes and takes agree with a plain model" (steps: List<Step>) {
+  var show = show_of(
+    "story a 0:10\nstory b 0:10\nstory c 0:10\nbreak ads 0:10 at 1:00\nstory d 0:10\nend at 2:00"
+  )
+  var model = Model { open: ["a", "b", "c", "ads", "d", "end"] }
+  for step in steps {
+    var is_accepted = true
+    show.take_step(step) catch _ { is_accepted = false }
+    expect is_accepted == model.accepts(step)
+    expect show.slugs() == model.reached + model.open
+  }
+}
