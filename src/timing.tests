@@ -1,0 +1,44 @@
+import ./samples { air_at, at_second, evening, show_of }
+
+// How far over each block of the sample is at this second, after takes at those.
+fn overs(takes: [Int], second: Int) -> List<Int> {
+  var show = show_of(evening)
+  air_at(edit show, takes)
+  blocks(show, at_second(second)).map(block => block.over)
+}
+
+test "before the show, each block is counted back from its own break" {
+  expect blocks(show_of(evening), at_second(0)) == [
+    Block { first: 0, closing: 4, backtimes: [-30, 0, 90, 140, 180], over: 30 },
+    Block { first: 5, closing: 7, backtimes: [260, 320, 360], over: -20 },
+  ]
+}
+
+test "a show that runs to plan keeps its timing" {
+  expect overs([0], 10) == [30, -20]
+  expect overs([0, 30], 35) == [30, -20]
+  expect overs([0, 30, 40], 119) == [30, -20]
+}
+
+test "a part that ran short or is running long changes its block" {
+  expect overs([0, 25], 26) == [25, -20]
+  expect overs([0], 37) == [37, -20]
+
+  // The introduction is long, and its report is still to come.
+  expect overs([0, 30], 44) == [34, -20]
+}
+
+test "a break that starts late takes its time from the next block" {
+  expect overs([0, 30, 40, 120, 170, 210], 211) == [10]
+}
+
+test "a clock that's set back doesn't shorten what's on air" {
+  expect overs([0, 30], -3600) == [30, -20]
+}
+
+test "an empty block is under by all of its time, and a finished show has no blocks" {
+  var show = show_of("break ads 1:00 at 0:30\nend at 1:30")
+  expect blocks(show, at_second(0)).map(block => block.over) == [-30, 0]
+  air_at(edit show, [30, 90])
+  expect blocks(show, at_second(90)).is_empty()
+}
