@@ -1,0 +1,45 @@
+import ./samples { air_at, at_second, evening, show_of }
+import ./times
+
+fn first_cuts(show: Show, second: Int = 0) -> List<Item> {
+  suggest(show, timing.blocks(show, at_second(second))[0])
+}
+
+fn slugs(cuts: [Item]) -> Text { cuts.map(cut => "{cut.slug}").join(" ") }
+
+test "two short stories are cut if that loses less than one long one" {
+  show = show_of("story a 0:50 optional\nstory b 0:10 optional\nstory c 0:20 optional\nend at 0:55")
+  expect slugs(first_cuts(show)) == "b c"
+}
+
+test "of two equal stories, the later is cut" {
+  expect slugs(first_cuts(show_of("story a 0:30 optional\nstory b 0:30 optional\nend at 0:40")))
+    == "b"
+}
+
+test "a story is no longer suggested once it's next" {
+  var show = show_of(evening)
+  air_at(edit show, [0, 30, 40])
+  expect slugs(first_cuts(show, 40)) == "panda"
+  air_at(edit show, [120])
+  expect first_cuts(show, 120).is_empty()
+}
+
+type Short = Int where 1 <= it <= 40
+type Room = Int where 1 <= it <= 150
+data Drawn { length: Short, is_optional: Bool }
+type Few = List<Drawn> where it.size <= 8
+
+test "no other choice of cuts fits and loses less" (stories: Few, room: Room) {
+  var text = "", savings: List<Int> = [0]
+  for index, story in stories {
+    text.add(
+      "story s{index} {times.format(story.length)} {if story.is_optional { "optional" } else { "" }}\n"
+    )
+    if story.is_optional { savings += savings.map(saved => saved + story.length) }
+  }
+
+  over = stories.sum(story => Int(story.length)) - room
+  best = savings.filter(saved => saved >= over).min() else savings.max()
+  expect first_cuts(show_of("{text}end at {times.format(room)}")).sum(cut => cut.length()) == best
+}
