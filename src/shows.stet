@@ -25,15 +25,6 @@ pub type Refusal =
   | no_end
   | out_of_turn(Slug)
 
-pub Place is Shown {
-  fn text(self) -> LogLine {
-    match self {
-      :before(slug) => "before {slug}"
-      :after(slug) => "after {slug}"
-    }
-  }
-}
-
 pub Refusal is Shown {
   fn text(self) -> LogLine {
     match self {
@@ -41,7 +32,8 @@ pub Refusal is Shown {
       :unknown(slug) => "{slug} isn't in the running order"
       :is_break(slug) => "{slug} is a fixed break"
       :too_late(slug) => "too late: {slug} is next, on air or aired"
-      :too_late_for(place) => "too late: playout has locked the place {place}"
+      :too_late_for(:before(slug)) => "too late: playout has locked the place before {slug}"
+      :too_late_for(:after(slug)) => "too late: playout has locked the place after {slug}"
       :no_end => "nothing can follow the end of the show"
       :out_of_turn(slug) => "{slug} isn't next to air"
     }

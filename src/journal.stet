@@ -1,0 +1,117 @@
+// A show on disk, which any number of processes read and add to at once.
+//
+// SHOW/journal has the plan in 000000.json, and then a numbered file for each change and each take.
+// A writer prepares its entry in SHOW/drafts, and renames it to the next number with a rename that
+// can't replace a file. So the kernel picks one winner for each number, and a loser reads what won
+// and decides again. No lock covers the journal, so a writer that's suspended holds nobody up.
+import codec
+import io
+import json { Json }
+import ./items { Item }
+import ./shows { Change, Cue, Show }
+
+data Plan { items: List<Item> }
+pub type Event = changed(Change) | aired(Cue, Moment)
+
+Plan is Json { is_saved = true }
+Event is Json { is_saved = true }
+
+pub type Trouble = no_show | show_exists | damaged(entry: Int) | unconfirmed(io.Error)
+
+pub Trouble is Shown {
+  fn text(self) -> LogLine {
+    match self {
+      :no_show => "that folder has no show in it"
+      :show_exists => "that folder already has a show in it"
+      :damaged(entry) => "entry {entry} of the journal is missing or damaged"
+      :unconfirmed(cause) => "the disk failed, so this may or may not have been saved: {cause}"
+    }
+  }
+}
+
+// `show` is what the first `entry_count` entries add up to.
+pub type Journal { folder: Path, pub readonly show: Show, entry_count: Int }
+
+pub fn create(folder: Path, planned: [Item]) -> Journal {
+  show = Show.new(planned)
+  io.make_folders(entries_folder(folder))
+  io.make_folders("{folder}/drafts")
+  if not publish(folder, 0, json.encode(Plan { items: planned })) { fail Trouble.show_exists }
+  Journal { folder, show, entry_count: 1 }
+}
+
+pub fn open(folder: Path) -> Journal {
+  saved = read_entry(folder, 0) else fail Trouble.no_show
+  show = Show.new(json.decode_saved<Plan>(saved).items) catch _ { fail Trouble.damaged(0) }
+  var journal = Journal { folder, show, entry_count: 1 }
+
+  // An entry that's been deleted would look like the end, and playout would repeat all that aired
+  // after it. The listing comes first, so that it can't have entries that are merely new.
+  numbers =
+    io.list_names(entries_folder(folder)).filter_map(name => name.strip_suffix(".json")?.to_int())
+  journal.catch_up()
+  if numbers.any(number => number >= journal.entry_count) {
+    fail Trouble.damaged(journal.entry_count)
+  }
+
+  journal
+}
+
+// Reads the entries that other processes have added.
+pub fn Journal.catch_up(edit self) {
+  while read_entry(@folder, @entry_count) is some(saved) {
+    apply(edit @show, json.decode_saved<Event>(saved)) catch _ {
+      fail Trouble.damaged(@entry_count)
+    }
+
+    @entry_count += 1
+  }
+}
+
+// Saves an event, or fails with a Refusal if the show doesn't allow it. Returns false, with nothing
+// saved, if another process has added an entry since this one caught up.
+pub fn Journal.try_add(edit self, event: Event) -> Bool {
+  claim before publish(_, number, _) { number == old @entry_count and apply returned _ }
+
+  var next = copy @show
+  apply(edit next, event)
+  if not publish(@folder, @entry_count, json.encode(event)) { return false }
+  @show = next
+  @entry_count += 1
+  true
+}
+
+fn apply(edit show: Show, event: Event) {
+  match event {
+    :changed(change) => show.change(change)
+    :aired(cue, at) => show.air(cue, at)
+  }
+}
+
+fn entries_folder(folder: Path) -> Path { "{folder}/journal" }
+
+fn entry_path(folder: Path, number: Int) -> Path {
+  "{entries_folder(folder)}/{number.zero_pad(6)}.json"
+}
+
+fn read_entry(folder: Path, number: Int) -> List<u8>? {
+  io.read(entry_path(folder, number)) catch io.Error { reason: :missing, .. } { return none }
+}
+
+// Returns false if that number is taken.
+fn publish(folder: Path, number: Int, entry: Str) -> Bool {
+  // The last writer may not have synced its entry's name yet, and a power cut mustn't keep this
+  // entry and lose that one.
+  io.sync(entries_folder(folder))
+
+  draft: Path = "{folder}/drafts/{codec.hex(Random.bytes(16))}"
+  io.save(draft, "{entry}\n", durable: false)  // The rename syncs it.
+  io.rename_new(draft, entry_path(folder, number)) catch cause {
+    if cause.reason is :other { fail Trouble.unconfirmed(cause) }
+    io.remove(draft, durable: false)
+    if cause.reason is :exists { return false }
+    fail cause
+  }
+
+  true
+}

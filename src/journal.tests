@@ -1,0 +1,41 @@
+import clock { FakeRandom }
+import system { FakeDisk }
+import ./plan
+import ./samples { at_second, evening }
+
+with Fs, Disk, FileInfo, FileControl = FakeDisk.new(), Random = FakeRandom.new()
+
+fn first_take() -> Event { :aired(Cue { slug: "headlines", part: :main }, at_second(0)) }
+
+test "what was saved survives a power cut" {
+  var journal = create("six", plan.parse(evening))
+  expect journal.try_add(first_take()) and journal.try_add(:changed(:drop(["panda"])))
+  Disk.restart(each(0..10))
+  expect open("six").show == journal.show
+}
+
+test "a change that loses the race to a take is judged again, and refused" {
+  var playout = create("six", plan.parse(evening)), producer = open("six")
+  change: Event = :changed(:move("fire", :after("panda")))
+  expect playout.try_add(first_take())
+  expect not producer.try_add(change)
+  producer.catch_up()
+  expect producer.try_add(change) fails shows.Refusal(:too_late("fire"))
+  expect open("six").show == playout.show
+  expect io.list_names("six/drafts").is_empty()
+}
+
+test "a show has to be created, and only once" {
+  expect open("six") fails Trouble(:no_show)
+  _ = create("six", plan.parse(evening))
+  expect create("six", plan.parse("end at 1:00")) fails Trouble(:show_exists)
+}
+
+test "an entry that's missing, unreadable or against the rules is reported" {
+  var journal = create("six", plan.parse(evening))
+  expect journal.try_add(first_take()) and journal.try_add(:changed(:drop(["panda"])))
+  io.remove(entry_path("six", 1))
+  expect open("six") fails Trouble(:damaged(1))
+  io.save(entry_path("six", 1), each("", `{"changed":{"drop":["ads"]}}`))
+  expect open("six") fails Trouble(:damaged(1))
+}
