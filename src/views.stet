@@ -1,0 +1,72 @@
+// The text that producers read.
+import unicode
+import ./cuts
+import ./items { Item }
+import ./shows { Show }
+import ./times
+import ./timing { Block }
+
+pub fn running_order(show: Show, now: Moment) -> Text {
+  backtimes = timing.blocks(show, now).flat_map(block => block.backtimes)
+  var rows: List<List<Text>> = [["STATE", "SLUG", "LENGTH", "BACKTIME", "NOTES"]]
+  for position, item in show.items {
+    backtime = if position < show.aired.size {
+      ""
+    } else {
+      times.format(backtimes[position - show.aired.size])
+    }
+
+    rows.push([
+      state(show, position),
+      item.slug,
+      times.format(item.length()),
+      backtime,
+      notes(item),
+    ])
+  }
+
+  unicode.format_table(rows, [:left, :left, :right, :right]) + "\n" + block_timings(show, now)
+}
+
+fn state(show: Show, position: Int) -> Str {
+  if show.is_over() or position < show.aired.size - 1 { return "aired" }
+  if position < show.aired.size { return "ON AIR" }
+  if position < show.locked_count() { "NEXT" } else { "open" }
+}
+
+fn notes(item: Item) -> Text {
+  match item.kind {
+    :fixed(_) => "== fixed =="
+    :story(story) => {
+      var parts = List<Text>()
+      if story.intro is some(intro) { parts.push("with {times.format(intro)} intro") }
+      if story.is_optional { parts.push("optional") }
+      parts.join(", ")
+    }
+  }
+}
+
+// A line for each block that's still to finish, with what to cut if it's over.
+pub fn block_timings(show: Show, now: Moment) -> Text {
+  if show.is_over() { return "the show is over\n" }
+  timing.blocks(show, now)
+    .map(
+      block => "to {show.items[block.closing].slug}: {over_or_under(block.over)}{advice(show, block)}\n"
+    )
+    .join("")
+}
+
+fn advice(show: Show, block: Block) -> Text {
+  if block.over <= 0 { return "" }
+  suggested = cuts.suggest(show, block)
+  if suggested.is_empty() { return "; no optional story can be cut" }
+
+  slugs = suggested.map(cut => "{cut.slug}").join(" ")
+  left = block.over - suggested.sum(cut => cut.length())
+  "; cut {slugs} {if left > 0 { "and it's still" } else { "to be" }} {over_or_under(left)}"
+}
+
+fn over_or_under(over: Int) -> Text {
+  if over == 0 { return "on time" }
+  "{times.format(over.abs())} {if over > 0 { "over" } else { "under" }}"
+}

@@ -1,0 +1,31 @@
+import ./samples { air_at, at_second, evening, show_of }
+
+test "the running order shows what's locked, the backtimes and each block's timing" {
+  var show = show_of(evening)
+  air_at(edit show, [0, 30])
+  expect running_order(show, at_second(31)) == """
+    STATE   SLUG       LENGTH  BACKTIME  NOTES
+    aired   headlines    0:30
+    ON AIR  fire         1:30            with 0:10 intro
+    NEXT    council      0:50      1:30
+    open    panda        0:40      2:20  optional
+    open    ads          1:00      3:00  == fixed ==
+    open    sport        1:00      4:20  with 0:10 intro
+    open    weather      0:40      5:20
+    open    end          0:00      6:00  == fixed ==
+
+    to ads: 0:30 over; cut panda to be 0:10 under
+    to end: 0:20 under
+
+    """
+}
+
+fn timings(plan: Str) -> Text { block_timings(show_of(plan), at_second(0)) }
+
+test "the advice says when cuts aren't enough" {
+  stories = "story a 1:00\nstory b 0:10 optional\n"
+  expect timings("{stories}end at 1:10") == "to end: on time\n"
+  expect timings("{stories}end at 1:00") == "to end: 0:10 over; cut b to be on time\n"
+  expect timings("{stories}end at 0:55") == "to end: 0:15 over; cut b and it's still 0:05 over\n"
+  expect timings("story a 1:00\nend at 0:55") == "to end: 0:05 over; no optional story can be cut\n"
+}
