@@ -3,9 +3,12 @@
 // Each command is a process of its own, and they share only the folder SHOW.
 import cli
 import io
+import ./editor
+import ./items { Slug, Story }
 import ./journal
 import ./plan
-import ./shows { Show }
+import ./shows { Place, Show }
+import ./times { Length }
 import ./views
 
 // Edits a news running order while it's on air.
@@ -15,10 +18,33 @@ data Rundown {
 }
 
 type Command =
-  | new(plan: cli.File)  // create the show from a plan
-  | show                 // print the running order and its timing
+  | new(plan: cli.File)                         // create the show from a plan
+  | show                                        // print the running order and its timing
+  | insert(slug: Slug, length: Length, Insert)  // add a story
+  | move(slug: Slug, Move)                      // move a story, with its introduction
+  | drop(slugs: Slugs)                          // take out all of these stories, or none
+
+data Insert {
+  before: Slug?,   // put it before this item
+  after: Slug?,    // put it after this item
+  intro: Length?,  // begin with an introduction of this length
+  optional: Bool,  // let it be suggested as a cut
+} where (before is none) != (after is none), "give either --before or --after"
+
+data Move {
+  before: Slug?,  // put it before this item
+  after: Slug?,   // put it after this item
+} where (before is none) != (after is none), "give either --before or --after"
+
+type Slugs = List<Slug> where it.size > 0
 
 Rundown is cli.Cli { folder as "SHOW", command as "COMMAND" }
+
+Insert is cli.Cli {
+  before as "--before SLUG", after as "--after SLUG", intro as "--intro LENGTH"
+}
+
+Move is cli.Cli { before as "--before SLUG", after as "--after SLUG" }
 
 const exit_refused: u8 = 1
 const exit_bad_input: u8 = 2
@@ -28,7 +54,23 @@ fn run(folder: Path, command: Command) {
   match command {
     :new(file) => print_order(journal.create(folder, plan.parse(io.read_text(file.path()))).show)
     :show => print_order(journal.open(folder).show)
+    :insert(slug, length, options) => {
+      story = Story {
+        intro: options.intro?.seconds,
+        length: length.seconds,
+        is_optional: options.optional,
+      }
+
+      editor.run(folder, :insert(slug, story, place(options.before, options.after)))
+    }
+    :move(slug, options) => editor.run(folder, :move(slug, place(options.before, options.after)))
+    :drop(slugs) => editor.run(folder, :drop(slugs))
   }
+}
+
+fn place(before: Slug?, after: Slug?) -> Place {
+  if before is some(slug) { return :before(slug) }
+  :after(after else panic("the command line has one of the two"))
 }
 
 fn print_order(show: Show) { io.write_stdout(views.running_order(show, Clock.now())) }

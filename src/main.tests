@@ -41,3 +41,67 @@ test "a show is created once, even by two commands at the same time" with scenar
 test "a show is created whole or not at all" with scenarios {
   with_show(() => check_all_or_nothing("ten new plan", reads: ["ten show"]))
 }
+
+// The slugs that `show` prints, in order.
+fn order() -> Text {
+  rows = run_command("six show").stdout.cut_text("\n\n").0.replace("ON AIR", "on")
+  rows.lines()[1..].filter_map(row => row.words().get(1)).join(" ")
+}
+
+test "each change prints the new timing" with scenarios {
+  with_show(() => {
+    expect run_command("six move fire --after ads") == CommandResult {
+      stdout: "to ads: 1:00 under\nto end: 1:10 over; no optional story can be cut\n",
+    }
+
+    expect run_command("six insert otter 1:00 --intro 0:05 --optional --before council").stdout
+      .starts_with("to ads: 0:05 over; cut panda to be 0:35 under\n")
+    expect run_command("six drop panda sport").stdout
+      == "to ads: 0:35 under\nto end: 0:10 over; no optional story can be cut\n"
+    expect order() == "headlines otter council ads fire weather end"
+  })
+}
+
+test "a change that can't be made says why, and changes nothing" with scenarios {
+  with_show(() => {
+    before = order()
+    expect run_command("six drop panda otter")
+      == failure(1, `refused: "otter" isn't in the running order`)
+    expect run_command("six move ads --after fire") == failure(1, `refused: "ads" is a fixed break`)
+    expect run_command("six move fire --after end")
+      == failure(1, "refused: nothing can follow the end of the show")
+    expect run_command("six insert fire 0:10 --after ads")
+      == failure(1, `refused: "fire" is already in the running order`)
+    for wrong in [
+      "drop",
+      "move fire",
+      "move fire --after ads --before end",
+      "insert a 90 --after ads",
+      "insert 'a b' 0:10 --after ads",
+    ] {
+      expect run_command("six {wrong}").exit_code == 2
+    }
+
+    expect order() == before
+  })
+}
+
+table Concurrent | arguments: Str {
+  insert         | "six insert otter 0:20 --after panda"
+  same_slug      | "six insert otter 0:30 --before end"
+  move           | "six move panda --after sport"
+  drop           | "six drop panda weather"
+  read           | "six show"
+}
+
+test "two commands at once act as if one ran after the other" (
+  first: Concurrent,
+  second: Concurrent,
+) with scenarios {
+  with_show(() => check_concurrent(first.arguments, second.arguments, reads: ["six show"]))
+}
+
+test "whatever fails, a change is made whole or not at all" with scenarios {
+  command = each("six move fire --after sport", "six drop panda weather")
+  with_show(() => check_all_or_nothing(command, reads: ["six show"]))
+}

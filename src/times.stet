@@ -4,6 +4,18 @@ const seconds_per_day = 24 * 60 * 60
 
 pub type Seconds = Int where 0 <= it <= seconds_per_day
 
+// A length as it's given on the command line.
+pub data Length { seconds: Seconds }
+
+pub Length is Shown {
+  fn text(self) -> Text { format(@seconds) }
+}
+
+pub Length is FromText {
+  misfit = "must be M:SS or H:MM:SS, from 0:01 to 24:00:00"
+  fn read(text: Str) -> Length? { Length { seconds: try parse(text) } }
+}
+
 // Reads M:SS or H:MM:SS. Nothing in a show takes no time, so 0:00 is refused.
 pub fn parse(text: Str) -> Seconds? {
   total = match text.split(':').list() {
