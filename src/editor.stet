@@ -1,12 +1,62 @@
 // Makes one producer's change, while playout and other producers carry on.
+import clock
 import io
-import ./journal
-import ./shows { Change }
+import tasks
+import ./items { Slug }
+import ./journal { Event, Journal }
+import ./locks { Locks }
+import ./shows { Change, Show }
 import ./views
 
-pub fn run(folder: Path, change: Change) {
+// This is long enough for other commands to finish. It's not worth waiting for a person.
+const patience = 2s
+
+pub type GaveUp = busy(Slug) | declined
+
+pub GaveUp is Shown {
+  fn text(self) -> LogLine {
+    match self {
+      :busy(slug) => "another producer has locked {slug}"
+      :declined => "the change wasn't confirmed"
+    }
+  }
+}
+
+pub fn run(folder: Path, change: Change, asks_first: Bool) {
   var saved = journal.open(folder)
-  event = journal.Event.changed(change)
+  held = lock_neighbors(folder, edit saved, change)
+  if asks_first { confirm(saved.show, change) }
+
+  // Playout doesn't wait for these locks, so each try may find that the change is now too late.
+  event = Event.changed(change)
   while not saved.try_add(event) { saved.catch_up() }
+  _ = take held
+
   io.write_stdout(views.block_timings(saved.show, Clock.now()))
+}
+
+fn lock_neighbors(folder: Path, edit saved: Journal, change: Change) -> Locks {
+  began = Clock.monotonic()
+  loop {
+    wanted = locks.touched_by(saved.show, change)
+    held = locks.open(folder)
+    obstacle = held.try_all(wanted)
+
+    // The neighbors may have changed, or gone to air, before they were locked.
+    saved.catch_up()
+    if locks.touched_by(saved.show, change) != wanted { continue }
+    slug = obstacle else return held
+
+    _ = take held
+    if clock.since(began) > patience { fail GaveUp.busy(slug) }
+    _ = tasks.sleep(1ms + Random.below(20) * 1ms)
+  }
+}
+
+fn confirm(show: Show, change: Change) {
+  var preview = copy show
+  preview.change(change)
+  io.write_stdout("{views.block_timings(preview, Clock.now())}Make this change? [y/N] ")
+  answer = io.stdin().read_line() else fail GaveUp.declined
+  if answer.utf8_lossy().trim().lower_ascii() is not "y" | "yes" { fail GaveUp.declined }
 }

@@ -14,8 +14,11 @@ import ./views
 // Edits a news running order while it's on air.
 data Rundown {
   folder: cli.File,  // the folder that holds the show
+  confirm: Bool,     // hold a change's locks, print its timing and ask before making it
   command: Command,
 }
+  where not confirm or command is :insert(_, _, _) | :move(_, _) | :drop(_),
+    "--confirm is only for insert, move and drop"
 
 type Command =
   | new(plan: cli.File)                         // create the show from a plan
@@ -50,7 +53,7 @@ const exit_refused: u8 = 1
 const exit_bad_input: u8 = 2
 const exit_trouble: u8 = 3
 
-fn run(folder: Path, command: Command) {
+fn run(folder: Path, command: Command, asks_first: Bool) {
   match command {
     :new(file) => print_order(journal.create(folder, plan.parse(io.read_text(file.path()))).show)
     :show => print_order(journal.open(folder).show)
@@ -61,10 +64,11 @@ fn run(folder: Path, command: Command) {
         is_optional: options.optional,
       }
 
-      editor.run(folder, :insert(slug, story, place(options.before, options.after)))
+      editor.run(folder, :insert(slug, story, place(options.before, options.after)), asks_first)
     }
-    :move(slug, options) => editor.run(folder, :move(slug, place(options.before, options.after)))
-    :drop(slugs) => editor.run(folder, :drop(slugs))
+    :move(slug, options) =>
+      editor.run(folder, :move(slug, place(options.before, options.after)), asks_first)
+    :drop(slugs) => editor.run(folder, :drop(slugs), asks_first)
   }
 }
 
@@ -77,9 +81,10 @@ fn print_order(show: Show) { io.write_stdout(views.running_order(show, Clock.now
 
 fn main() -> u8 {
   rundown = cli.read<Rundown>("rundown") catch e { return cli.report(e) }
-  run(rundown.folder.path(), rundown.command) catch failure {
+  run(rundown.folder.path(), rundown.command, rundown.confirm) catch failure {
     return match failure {
       shows.Refusal(refusal) => io.report(exit_refused, "rundown: refused: {refusal}")
+      editor.GaveUp(reason) => io.report(exit_refused, "rundown: refused: {reason}")
       plan.BadPlan(mistake) => io.report(exit_bad_input, "rundown: {mistake}")
       journal.Trouble(trouble) => io.report(exit_trouble, "rundown: {trouble}")
       io.Error(cause) => io.report(exit_trouble, "rundown: {cause}")

@@ -1,6 +1,7 @@
 // These tests run the real main, as several processes on a simulated machine.
 import server/scenarios {
-  CommandResult, check_all_or_nothing, check_concurrent, run_command, write_file,
+  CommandResult, HostProcess, becomes_true, check_all_or_nothing, check_concurrent, run_command,
+  start_command, write_file,
 }
 import ./samples { evening }
 
@@ -98,10 +99,47 @@ test "two commands at once act as if one ran after the other" (
   first: Concurrent,
   second: Concurrent,
 ) with scenarios {
-  with_show(() => check_concurrent(first.arguments, second.arguments, reads: ["six show"]))
+  with_show(() => check_concurrent(first.arguments, second.arguments, reads: ["six show"], busy: [
+    "another producer has locked",
+  ]))
 }
 
 test "whatever fails, a change is made whole or not at all" with scenarios {
   command = each("six move fire --after sport", "six drop panda weather")
   with_show(() => check_all_or_nothing(command, reads: ["six show"]))
+}
+
+// Starts a change, and returns once it holds its locks and is waiting for an answer.
+fn propose(change: Str) -> HostProcess {
+  producer = start_command("six {change} --confirm")
+  expect becomes_true(1s, () => producer.stdout().ends_with("Make this change? [y/N] "))
+  producer
+}
+
+test "a producer who is deciding holds up only changes to the same neighbors" with scenarios {
+  with_show(() => {
+    producer = propose("drop council")
+    expect producer.stdout().starts_with("to ads: 0:20 under\n")
+    expect run_command("six drop fire") == failure(1, "refused: another producer has locked fire")
+    expect run_command("six insert otter 0:10 --before panda").exit_code == 1
+    expect run_command("six move weather --before sport").exit_code == 0
+
+    producer.type_text("y\n")
+    expect producer.wait_for_exit(1s) == 0
+    expect order() == "headlines fire panda ads weather sport end"
+  })
+}
+
+test "a change that's declined or killed leaves no trace and no lock" with scenarios {
+  with_show(() => {
+    producer = propose("drop council")
+    match each(0..3) {
+      0 => producer.type_text("\n")
+      1 => producer.close_input()
+      else => producer.signal(:kill)
+    }
+
+    expect run_command("six drop fire").exit_code == 0
+    expect order() == "headlines council panda ads sport weather end"
+  })
 }

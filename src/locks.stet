@@ -1,0 +1,72 @@
+// Locks on single items. Each is the kernel's lock on one byte of the empty file SHOW/locks, so it
+// goes when its process does, however that ends.
+//
+// A shared lock keeps an item where it is. An exclusive one lets its holder change the item, or
+// what comes just before it. The show's rules don't depend on these locks, since the journal
+// settles every race. They keep a change's neighbors still from when it's planned until it's saved.
+import io
+import sha256
+import system
+import ./items { Slug }
+import ./shows { Change, Show }
+
+pub data Neighbors { shared: List<Slug> = [], exclusive: List<Slug> = [] }
+
+// Returns what a change has to lock. Fails with a Refusal if the story or the place isn't open.
+pub fn touched_by(show: Show, change: Change) -> Neighbors {
+  var touched = Neighbors {}
+  match change {
+    :insert(_, _, place) => touched.add_gap(show, show.open_gap(place))
+    :move(slug, place) => {
+      touched.add_story(show, show.open_story(slug))
+      touched.add_gap(show, show.open_gap(place))
+    }
+    :drop(slugs) => for slug in slugs { touched.add_story(show, show.open_story(slug)) }
+  }
+
+  touched
+}
+
+fn Neighbors.add_story(edit self, show: Show, position: Int) {
+  @add_gap(show, position)
+  @add_gap(show, position + 1)
+}
+
+// The item above is only shared, so that a story can go right behind the one that playout has next.
+fn Neighbors.add_gap(edit self, show: Show, gap: Int) {
+  if gap > 0 { @shared.push(show.items[gap - 1].slug) }
+  @exclusive.push(show.items[gap].slug)
+}
+
+// One holder's locks. Dropping it releases them all.
+pub type Locks { file: io.File }
+
+pub fn open(folder: Path) -> Locks { Locks { file: io.open_to_write("{folder}/locks") } }
+
+// Locks each item, until it meets one that someone else holds, and returns that one. It never
+// waits, so there are no deadlocks.
+pub fn Locks.try_all(self, wanted: Neighbors) -> Slug? {
+  // A holder's later lock replaces its earlier one, so the stronger kind has to come last.
+  for slug in wanted.shared {
+    if not @try_set(byte_for(slug), :shared) { return slug }
+  }
+
+  for slug in wanted.exclusive {
+    if not @try_set(byte_for(slug), :exclusive) { return slug }
+  }
+
+  none
+}
+
+fn Locks.try_set(self, byte: Int, mode: system.Lock) -> Bool {
+  match Disk.lock(@file.handle, byte, 1, mode) {
+    :done => true
+    :failed(:busy) => false
+    :failed(reason) => fail @file.error(reason)
+  }
+}
+
+// An item's byte comes from its slug, because its position changes while it's locked.
+fn byte_for(slug: Slug) -> Int {
+  Int((sha256.sha256(slug.bytes).be64(0) else panic("a digest has 32 bytes")) >> 3)
+}
