@@ -5,6 +5,7 @@
 // can't replace a file. So the kernel picks one winner for each number, and a loser reads what won
 // and decides again. No lock covers the journal, so a writer that's suspended holds nobody up.
 import codec
+import file_watch
 import io
 import json { Json }
 import ./items { Item }
@@ -55,6 +56,11 @@ pub fn open(folder: Path) -> Journal {
   }
 
   journal
+}
+
+// Reports each new entry, through inotify.
+pub fn watch(folder: Path) -> file_watch.TreeWatch {
+  file_watch.watch_tree(entries_folder(folder), [])
 }
 
 // Reads the entries that other processes have added.

@@ -58,6 +58,36 @@ pub fn Locks.try_all(self, wanted: Neighbors) -> Slug? {
   none
 }
 
+pub data AlreadyPlaying {}
+
+// Only one process can hold this byte, which is past those of the items.
+const playout_byte = 1 << 61
+
+pub type PlayoutLocks { locks: Locks, slugs: List<Slug> = [] }
+
+pub fn open_for_playout(folder: Path) -> PlayoutLocks {
+  locks = open(folder)
+  if not locks.try_set(playout_byte, :exclusive) { fail AlreadyPlaying {} }
+  PlayoutLocks { locks }
+}
+
+// Moves the locks to the item on air and the next. Returns false if a producer still holds one of
+// them, whose change is going to be refused.
+pub fn PlayoutLocks.follow(edit self, show: Show) -> Bool {
+  wanted = show.items[max(show.aired.size - 1, 0)..show.locked_count()].map(item => item.slug)
+  var has_all = true
+  for slug in wanted {
+    if not @locks.try_set(byte_for(slug), :shared) { has_all = false }
+  }
+
+  for slug in @slugs {
+    if not wanted.has(slug) { _ = @locks.try_set(byte_for(slug), :unlock) }
+  }
+
+  @slugs = wanted
+  has_all
+}
+
 fn Locks.try_set(self, byte: Int, mode: system.Lock) -> Bool {
   match Disk.lock(@file.handle, byte, 1, mode) {
     :done => true

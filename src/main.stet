@@ -7,9 +7,11 @@ import ./editor
 import ./items { Slug, Story }
 import ./journal
 import ./plan
+import ./playout
 import ./shows { Place, Show }
 import ./times { Length }
 import ./views
+import ./locks
 
 // Edits a news running order while it's on air.
 data Rundown {
@@ -26,6 +28,7 @@ type Command =
   | insert(slug: Slug, length: Length, Insert)  // add a story
   | move(slug: Slug, Move)                      // move a story, with its introduction
   | drop(slugs: Slugs)                          // take out all of these stories, or none
+  | play                                        // put the show on air
 
 data Insert {
   before: Slug?,   // put it before this item
@@ -69,6 +72,7 @@ fn run(folder: Path, command: Command, asks_first: Bool) {
     :move(slug, options) =>
       editor.run(folder, :move(slug, place(options.before, options.after)), asks_first)
     :drop(slugs) => editor.run(folder, :drop(slugs), asks_first)
+    :play => playout.run(folder)
   }
 }
 
@@ -85,6 +89,8 @@ fn main() -> u8 {
     return match failure {
       shows.Refusal(refusal) => io.report(exit_refused, "rundown: refused: {refusal}")
       editor.GaveUp(reason) => io.report(exit_refused, "rundown: refused: {reason}")
+      locks.AlreadyPlaying(_) =>
+        io.report(exit_refused, "rundown: refused: the show is already playing")
       plan.BadPlan(mistake) => io.report(exit_bad_input, "rundown: {mistake}")
       journal.Trouble(trouble) => io.report(exit_trouble, "rundown: {trouble}")
       io.Error(cause) => io.report(exit_trouble, "rundown: {cause}")

@@ -1,7 +1,7 @@
 // These tests run the real main, as several processes on a simulated machine.
 import server/scenarios {
   CommandResult, HostProcess, becomes_true, check_all_or_nothing, check_concurrent, run_command,
-  start_command, write_file,
+  start_command, move_clock, wait, write_file,
 }
 import ./samples { evening }
 
@@ -141,5 +141,72 @@ test "a change that's declined or killed leaves no trace and no lock" with scena
 
     expect run_command("six drop fire").exit_code == 0
     expect order() == "headlines council panda ads sport weather end"
+  })
+}
+
+// The lines for the cues that playout has put on air.
+fn takes(playout: HostProcess) -> Text {
+  playout.stdout()
+    .lines()
+    .filter(line => line.contains(" TAKE "))
+    .map(line => line.replace(" TAKE", ""))
+    .join(", ")
+}
+
+test "playout airs each part on time, holds for a break and reports each change" with scenarios {
+  with_show(() => {
+    playout = start_command("six play")
+    wait(5s)
+    expect run_command("six drop panda").exit_code == 0
+    expect becomes_true(50ms, () => playout.stdout().contains("to ads: 0:10 under"))
+    expect playout.wait_for_exit(10m) == 0
+    expect playout.stdout() == """
+      0:00 TAKE headlines
+           to ads: 0:30 over; cut panda to be 0:10 under
+           to end: 0:20 under
+           to ads: 0:10 under
+           to end: 0:20 under
+      0:30 TAKE fire/intro
+      0:40 TAKE fire
+      2:00 TAKE council
+      3:00 TAKE ads
+           to end: 0:20 under
+      4:00 TAKE sport/intro
+      4:10 TAKE sport
+      5:00 TAKE weather
+      6:00 TAKE end
+
+      """
+  })
+}
+
+test "playout doesn't wait for a producer, whose change is refused whole" with scenarios {
+  with_show(() => {
+    playout = start_command("six play")
+    producer = propose(each("drop council weather", "move weather --before council"))
+    wait(31s)
+    expect takes(playout) == "0:00 headlines, 0:30 fire/intro"
+
+    producer.type_text("y\n")
+    expect producer.wait_for_exit(1s) == 1 and producer.stderr().contains("too late")
+    expect order() == "headlines fire council panda ads sport weather end"
+  })
+}
+
+test "a second playout is refused" with scenarios {
+  with_show(() => {
+    _ = start_command("six play")
+    wait(1s)
+    expect run_command("six play") == failure(1, "refused: the show is already playing")
+  })
+}
+
+test "setting the machine's clock doesn't move a take" with scenarios {
+  with_show(() => {
+    playout = start_command("six play")
+    wait(1s)
+    move_clock(each(1h, -1h))
+    wait(40s)
+    expect takes(playout) == "0:00 headlines, 0:30 fire/intro, 0:40 fire"
   })
 }

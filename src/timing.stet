@@ -41,8 +41,25 @@ fn count_back(stories: [Item], deadline: Int) -> List<Int> {
 
 // What the show's clock reads at a moment, to the nearest second.
 pub fn show_clock(show: Show, moment: Moment) -> Int {
-  top = show.aired.first() else return 0
-  (moment - top.at + 500ms).ms().floor_div(1000)
+  top = top_of_show(show) else return 0
+  (moment - top + 500ms).ms().floor_div(1000)
+}
+
+// When the show's clock read 0:00. A show that opens with a break starts at that break's time.
+fn top_of_show(show: Show) -> Moment? {
+  opening = try show.aired.first()
+  if show.items[0].kind is :fixed(fixed) { opening.at - fixed.at * 1s } else { opening.at }
+}
+
+// When the next take is due. It's none before the show. A break never starts early, so whatever is
+// on air before it is held until its time.
+pub fn next_take(show: Show) -> Moment? {
+  end = try part_end(show)
+  if not show.is_in_intro() and show.items.get(show.aired.size)?.kind is some(:fixed(fixed)) {
+    return max(end, (try top_of_show(show)) + fixed.at * 1s)
+  }
+
+  end
 }
 
 // When the part that's on air reaches its planned length. It's none before the show.

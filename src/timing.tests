@@ -42,3 +42,9 @@ test "an empty block is under by all of its time, and a finished show has no blo
   air_at(edit show, [30, 90])
   expect blocks(show, at_second(90)).is_empty()
 }
+
+test "a show that opens with a break keeps the distance between its breaks" {
+  var show = show_of("break ads 1:00 at 0:30\nend at 2:00")
+  air_at(edit show, [0])
+  expect show_clock(show, at_second(0)) == 30 and next_take(show) == at_second(90)
+}

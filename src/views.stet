@@ -2,7 +2,7 @@
 import unicode
 import ./cuts
 import ./items { Item }
-import ./shows { Show }
+import ./shows { Cue, Show }
 import ./times
 import ./timing { Block }
 
@@ -70,3 +70,15 @@ fn over_or_under(over: Int) -> Text {
   if over == 0 { return "on time" }
   "{times.format(over.abs())} {if over > 0 { "over" } else { "under" }}"
 }
+
+// Playout's line for a take.
+pub fn cue_line(show: Show, cue: Cue, at: Moment) -> Text {
+  "{times.format(timing.show_clock(show, at))} TAKE {cue_name(cue)}\n"
+}
+
+fn cue_name(cue: Cue) -> Text {
+  if cue.part is :intro { "{cue.slug}/intro" } else { "{cue.slug}" }
+}
+
+// Sets playout's other lines apart from its cues.
+pub fn indent(text: Str) -> Text { text.lines().map(line => "     {line}\n").join("") }
