@@ -30,3 +30,15 @@ pub fn Item.length(self) -> Int {
     :fixed(fixed) => fixed.length
   }
 }
+
+// A story's `main` part is its report. A break has only that part.
+pub type Part = intro | main
+
+pub fn Item.part_length(self, part: Part) -> Seconds {
+  match (@kind, part) {
+    (:story(story), :intro) => story.intro else 0
+    (:story(story), :main) => story.length
+    (:fixed(_), :intro) => 0
+    (:fixed(fixed), :main) => fixed.length
+  }
+}

@@ -29,6 +29,7 @@ type Command =
   | move(slug: Slug, Move)                      // move a story, with its introduction
   | drop(slugs: Slugs)                          // take out all of these stories, or none
   | play                                        // put the show on air
+  | log                                         // print what has aired
 
 data Insert {
   before: Slug?,   // put it before this item
@@ -72,6 +73,7 @@ fn run(folder: Path, command: Command, asks_first: Bool) {
     :move(slug, options) =>
       editor.run(folder, :move(slug, place(options.before, options.after)), asks_first)
     :drop(slugs) => editor.run(folder, :drop(slugs), asks_first)
+    :log => io.write_stdout(views.as_run(journal.open(folder).show))
     :play => playout.run(folder)
   }
 }

@@ -193,6 +193,26 @@ test "playout doesn't wait for a producer, whose change is refused whole" with s
   })
 }
 
+// The cues in the log, each with its time on the show's clock.
+fn logged() -> Text {
+  run_command("six log").stdout
+    .lines()[1..]
+    .map(row => row.words().list()[1..3].join(" "))
+    .join(", ")
+}
+
+test "a block that's left over makes its break late, and the log agrees with playout"
+    with scenarios {
+  with_show(() => {
+    expect logged() == ""
+    playout = start_command("six play")
+    expect playout.wait_for_exit(10m) == 0
+    expect logged() == takes(playout)
+    expect logged()
+      .ends_with("2:50 panda, 3:30 ads, 4:30 sport/intro, 4:40 sport, 5:30 weather, 6:10 end")
+  })
+}
+
 test "a second playout is refused" with scenarios {
   with_show(() => {
     _ = start_command("six play")

@@ -1,9 +1,6 @@
 // A running order, and how far playout has got through it. It knows nothing of files or processes,
 // so its rules can be proved.
-import ./items { Item, Slug, Story }
-
-// A story's `main` part is its report. A break has only that part.
-pub type Part = intro | main
+import ./items { Item, Part, Slug, Story }
 
 // What playout puts on air in one step, which is called a take.
 pub data Cue { slug: Slug, part: Part }

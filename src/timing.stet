@@ -65,15 +65,8 @@ pub fn next_take(show: Show) -> Moment? {
 // When the part that's on air reaches its planned length. It's none before the show.
 fn part_end(show: Show) -> Moment? {
   airing = try show.aired.last()
-  length = match show.items[show.aired.size - 1].kind {
-    :story(story) => if airing.report_at is none {
-      story.intro else story.length
-    } else {
-      story.length
-    }
-    :fixed(fixed) => fixed.length
-  }
-
+  length =
+    show.items[show.aired.size - 1].part_length(if show.is_in_intro() { :intro } else { :main })
   (airing.report_at else airing.at) + length * 1s
 }
 

@@ -1,7 +1,8 @@
 // The text that producers read.
+import time
 import unicode
 import ./cuts
-import ./items { Item }
+import ./items { Item, Part }
 import ./shows { Cue, Show }
 import ./times
 import ./timing { Block }
@@ -82,3 +83,40 @@ fn cue_name(cue: Cue) -> Text {
 
 // Sets playout's other lines apart from its cues.
 pub fn indent(text: Str) -> Text { text.lines().map(line => "     {line}\n").join("") }
+
+// What has really aired: when each part started and how long it ran, beside what was planned.
+pub fn as_run(show: Show) -> Text {
+  var rows: List<List<Text>> = [["UTC", "CLOCK", "CUE", "PLANNED", "RAN", "NOTES"]]
+  for position, airing in show.aired {
+    item = show.items[position]
+    end = show.aired.get(position + 1)?.at
+    if item.has_intro() {
+      rows.push(as_run_row(show, item, :intro, airing.at, airing.report_at))
+      if airing.report_at is some(start) { rows.push(as_run_row(show, item, :main, start, end)) }
+    } else {
+      rows.push(as_run_row(show, item, :main, airing.at, end))
+    }
+  }
+
+  unicode.format_table(rows, [:left, :right, :left, :right, :right])
+}
+
+fn as_run_row(show: Show, item: Item, part: Part, start: Moment, end: Moment?) -> List<Text> {
+  clock = timing.show_clock(show, start)
+  ran = end.map(moment => times.format(timing.show_clock(show, moment) - clock)) else ""
+  note = if item.kind is :fixed(fixed) { late_or_early(clock - fixed.at) } else { "" }
+  name = cue_name(Cue { slug: item.slug, part })
+  [
+    time.format_ms(start),
+    times.format(clock),
+    name,
+    times.format(item.part_length(part)),
+    ran,
+    note,
+  ]
+}
+
+fn late_or_early(late: Int) -> Text {
+  if late == 0 { return "on time" }
+  "{times.format(late.abs())} {if late > 0 { "late" } else { "early" }}"
+}

@@ -29,3 +29,19 @@ test "the advice says when cuts aren't enough" {
   expect timings("{stories}end at 0:55") == "to end: 0:15 over; cut b and it's still 0:05 over\n"
   expect timings("story a 1:00\nend at 0:55") == "to end: 0:05 over; no optional story can be cut\n"
 }
+
+test "the log has each part's real start and length, and how late each break was" {
+  var show = show_of(evening)
+  air_at(edit show, [0, 28, 40, 125, 170, 210, 270])
+  expect as_run(show) == """
+    UTC                       CLOCK  CUE          PLANNED   RAN  NOTES
+    2027-01-15T08:00:00.000Z   0:00  headlines       0:30  0:28
+    2027-01-15T08:00:28.000Z   0:28  fire/intro      0:10  0:12
+    2027-01-15T08:00:40.000Z   0:40  fire            1:20  1:25
+    2027-01-15T08:02:05.000Z   2:05  council         0:50  0:45
+    2027-01-15T08:02:50.000Z   2:50  panda           0:40  0:40
+    2027-01-15T08:03:30.000Z   3:30  ads             1:00  1:00  0:30 late
+    2027-01-15T08:04:30.000Z   4:30  sport/intro     0:10
+
+    """
+}
