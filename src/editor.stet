@@ -3,7 +3,7 @@ import clock
 import io
 import tasks
 import ./items { Slug }
-import ./journal { Event, Journal }
+import ./journal { Journal }
 import ./locks { Locks }
 import ./shows { Change, Show }
 import ./views
@@ -27,9 +27,8 @@ pub fn run(folder: Path, change: Change, asks_first: Bool) {
   held = lock_neighbors(folder, edit saved, change)
   if asks_first { confirm(saved.show, change) }
 
-  // Playout doesn't wait for these locks, so each try may find that the change is now too late.
-  event = Event.changed(change)
-  while not saved.try_add(event) { saved.catch_up() }
+  // Playout doesn't wait for these locks, so the change may still turn out to be too late.
+  saved.add(:changed(change))
   _ = take held
 
   io.write_stdout(views.block_timings(saved.show, Clock.now()))

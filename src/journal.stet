@@ -12,7 +12,7 @@ import ./items { Item }
 import ./shows { Change, Cue, Show }
 
 data Plan { items: List<Item> }
-pub type Event = changed(Change) | aired(Cue, Moment)
+pub type Event = changed(Change) | aired(Cue, Moment) | resumed
 
 Plan is Json { is_saved = true }
 Event is Json { is_saved = true }
@@ -87,10 +87,16 @@ pub fn Journal.try_add(edit self, event: Event) -> Bool {
   true
 }
 
+// Like `try_add`, but each time that it loses a race, it judges the event again by what won.
+pub fn Journal.add(edit self, event: Event) {
+  while not @try_add(event) { @catch_up() }
+}
+
 fn apply(edit show: Show, event: Event) {
   match event {
     :changed(change) => show.change(change)
     :aired(cue, at) => show.air(cue, at)
+    :resumed => show.mark_interrupted()
   }
 }
 
@@ -113,7 +119,7 @@ fn publish(folder: Path, number: Int, entry: Str) -> Bool {
   draft: Path = "{folder}/drafts/{codec.hex(Random.bytes(16))}"
   io.save(draft, "{entry}\n", durable: false)  // The rename syncs it.
   io.rename_new(draft, entry_path(folder, number)) catch cause {
-    if cause.reason is :other { fail Trouble.unconfirmed(cause) }
+    if cause.reason is :other | :busy { fail Trouble.unconfirmed(cause) }
     io.remove(draft, durable: false)
     if cause.reason is :exists { return false }
     fail cause

@@ -1,7 +1,9 @@
 // These tests run the real main, as several processes on a simulated machine.
+import sim
+import tasks
 import server/scenarios {
-  CommandResult, HostProcess, becomes_true, check_all_or_nothing, check_concurrent, run_command,
-  start_command, move_clock, wait, write_file,
+  CommandResult, HostProcess, becomes_true, check_all_or_nothing, check_concurrent, main_host,
+  run_command, start_command, move_clock, wait, write_file,
 }
 import ./samples { evening }
 
@@ -228,5 +230,64 @@ test "setting the machine's clock doesn't move a take" with scenarios {
     move_clock(each(1h, -1h))
     wait(40s)
     expect takes(playout) == "0:00 headlines, 0:30 fire/intro, 0:40 fire"
+  })
+}
+
+test "a restarted playout carries on, and the log says where it stopped" with scenarios {
+  with_show(() => {
+    _ = start_command("six play")
+    wait(35s)
+    if each(true, false) { main_host().kill() } else { main_host().power_loss() }
+    playout = start_command("six play")
+    wait(10s)
+    expect playout.stdout().contains("resuming with fire/intro on air")
+    expect takes(playout) == "0:40 fire"
+    expect logged() == "0:00 headlines, 0:30 fire/intro, 0:40 fire"
+    expect run_command("six log").stdout.lines()[2].ends_with("playout was interrupted")
+  })
+}
+
+test "wherever playout stalls, the first story gets its whole length" with scenarios {
+  with_show(() => {
+    operation = each(1..=30)
+    _ = sim.pause_at_file_operation(
+      operation,
+      1m,
+      () => {
+        playout = start_command("six play")
+        expect becomes_true(2m, () => takes(playout).contains("headlines"))
+        wait(20s)
+        expect not takes(playout).contains("fire")
+      },
+      // At 30 s a file call fails, and playout stops as it does for any disk error.
+      _ => wait(25s),
+    )
+  })
+}
+
+const brief = """
+  story a 0:01
+  story b 0:01 intro 0:01
+  story c 0:01 intro 0:01
+  story d 0:01
+  story e 0:01
+  end at 0:07
+  """
+
+test "whatever races or fails, each story airs once, straight after its introduction"
+    with scenarios {
+  scenarios.run(main, autostart: false, files: [("plan", brief)], () => {
+    expect run_command("six new plan").exit_code == 0
+    commands = ["play", "move c --after e", "move e --before b", "move b --after d"]
+    results = simulate(() => tasks.map(commands, command => run_command("six {command}")))
+    rest = run_command("six play")
+    expect rest.exit_code == 0
+
+    expected = order().replace("b", "b/intro b").replace("c", "c/intro c")
+    expect logged().split(',').filter_map(entry => entry.words().get(1)).join(" ") == expected
+    expect order().words().list().sorted().join(" ") == "a b c d e end"
+    for cue in expected.words() {
+      expect (results[0].stdout + rest.stdout).count("TAKE {cue}\n") <= 1
+    }
   })
 }

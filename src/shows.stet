@@ -6,7 +6,9 @@ import ./items { Item, Part, Slug, Story }
 pub data Cue { slug: Slug, part: Part }
 
 // When an item went to air. If it has an introduction, `report_at` is when its report followed.
-pub data Airing { slug: Slug, at: Moment, report_at: Moment? = none }
+pub data Airing { slug: Slug, at: Moment, report_at: Moment? = none, was_interrupted: Bool = false }
+
+pub fn Airing.latest_take(self) -> Moment { @report_at else @at }
 
 // A place is named by a neighbor, since positions shift while a producer types.
 pub type Place = before(Slug) | after(Slug)
@@ -111,6 +113,19 @@ pub fn Show.air(edit self, cue: Cue, at: Moment) {
   } else {
     @aired.push(Airing { slug: cue.slug, at })
   }
+}
+
+// Returns none before the show and after it.
+pub fn Show.cue_on_air(self) -> Cue? {
+  if @is_over() { return none }
+  Cue { slug: (try @aired.last()).slug, part: if @is_in_intro() { :intro } else { :main } }
+}
+
+// Records that playout stopped during the item on air, so that some of it may not have gone out.
+pub fn Show.mark_interrupted(edit self) {
+  claim @items == old @items and @aired.size == (old @aired).size
+
+  if not @aired.is_empty() { @aired[@aired.size - 1].was_interrupted = true }
 }
 
 // How many items at the top can no longer change: those that have aired, the one that's on air and

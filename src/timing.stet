@@ -63,11 +63,11 @@ pub fn next_take(show: Show) -> Moment? {
 }
 
 // When the part that's on air reaches its planned length. It's none before the show.
-fn part_end(show: Show) -> Moment? {
+pub fn part_end(show: Show) -> Moment? {
   airing = try show.aired.last()
   length =
     show.items[show.aired.size - 1].part_length(if show.is_in_intro() { :intro } else { :main })
-  (airing.report_at else airing.at) + length * 1s
+  airing.latest_take() + length * 1s
 }
 
 // When the item after the one on air can start. A part that's running long is taken to end now.

@@ -77,7 +77,7 @@ pub fn cue_line(show: Show, cue: Cue, at: Moment) -> Text {
   "{times.format(timing.show_clock(show, at))} TAKE {cue_name(cue)}\n"
 }
 
-fn cue_name(cue: Cue) -> Text {
+pub fn cue_name(cue: Cue) -> Text {
   if cue.part is :intro { "{cue.slug}/intro" } else { "{cue.slug}" }
 }
 
@@ -88,23 +88,28 @@ pub fn indent(text: Str) -> Text { text.lines().map(line => "     {line}\n").joi
 pub fn as_run(show: Show) -> Text {
   var rows: List<List<Text>> = [["UTC", "CLOCK", "CUE", "PLANNED", "RAN", "NOTES"]]
   for position, airing in show.aired {
-    item = show.items[position]
     end = show.aired.get(position + 1)?.at
-    if item.has_intro() {
-      rows.push(as_run_row(show, item, :intro, airing.at, airing.report_at))
-      if airing.report_at is some(start) { rows.push(as_run_row(show, item, :main, start, end)) }
+    if show.items[position].has_intro() {
+      rows.push(as_run_row(show, position, :intro, airing.at, airing.report_at))
+      if airing.report_at is some(start) {
+        rows.push(as_run_row(show, position, :main, start, end))
+      }
     } else {
-      rows.push(as_run_row(show, item, :main, airing.at, end))
+      rows.push(as_run_row(show, position, :main, airing.at, end))
     }
   }
 
   unicode.format_table(rows, [:left, :right, :left, :right, :right])
 }
 
-fn as_run_row(show: Show, item: Item, part: Part, start: Moment, end: Moment?) -> List<Text> {
+fn as_run_row(show: Show, position: Int, part: Part, start: Moment, end: Moment?) -> List<Text> {
+  item = show.items[position]
   clock = timing.show_clock(show, start)
   ran = end.map(moment => times.format(timing.show_clock(show, moment) - clock)) else ""
-  note = if item.kind is :fixed(fixed) { late_or_early(clock - fixed.at) } else { "" }
+  var remarks = List<Text>()
+  if item.kind is :fixed(fixed) { remarks.push(late_or_early(clock - fixed.at)) }
+  if show.aired[position].was_interrupted { remarks.push("playout was interrupted") }
+
   name = cue_name(Cue { slug: item.slug, part })
   [
     time.format_ms(start),
@@ -112,7 +117,7 @@ fn as_run_row(show: Show, item: Item, part: Part, start: Moment, end: Moment?) -
     name,
     times.format(item.part_length(part)),
     ran,
-    note,
+    remarks.join(", "),
   ]
 }
 
