@@ -28,7 +28,7 @@ type Command =
   | insert(slug: Slug, length: Length, Insert)  // add a story
   | move(slug: Slug, Move)                      // move a story, with its introduction
   | drop(slugs: Slugs)                          // take out all of these stories, or none
-  | play                                        // put the show on air
+  | play(Play)                                  // put the show on air
   | log                                         // print what has aired
 
 data Insert {
@@ -42,6 +42,10 @@ data Move {
   before: Slug?,  // put it before this item
   after: Slug?,   // put it after this item
 } where (before is none) != (after is none), "give either --before or --after"
+
+data Play {
+  manual: Bool,  // take each cue when Enter is pressed, and not by the clock
+}
 
 type Slugs = List<Slug> where it.size > 0
 
@@ -74,7 +78,7 @@ fn run(folder: Path, command: Command, asks_first: Bool) {
       editor.run(folder, :move(slug, place(options.before, options.after)), asks_first)
     :drop(slugs) => editor.run(folder, :drop(slugs), asks_first)
     :log => io.write_stdout(views.as_run(journal.open(folder).show))
-    :play => playout.run(folder)
+    :play(options) => playout.run(folder, if options.manual { :manual } else { :timed })
   }
 }
 
@@ -95,6 +99,8 @@ fn main() -> u8 {
         io.report(exit_refused, "rundown: refused: the show is already playing")
       plan.BadPlan(mistake) => io.report(exit_bad_input, "rundown: {mistake}")
       journal.Trouble(trouble) => io.report(exit_trouble, "rundown: {trouble}")
+      playout.InputEnded(_) =>
+        io.report(exit_trouble, "rundown: the input ended before the show did")
       io.Error(cause) => io.report(exit_trouble, "rundown: {cause}")
     }
   }

@@ -291,3 +291,22 @@ test "whatever races or fails, each story airs once, straight after its introduc
     }
   })
 }
+
+test "by hand, each Enter takes one cue, and the timing follows what really happened"
+    with scenarios {
+  with_show(() => {
+    playout = start_command("six play --manual")
+    wait(5s)
+    expect run_command("six move council --before headlines").exit_code == 0
+    playout.type_text("\n")
+    wait(1m)
+    expect run_command("six drop headlines").exit_code == 1
+    expect run_command("six drop panda").stdout.starts_with("to ads: on time\n")
+    expect becomes_true(50ms, () => playout.stdout().contains("to ads: on time"))
+
+    playout.type_text("\n\n")
+    playout.close_input()
+    expect playout.wait_for_exit(1s) == 3
+    expect takes(playout) == "0:00 council, 1:00 headlines, 1:00 fire/intro"
+  })
+}

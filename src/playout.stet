@@ -1,6 +1,6 @@
 // Steps through the running order, and prints each cue as it goes to air.
 import clock
-import file_watch
+import file_watch { TreeWatch }
 import io
 import tasks
 import ./journal { Journal }
@@ -28,17 +28,64 @@ type Playout {
   not_before: Moment,
 }
 
-pub fn run(folder: Path) {
+// Whether each take comes at its planned time, or when the operator presses Enter.
+pub type Pace = timed | manual
+
+pub data InputEnded {}
+
+pub fn run(folder: Path, pace: Pace) {
   var playout = Playout.start(folder)
 
   // The watch begins before the next read, so that no change can arrive unseen between the two.
   var watch = journal.watch(folder)
-  loop {
-    playout.saved.catch_up()
-    cue = playout.saved.show.next_cue() else return
-    now = playout.clock.now()
-    due = max(timing.next_take(playout.saved.show) else now, playout.not_before)
-    if due <= now { playout.try_air(cue, now) } else { playout.wait(edit watch, due) }
+  match pace {
+    :timed => playout.run_timed(edit watch)
+    :manual => playout.run_manual(edit watch)
+  }
+}
+
+fn Playout.run_timed(edit self, edit watch: TreeWatch) {
+  while @next_cue() is some(cue) {
+    now = @clock.now()
+    due = max(timing.next_take(@saved.show) else now, @not_before)
+    if due <= now {
+      _ = @try_air(cue, now)
+      continue
+    }
+
+    pause = @settle()
+    _ = tasks.limit_waits(min(pause, due - @clock.now()), () => watch.next())
+  }
+}
+
+fn Playout.run_manual(edit self, edit watch: TreeWatch) {
+  var presses = 0
+  while @next_cue() is some(cue) {
+    if presses > 0 {
+      if @try_air(cue, @clock.now()) { presses -= 1 }
+      continue
+    }
+
+    pause = @settle()
+    presses = wait_for_presses(edit watch, pause)
+  }
+}
+
+// Returns how many times Enter was pressed, which is 0 if a change or the time limit comes first.
+fn wait_for_presses(edit watch: TreeWatch, limit: Duration) -> Int {
+  var failure: io.Error? = none
+  (_, input) = tasks.race(
+    () => {
+      _ = tasks.limit_waits(limit, () => watch.next()) catch cause { failure = cause }
+    },
+    () => Stdin.read(4096),
+  )
+
+  if failure is some(cause) { fail cause }
+  match input {
+    :ok(typed) => typed.count(byte => byte == '\n')
+    :timed_out | :canceled => 0
+    :closed | :failed(_) | :malformed => fail InputEnded {}
   }
 }
 
@@ -63,27 +110,31 @@ fn Playout.start(folder: Path) -> Playout {
   }
 }
 
-// Does nothing if a producer's change gets in first.
-fn Playout.try_air(edit self, cue: Cue, now: Moment) {
+fn Playout.next_cue(edit self) -> Cue? {
+  @saved.catch_up()
+  @saved.show.next_cue()
+}
+
+// Returns false if a producer's change gets in first.
+fn Playout.try_air(edit self, cue: Cue, now: Moment) -> Bool {
   // A cue is saved before it goes out, so that a restart can't air it again.
   claim before io.write_stdout(_) { Journal.try_add returned true }
 
-  if not @saved.try_add(:aired(cue, now)) { return }
+  if not @saved.try_add(:aired(cue, now)) { return false }
   io.write_stdout(views.cue_line(@saved.show, cue, now))
 
   // A cue that went out late still gets its whole length.
   delay = @clock.now() - now
   if delay > stall and timing.part_end(@saved.show) is some(end) { @not_before = end + delay }
+  true
 }
 
-// Waits until the next take is due, or a producer has changed something.
-fn Playout.wait(edit self, edit watch: file_watch.TreeWatch, due: Moment) {
+// Brings the locks and the printed timing up to date. Returns how long playout may wait before it
+// calls this again.
+fn Playout.settle(edit self) -> Duration {
   has_locks = @held.follow(@saved.show)
   @report_timings()
-
-  time_left = due - @clock.now()
-  pause = if has_locks { time_left } else { min(time_left, lock_retry) }
-  _ = tasks.limit_waits(pause, () => watch.next())
+  if has_locks { forever } else { lock_retry }
 }
 
 fn Playout.report_timings(edit self) {
