@@ -28,3 +28,13 @@ expect_text err 'no show'
 
 expect_exit 0 "$PROGRAM" --help
 expect_text out usage
+
+# By the real clock, a show that's under is held until its end.
+printf 'story a 0:01 intro 0:01\nend at 0:03\n' > short
+expect_exit 0 "$PROGRAM" flash new short
+began=$(date +%s)
+expect_exit 0 "$PROGRAM" flash play
+[ $(($(date +%s) - began)) -ge 3 ]
+expect_text out 'TAKE end'
+expect_exit 1 "$PROGRAM" flash drop a
+expect_text err 'too late'

@@ -1,0 +1,49 @@
+#!/bin/sh
+# Tests the kernel's real locks and inotify, with a producer who is suspended just ahead of air.
+set -eu
+
+# Waits for a condition, so that nothing here depends on the machine's speed.
+eventually() {
+  for _ in $(seq 400); do
+    if "$@"; then return; fi
+    sleep 0.05
+  done
+  echo "never happened: $*"
+  exit 1
+}
+
+printf 'story %s 0:10\n' a b c d e f g > plan
+echo 'end at 1:10' >> plan
+"$PROGRAM" six new plan > /dev/null
+
+mkfifo keys answer
+"$PROGRAM" six play --manual < keys > cues &
+playout=$!
+exec 3> keys
+"$PROGRAM" six drop c --confirm < answer > question 2> refusal 3>&- &
+producer=$!
+exec 4> answer
+trap 'kill -KILL $playout $producer 2> /dev/null || true' EXIT
+
+echo >&3
+eventually grep -qs 'TAKE a' cues
+eventually grep -qs 'Make this change' question
+kill -STOP $producer
+
+"$PROGRAM" six play 2>&1 | grep -q 'already playing'
+"$PROGRAM" six drop d 2>&1 | grep -q 'another producer has locked'
+"$PROGRAM" six insert h 10:00 --optional --after f > /dev/null
+eventually grep -q 'cut h' cues
+
+echo >&3
+eventually grep -q 'TAKE b' cues
+kill -CONT $producer
+echo y >&4
+if wait $producer; then echo 'a story was dropped while it was next'; exit 1; fi
+grep -q 'too late' refusal
+
+"$PROGRAM" six drop d > /dev/null
+printf '\n\n\n\n\n\n' >&3
+wait $playout
+trap - EXIT
+[ "$(awk '$2 == "TAKE" { printf "%s ", $3 }' cues)" = 'a b c e f h g end ' ]

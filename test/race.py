@@ -1,0 +1,71 @@
+#!/usr/bin/env python3
+"""Six producers move stories just ahead of air, while playout advances and is killed at random."""
+import os
+import random
+import subprocess
+import time
+from concurrent.futures import ThreadPoolExecutor
+
+RUNDOWN = [os.environ["PROGRAM"], "six"]
+STORIES = [f"s{number}" for number in range(60)]
+DEADLINE = time.monotonic() + 120
+
+
+def run(*arguments):
+    result = subprocess.run(RUNDOWN + list(arguments), capture_output=True, text=True)
+    assert result.returncode == 0 or "rundown: refused" in result.stderr, result
+    return result
+
+
+def slugs(*states):
+    """Returns the items that are in these states, and checks that none is ever missing or doubled."""
+    assert time.monotonic() < DEADLINE, "the show never ended"
+    table = run("show").stdout.split("\n\n")[0].replace("ON AIR", "ON-AIR")
+    rows = [line.split() for line in table.splitlines()[1:]]
+    assert sorted(row[1] for row in rows) == sorted(STORIES + ["end"])
+    return [row[1] for row in rows if row[0] in states]
+
+
+def produce():
+    exit_codes = []
+    while len(near_air := slugs("open")[:-1][:6]) >= 2:
+        story, neighbor = random.sample(near_air, 2)
+        side = random.choice(["--before", "--after"])
+        exit_codes.append(run("move", story, side, neighbor).returncode)
+    return exit_codes
+
+
+def play_until_killed():
+    pipes = {"stdin": subprocess.PIPE, "stdout": subprocess.PIPE, "bufsize": 0}
+    with subprocess.Popen(RUNDOWN + ["play", "--manual"], **pipes) as playout:
+        try:
+            for _ in range(20):
+                playout.stdin.write(b"\n")
+                time.sleep(random.uniform(0, 0.04))
+        except BrokenPipeError:
+            assert playout.wait() == 0
+        playout.kill()
+        lines = playout.stdout.read().decode().splitlines()
+    return [line.split()[2] for line in lines if " TAKE " in line]
+
+
+with open("plan", "w") as plan:
+    plan.writelines(f"story {slug} 0:20 intro 0:05\n" for slug in STORIES)
+    plan.write("end at 25:00\n")
+run("new", "plan")
+
+taken = []
+with ThreadPoolExecutor(6) as pool:
+    producers = [pool.submit(produce) for _ in range(6)]
+    while "end" not in slugs("aired"):
+        taken += play_until_killed()
+    exit_codes = [code for producer in producers for code in producer.result()]
+
+logged = [line.split()[2] for line in run("log").stdout.splitlines()[1:]]
+assert logged == [cue for slug in slugs("aired")[:-1] for cue in (f"{slug}/intro", slug)] + ["end"]
+# A kill can come between saving a cue and printing it, but no cue is printed twice or out of order.
+assert taken == [cue for cue in logged if cue in taken]
+
+changes = sum('"changed"' in open(entry).read() for entry in os.scandir("six/journal"))
+assert changes == exit_codes.count(0) > 0
+print(f"{changes} moves were made and {exit_codes.count(1)} refused")
