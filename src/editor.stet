@@ -27,6 +27,8 @@ pub fn run(folder: Path, change: Change, asks_first: Bool) {
   held = lock_neighbors(folder, edit saved, change)
   if asks_first { confirm(saved.show, change) }
 
+  give_way_to_playout(held)
+
   // Playout doesn't wait for these locks, so the change may still turn out to be too late.
   saved.add(:changed(change))
   _ = take held
@@ -50,6 +52,13 @@ fn lock_neighbors(folder: Path, edit saved: Journal, change: Change) -> Locks {
     if clock.since(began) > patience { fail GaveUp.busy(slug) }
     _ = tasks.sleep(1ms + Random.below(20) * 1ms)
   }
+}
+
+// Without this, a stream of changes could keep winning the journal's next number from a take. The
+// wait has a limit in case playout has been suspended.
+fn give_way_to_playout(held: Locks) {
+  began = Clock.monotonic()
+  while held.is_playout_taking() and clock.since(began) < patience { _ = tasks.sleep(1ms) }
 }
 
 fn confirm(show: Show, change: Change) {

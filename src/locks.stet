@@ -63,12 +63,28 @@ pub data AlreadyPlaying {}
 // Only one process can hold this byte, which is past those of the items.
 const playout_byte = 1 << 61
 
+// Playout holds this byte while it saves a take.
+const taking_byte = playout_byte + 1
+
+pub fn Locks.is_playout_taking(self) -> Bool {
+  match Disk.is_locked(@file.handle, taking_byte, 1) {
+    :locked => true
+    :unlocked => false
+    :failed(reason) => fail @file.error(reason)
+  }
+}
+
 pub type PlayoutLocks { locks: Locks, slugs: List<Slug> = [] }
 
 pub fn open_for_playout(folder: Path) -> PlayoutLocks {
   locks = open(folder)
   if not locks.try_set(playout_byte, :exclusive) { fail AlreadyPlaying {} }
   PlayoutLocks { locks }
+}
+
+// Producers only test this lock and never hold it, so it's always free.
+pub fn PlayoutLocks.set_taking(self, is_taking: Bool) {
+  _ = @locks.try_set(taking_byte, if is_taking { :exclusive } else { :unlock })
 }
 
 // Moves the locks to the item on air and the next. Returns false if a producer still holds one of

@@ -6,12 +6,12 @@ import io
 import ./editor
 import ./items { Slug, Story }
 import ./journal
+import ./locks
 import ./plan
 import ./playout
 import ./shows { Place, Show }
 import ./times { Length }
 import ./views
-import ./locks
 
 // Edits a news running order while it's on air.
 data Rundown {

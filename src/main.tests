@@ -310,3 +310,27 @@ test "by hand, each Enter takes one cue, and the timing follows what really happ
     expect takes(playout) == "0:00 council, 1:00 headlines, 1:00 fire/intro"
   })
 }
+
+test "a change gives way to a take that's being saved" with scenarios {
+  with_show(() => {
+    playout = start_command("six play --manual")
+    wait(1s)
+
+    // By its fifth file operation playout has begun the take, but hasn't renamed its draft.
+    _ = sim.pause_at_file_operation(
+      5,
+      1m,
+      () => {
+        playout.type_text("\n")
+        wait(1s)
+      },
+      _ => {
+        expect logged() == ""
+        expect start_command("six drop weather").wait_for_exit(500ms) is none
+      },
+    )
+
+    expect takes(playout) == "0:00 headlines"
+    expect order() == "headlines fire council panda ads sport end"
+  })
+}

@@ -120,7 +120,10 @@ fn Playout.try_air(edit self, cue: Cue, now: Moment) -> Bool {
   // A cue is saved before it goes out, so that a restart can't air it again.
   claim before io.write_stdout(_) { Journal.try_add returned true }
 
+  // After a lost race this stays set, so that playout only has to outlast the changes under way.
+  @held.set_taking(true)
   if not @saved.try_add(:aired(cue, now)) { return false }
+  @held.set_taking(false)
   io.write_stdout(views.cue_line(@saved.show, cue, now))
 
   // A cue that went out late still gets its whole length.
