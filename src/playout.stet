@@ -118,7 +118,7 @@ fn Playout.next_cue(edit self) -> Cue? {
 // Returns false if a producer's change gets in first.
 fn Playout.try_air(edit self, cue: Cue, now: Moment) -> Bool {
   // A cue is saved before it goes out, so that a restart can't air it again.
-  claim before io.write_stdout(_) { Journal.try_add returned true }
+  claim before io.write_stdout(_) { Journal.try_add(_, :aired(cue, now)) returned true }
 
   // After a lost race this stays set, so that playout only has to outlast the changes under way.
   @held.set_taking(true)

@@ -50,6 +50,19 @@ pub type Show { pub readonly items: List<Item>, pub readonly aired: List<Airing>
   claim every i in 0..@aired.size - 1 {
     if @items[i].has_intro() { @aired[i].report_at is not none }
   }
+  // No take is ever forgotten.
+  claim every method {
+    every cue: Cue {
+      if (old self).has_aired(cue) { @has_aired(cue) }
+    }
+  }
+
+pub spec fn Show.has_aired(self, cue: Cue) -> Bool {
+  any i in 0..min(@aired.size, @items.size) {
+    @aired[i].slug == cue.slug
+      and (cue.part is :intro or not @items[i].has_intro() or @aired[i].report_at is not none)
+  }
+}
 
 pub spec fn has_unique_slugs(order: [Item]) -> Bool {
   every j in 0..order.size {
@@ -101,6 +114,7 @@ pub fn Show.air(edit self, cue: Cue, at: Moment) {
   claim succeeds == ((old self).next_cue() == cue)
   claim if fails { identical(self, old self) }
   claim @items == old @items
+  claim if succeeds { not (old self).has_aired(cue) and @has_aired(cue) }
   claim if succeeds {
     @aired.last() is some(latest)
       and latest.slug == cue.slug
