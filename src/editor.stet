@@ -58,7 +58,9 @@ fn lock_neighbors(folder: Path, edit saved: Journal, change: Change) -> Locks {
 // wait has a limit in case playout has been suspended.
 fn give_way_to_playout(held: Locks) {
   began = Clock.monotonic()
-  while held.is_playout_taking() and clock.since(began) < patience { _ = tasks.sleep(1ms) }
+  while held.is_playout_taking() and clock.since(began) < patience {
+    if tasks.sleep(1ms) is not :woke { return }
+  }
 }
 
 fn confirm(show: Show, change: Change) {
