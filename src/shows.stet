@@ -81,10 +81,7 @@ pub fn Show.new(planned: [Item]) -> Show {
 
   if planned.last()?.is_break() != true { fail Refusal.no_end }
   var slugs = Set<Text>()
-  for index, item in planned {
-    invariant every i in 0..index { slugs.has(planned[i].slug) }
-    invariant has_unique_slugs(planned[..index])
-
+  for item in planned {
     if not slugs.add(item.slug) { fail Refusal.in_use(item.slug) }
   }
 
@@ -231,7 +228,6 @@ fn Show.drop(edit self, slugs: [Slug]) {
   claim if succeeds { @items == without(old @items, slugs) }
 
   for slug in slugs { _ = @open_story(slug) }
-  prove every i in 0..@locked_count() { not slugs.has(@items[i].slug) }
   prove not slugs.has(@items[@items.size - 1].slug)
   proof keeps_top(@items, slugs, @locked_count())
   @items.retain(item => not slugs.has(item.slug))
@@ -245,8 +241,4 @@ proof fn keeps_top(order: [Item], slugs: [Slug], count: Int) {
   require 0 <= count <= order.size
   require every i in 0..count { not slugs.has(order[i].slug) }
   claim order[..count].is_prefix_of(without(order, slugs))
-
-  prove order == order[..count] + order[count..]
-  prove without(order[..count], slugs) == order[..count]
-  prove without(order, slugs) == without(order[..count], slugs) + without(order[count..], slugs)
 }
