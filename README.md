@@ -57,11 +57,11 @@ Of the running order, for any sequence of changes and takes:
 - A suggested cut is an optional story in its own block, which hasn't aired and isn't next.
 - Counting back from a deadline leaves exactly the stories' planned lengths.
 
-The journal only saves a change or a take after these rules have accepted it, and playout only prints a TAKE line after the journal has said that it's saved.
+When playout takes a cue, it prints nothing until the journal has said that this cue is saved.
 
 ## What's only tested
 - That fair changes are accepted and land in the right place, and that the suggested cuts are enough and lose the least time. Both are compared with plain models.
 - Dividing the order into blocks, how far over each is, when takes come, reading plans, and all that's printed.
-- The locks, and that processes agree on one journal despite races, kills, power cuts and a failing disk. These are simulated, and the scripts in test/ also race, suspend and kill real processes.
+- The locks, that the journal holds just what the rules accepted, and that processes agree on one journal despite races, kills, power cuts and a failing disk. These are simulated, and the scripts in test/ also race, suspend and kill real processes.
 
 Each command checks the whole journal against the rules as it reads it, and stops at an entry that breaks them or at a gap in the numbers.
