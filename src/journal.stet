@@ -74,6 +74,9 @@ pub fn Journal.catch_up(edit self) {
   }
 }
 
+// Makes the entries that have been read durable, in case their writer stopped before it could.
+pub fn Journal.sync(self) { io.sync(entries_folder(@folder)) }
+
 // Saves an event, or fails with a Refusal if the show doesn't allow it. Returns false, with nothing
 // saved, if another process has added an entry since this one caught up.
 pub fn Journal.try_add(edit self, event: Event) -> Bool {

@@ -334,3 +334,13 @@ test "a change gives way to a take that's being saved" with scenarios {
     expect order() == "headlines fire council panda ads sport end"
   })
 }
+
+test "once playout has exited with 0, the end of the show survives a power cut" with scenarios {
+  scenarios.run(main, autostart: false, files: [("plan", "end at 0:01")], () => {
+    expect run_command("six new plan").exit_code == 0
+    _ = simulate(() => run_command("six play"))
+    expect run_command("six play").exit_code == 0
+    main_host().power_loss()
+    expect logged() == "0:01 end"
+  })
+}

@@ -94,6 +94,7 @@ fn Playout.start(folder: Path) -> Playout {
   var saved = journal.open(folder)
   held = locks.open_for_playout(folder)
   saved.catch_up()
+  saved.sync()
   if saved.show.cue_on_air() is some(cue) {
     saved.add(:resumed)
     io.write_stdout(views.indent("resuming with {views.cue_name(cue)} on air"))
