@@ -50,6 +50,8 @@ pub type Show { pub readonly items: List<Item>, pub readonly aired: List<Airing>
   claim every i in 0..@aired.size - 1 {
     if @items[i].has_intro() { @aired[i].report_at is not none }
   }
+  // The breaks keep their order, their times and their lengths.
+  claim every method { breaks(@items) == breaks(old @items) }
   // No take is ever forgotten.
   claim every method {
     every cue: Cue {
@@ -63,6 +65,8 @@ pub spec fn Show.has_aired(self, cue: Cue) -> Bool {
       and (cue.part is :intro or not @items[i].has_intro() or @aired[i].report_at is not none)
   }
 }
+
+spec fn breaks(order: [Item]) -> [Item] { order.filter(item => item.is_break()) }
 
 pub spec fn has_unique_slugs(order: [Item]) -> Bool {
   every j in 0..order.size {
@@ -151,8 +155,7 @@ fn Show.position(self, slug: Slug) -> Size {
 
 // Returns the position of a story that may still be moved or dropped.
 pub fn Show.open_story(self, slug: Slug) -> Size {
-  claim succeeds
-    == any i in @locked_count()..@items.size { @items[i].slug == slug and not @items[i].is_break() }
+  claim succeeds == @can_remove(slug)
 
   position = @position(slug)
   if @items[position].is_break() { fail Refusal.is_break(slug) }
@@ -162,7 +165,7 @@ pub fn Show.open_story(self, slug: Slug) -> Size {
 
 // Returns the position of the item that follows a place where a story may still be put.
 pub fn Show.open_gap(self, place: Place) -> Size {
-  claim succeeds == any i in @locked_count()..@items.size { is_gap(@items, i, place) }
+  claim succeeds == @can_fill(place)
 
   gap = match place {
     :before(slug) => @position(slug)
@@ -181,7 +184,50 @@ spec fn is_gap(order: [Item], gap: Int, place: Place) -> Bool {
   }
 }
 
+// Whether this is a story that playout hasn't reached. It doesn't use `locked_count`, so that a
+// slip there can't change the rule too.
+pub spec fn Show.can_remove(self, slug: Slug) -> Bool {
+  any i in 0..@items.size {
+    @items[i].slug == slug
+      and @items[i].kind is :story(_)
+      and (@aired.is_empty() or i > @aired.size)
+  }
+}
+
+// Whether this place is behind the next item and ahead of the show's end.
+spec fn Show.can_fill(self, place: Place) -> Bool {
+  any i in 0..@items.size {
+    is_gap(@items, i, place) and (@aired.is_empty() or i > @aired.size)
+  }
+}
+
+spec fn Show.allows(self, change: Change) -> Bool {
+  match change {
+    :insert(slug, _, place) => @can_fill(place) and every item in @items { item.slug != slug }
+    :move(slug, place) => @can_fill(place) and @can_remove(slug)
+    :drop(slugs) => every slug in slugs { @can_remove(slug) }
+  }
+}
+
+// The story is where it was asked to go, unless that's beside itself, and the rest keep their
+// order.
+spec fn was_placed(earlier: [Item], order: [Item], slug: Slug, place: Place) -> Bool {
+  if place == :before(slug) or place == :after(slug) { return order == earlier }
+  is_at(order, slug, place) and without(order, [slug]) == without(earlier, [slug])
+}
+
+// Whether the item is right beside the neighbor that the place names, on the right side.
+spec fn is_at(order: [Item], slug: Slug, place: Place) -> Bool {
+  any i in 0..order.size {
+    order[i].slug == slug and match place {
+      :before(neighbor) => order.get(i + 1)?.slug == neighbor
+      :after(neighbor) => order.get(i - 1)?.slug == neighbor
+    }
+  }
+}
+
 pub fn Show.change(edit self, change: Change) {
+  claim succeeds == (old self).allows(change)
   claim if fails { identical(self, old self) }
   claim @aired == old @aired
 
@@ -200,6 +246,10 @@ pub fn Show.change(edit self, change: Change) {
     }
   }
 
+  claim if succeeds and change is :insert(slug, _, place) | :move(slug, place) {
+    was_placed(old @items, @items, slug, place)
+  }
+
   match change {
     :insert(slug, story, place) => @insert(Item { slug, kind: :story(story) }, place)
     :move(slug, place) => @move(slug, place)
@@ -208,28 +258,38 @@ pub fn Show.change(edit self, change: Change) {
 }
 
 fn Show.insert(edit self, story: Item, place: Place) {
+  proved require not story.is_break()
   claim if succeeds { is_permutation(@items, old @items + [story]) }
+  claim if succeeds { was_placed(old @items, @items, story.slug, place) }
 
   gap = @open_gap(place)
   if @items.any(item => item.slug == story.slug) { fail Refusal.in_use(story.slug) }
   @items.insert(gap, story)
+  proof one_story_apart(@items, gap, old @items)
 }
 
 fn Show.move(edit self, slug: Slug, place: Place) {
   claim is_permutation(@items, old @items)
+  claim if succeeds { was_placed(old @items, @items, slug, place) }
 
   from = @open_story(slug)
   gap = @open_gap(place)
   story = @items.remove(from)
+  spec others = @items
   @items.insert(if gap > from { gap - 1 } else { gap }, story)
+  proof one_story_apart(old @items, from, others)
+  proof one_story_apart(@items, if gap > from { gap - 1 } else { gap }, others)
 }
 
 fn Show.drop(edit self, slugs: [Slug]) {
+  claim succeeds == every slug in slugs { (old self).can_remove(slug) }
+  claim if fails { identical(self, old self) }
   claim if succeeds { @items == without(old @items, slugs) }
 
   for slug in slugs { _ = @open_story(slug) }
   prove not slugs.has(@items[@items.size - 1].slug)
   proof keeps_top(@items, slugs, @locked_count())
+  proof keeps_breaks(@items, slugs)
   @items.retain(item => not slugs.has(item.slug))
 }
 
@@ -241,4 +301,16 @@ proof fn keeps_top(order: [Item], slugs: [Slug], count: Int) {
   require 0 <= count <= order.size
   require every i in 0..count { not slugs.has(order[i].slug) }
   claim order[..count].is_prefix_of(without(order, slugs))
+}
+
+proof fn keeps_breaks(order: [Item], slugs: [Slug]) {
+  require every item in order { not (item.is_break() and slugs.has(item.slug)) }
+  claim breaks(without(order, slugs)) == breaks(order)
+}
+
+proof fn one_story_apart(order: [Item], position: Int, others: [Item]) {
+  require 0 <= position < order.size and not order[position].is_break()
+  require others == order.without(position)
+  claim breaks(order) == breaks(others)
+  claim without(order, [order[position].slug]) == without(others, [order[position].slug])
 }
