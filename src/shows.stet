@@ -10,6 +10,14 @@ pub data Airing { slug: Slug, at: Moment, report_at: Moment? = none, was_interru
 
 pub fn Airing.latest_take(self) -> Moment { @report_at else @at }
 
+// Whether this says all that an earlier record of the same item did.
+spec fn Airing.carries_on(self, earlier: Airing) -> Bool {
+  @slug == earlier.slug
+    and @at == earlier.at
+    and (earlier.report_at is none or @report_at == earlier.report_at)
+    and (@was_interrupted or not earlier.was_interrupted)
+}
+
 // A place is named by a neighbor, since positions shift while a producer types.
 pub type Place = before(Slug) | after(Slug)
 
@@ -52,6 +60,11 @@ pub type Show { pub readonly items: List<Item>, pub readonly aired: List<Airing>
   }
   // The breaks keep their order, their times and their lengths.
   claim every method { breaks(@items) == breaks(old @items) }
+  // The record of what has aired is only added to.
+  claim every method {
+    (old @aired).size <= @aired.size
+      and every i in 0..(old @aired).size { @aired[i].carries_on((old @aired)[i]) }
+  }
   // No take is ever forgotten.
   claim every method {
     every cue: Cue {
@@ -102,6 +115,16 @@ pub fn Show.is_in_intro(self) -> Bool {
 pub fn Show.next_cue(self) -> Cue? {
   claim (result is none) == @is_over()
 
+  // It's the first cue in the order that hasn't aired, and an introduction comes before its report.
+  claim if result is some(cue) {
+    any i in 0..@items.size {
+      @items[i].slug == cue.slug
+        and not @has_aired(cue)
+        and (cue.part is :intro) == (@items[i].has_intro() and i >= @aired.size)
+        and every item in @items[..i] { @has_aired(Cue { slug: item.slug, part: :main }) }
+    }
+  }
+
   if @is_in_intro() {
     return Cue { slug: @items[@aired.size - 1].slug, part: :main }
   }
@@ -122,6 +145,16 @@ pub fn Show.air(edit self, cue: Cue, at: Moment) {
       and (latest.report_at else latest.at) == at
   }
 
+  // It records this take and nothing else.
+  spec earlier = old @aired
+  claim if succeeds {
+    if earlier.last() is some(intro) and intro.slug == cue.slug {
+      @aired == earlier[..earlier.size - 1] + [Airing { ..intro, report_at: at }]
+    } else {
+      @aired == earlier + [Airing { slug: cue.slug, at }]
+    }
+  }
+
   if @next_cue() != cue { fail Refusal.out_of_turn(cue.slug) }
   if @is_in_intro() {
     @aired[@aired.size - 1].report_at = at
@@ -139,6 +172,10 @@ pub fn Show.cue_on_air(self) -> Cue? {
 // Records that playout stopped during the item on air, so that some of it may not have gone out.
 pub fn Show.mark_interrupted(edit self) {
   claim @items == old @items and @aired.size == (old @aired).size
+  claim every i, airing in old @aired {
+    @aired[i]
+      == if i == @aired.size - 1 { Airing { ..airing, was_interrupted: true } } else { airing }
+  }
 
   if not @aired.is_empty() { @aired[@aired.size - 1].was_interrupted = true }
 }
