@@ -25,6 +25,9 @@ pub fn Item.has_intro(self) -> Bool { @kind is :story(story) and story.intro is 
 
 // The planned length, with the introduction if there is one.
 pub fn Item.length(self) -> Int {
+  // An item is timed at just what playout gives it.
+  claim result == @part_length(:intro) + @part_length(:main)
+
   match @kind {
     :story(story) => (story.intro else 0) + story.length
     :fixed(fixed) => fixed.length

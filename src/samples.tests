@@ -1,4 +1,5 @@
-// A small show that several modules' tests share.
+// The shows that several modules' tests share.
+import ./items { Break, Item, Slug, Story }
 import ./plan
 import ./shows { Show }
 
@@ -24,4 +25,46 @@ pub fn air_at(edit show: Show, seconds: [Int]) {
   for second in seconds {
     show.air(show.next_cue() else panic("the show is over"), at_second(second))
   }
+}
+
+pub type Short = Int where 1 <= it <= 40
+pub type Room = Int where 0 <= it <= 150
+
+// A break comes `room` seconds after the one before it is over.
+pub type DrawnItem =
+  | required(intro: Short?, length: Short)
+  | optional(intro: Short?, length: Short)
+  | fixed(room: Room, length: Short)
+
+// A generated show. Each entry of `takes` airs a cue, and lets it run for that many seconds.
+pub data DrawnShow { items: List<DrawnItem>, last_room: Room, takes: List<Short> }
+  where items.size <= 10 and takes.size <= 6
+
+// Returns the show, and what its clock reads.
+pub fn DrawnShow.build(self) -> (Show, Int) {
+  var planned = List<Item>(), break_end = 0
+  for index, drawn in @items {
+    slug = Slug.of("s{index}") else panic("that's a slug")
+    match drawn {
+      :required(intro, length) | :optional(intro, length) => {
+        story = Story { intro, length, is_optional: drawn is :optional(_, _) }
+        planned.push(Item { slug, kind: :story(story) })
+      }
+      :fixed(room, length) => {
+        planned.push(Item { slug, kind: :fixed(Break { at: break_end + room, length }) })
+        break_end += room + length
+      }
+    }
+  }
+
+  planned.push(Item { slug: "end", kind: :fixed(Break { at: break_end + @last_room, length: 0 }) })
+  var show = Show.new(planned)
+  var second = if planned[0].kind is :fixed(fixed) { Int(fixed.at) } else { 0 }
+  for ran in @takes {
+    if show.is_over() { break }
+    air_at(edit show, [second])
+    second += ran
+  }
+
+  (show, second)
 }

@@ -58,6 +58,10 @@ pub type Show { pub readonly items: List<Item>, pub readonly aired: List<Airing>
   claim every i in 0..@aired.size - 1 {
     if @items[i].has_intro() { @aired[i].report_at is not none }
   }
+  // Only an item with an introduction has a second take.
+  claim every i in 0..@aired.size {
+    if not @items[i].has_intro() { @aired[i].report_at is none }
+  }
   // The breaks keep their order, their times and their lengths.
   claim every method { breaks(@items) == breaks(old @items) }
   // The record of what has aired is only added to.

@@ -13,10 +13,52 @@ pub data Block {
   over: Int,
 }
 
+// Whether these are all the stories that are still to start before one break, and no others.
+pub spec fn is_block(show: Show, block: Block) -> Bool {
+  show.aired.size <= block.first <= block.closing < show.items.size
+    and show.items[block.closing].kind is :fixed(_)
+    and (block.first == show.aired.size or show.items[block.first - 1].kind is :fixed(_))
+    and every i in block.first..block.closing { show.items[i].kind is :story(_) }
+}
+
+// Whether the block's numbers are right, if the item after the one on air starts at `next`.
+spec fn is_timed(show: Show, block: Block, next: Int) -> Bool {
+  if not is_block(show, block) { return false }
+  :fixed(closing) = show.items[block.closing].kind else return false
+  stories = show.items[block.first..block.closing]
+  block_start(show, block.first, next) + stories.sum(story => story.length())
+      == closing.at + block.over
+    and are_backtimes(block.backtimes, stories, closing.at)
+}
+
+spec fn block_start(show: Show, first: Int, next: Int) -> Int {
+  if first > show.aired.size and show.items.get(first - 1)?.kind is some(:fixed(opening)) {
+    return opening.at + opening.length
+  }
+
+  next
+}
+
+spec fn are_backtimes(backtimes: [Int], stories: [Item], deadline: Int) -> Bool {
+  backtimes.size == stories.size + 1 and every i in 0..=stories.size {
+    backtimes[i] + stories[i..].sum(story => story.length()) == deadline
+  }
+}
+
 // Returns a block for each break that hasn't started.
 pub fn blocks(show: Show, now: Moment) -> List<Block> {
+  claim result.map(block => Int(block.closing))
+    == range_list(show.aired.size, show.items.size).filter(i => show.items[i].kind is :fixed(_))
+  claim every block in result { is_block(show, block) }
+  claim every block in result { is_timed(show, block, next_start(show, now)) }
+
   var found = List<Block>(), first = show.aired.size, start = next_start(show, now)
   for closing in show.aired.size..show.items.size {
+    invariant show.aired.size <= first <= closing
+    invariant every i in first..closing { show.items[i].kind is :story(_) }
+    invariant start == block_start(show, first, next_start(show, now))
+    invariant every block in found { is_timed(show, block, next_start(show, now)) }
+
     :fixed(fixed) = show.items[closing].kind else continue
     backtimes = count_back(show.items[first..closing], fixed.at)
     found.push(Block { first, closing, over: start - backtimes[0], backtimes })
@@ -29,10 +71,7 @@ pub fn blocks(show: Show, now: Moment) -> List<Block> {
 }
 
 fn count_back(stories: [Item], deadline: Int) -> List<Int> {
-  claim result.size == stories.size + 1
-  claim every i in 0..=stories.size {
-    result[i] + stories[i..].sum(story => story.length()) == deadline
-  }
+  claim are_backtimes(result, stories, deadline)
 
   var backtimes = List.filled(stories.size + 1, deadline)
   for index, story in reverse stories { backtimes[index] = backtimes[index + 1] - story.length() }
@@ -41,12 +80,22 @@ fn count_back(stories: [Item], deadline: Int) -> List<Int> {
 
 // What the show's clock reads at a moment, to the nearest second.
 pub fn show_clock(show: Show, moment: Moment) -> Int {
+  claim match top_of_show(show) {
+    some(top) => -500_000 <= moment.micros() - top.micros() - result * 1_000_000 < 500_000
+    none => result == 0
+  }
+
   top = top_of_show(show) else return 0
-  (moment - top + 500ms).ms().floor_div(1000)
+  ((moment - top).micros() + 500_000).floor_div(1_000_000)
 }
 
 // When the show's clock read 0:00. A show that opens with a break starts at that break's time.
 fn top_of_show(show: Show) -> Moment? {
+  claim result == show.aired.first().map(opening => match show.items[0].kind {
+    :story(_) => opening.at
+    :fixed(fixed) => opening.at - fixed.at * 1s
+  })
+
   opening = try show.aired.first()
   if show.items[0].kind is :fixed(fixed) { opening.at - fixed.at * 1s } else { opening.at }
 }
@@ -54,6 +103,18 @@ fn top_of_show(show: Show) -> Moment? {
 // When the next take is due. It's none before the show. A break never starts early, so whatever is
 // on air before it is held until its time.
 pub fn next_take(show: Show) -> Moment? {
+  claim (result is none) == show.aired.is_empty()
+
+  // No part is cut short and no break is early, and there's no other reason to wait.
+  claim if result is some(due) and part_end(show) is some(end) and top_of_show(show) is some(top) {
+    if report_to_come(show) is none
+        and show.items.get(show.aired.size)?.kind is some(:fixed(fixed)) {
+      due == max(end, top + fixed.at * 1s)
+    } else {
+      due == end
+    }
+  }
+
   end = try part_end(show)
   if not show.is_in_intro() and show.items.get(show.aired.size)?.kind is some(:fixed(fixed)) {
     return max(end, (try top_of_show(show)) + fixed.at * 1s)
@@ -64,6 +125,14 @@ pub fn next_take(show: Show) -> Moment? {
 
 // When the part that's on air reaches its planned length. It's none before the show.
 pub fn part_end(show: Show) -> Moment? {
+  claim result == show.aired.last().map(airing => {
+    match (show.items[show.aired.size - 1].kind, airing.report_at) {
+      (:story(story), some(report_at)) => report_at + story.length * 1s
+      (:story(story), none) => airing.at + (story.intro else story.length) * 1s
+      (:fixed(fixed), _) => airing.at + fixed.length * 1s
+    }
+  })
+
   airing = try show.aired.last()
   length =
     show.items[show.aired.size - 1].part_length(if show.is_in_intro() { :intro } else { :main })
@@ -72,10 +141,22 @@ pub fn part_end(show: Show) -> Moment? {
 
 // When the item after the one on air can start. A part that's running long is taken to end now.
 fn next_start(show: Show, now: Moment) -> Int {
+  claim result == match part_end(show) {
+    some(end) => max(show_clock(show, end), show_clock(show, now)) + (report_to_come(show) else 0)
+    none => 0
+  }
+
   end = show_clock(show, max(part_end(show) else return 0, now))
   if show.is_in_intro() and show.items[show.aired.size - 1].kind is :story(story) {
     return end + story.length
   }
 
   end
+}
+
+// The length of the report whose introduction is on air, if one is.
+spec fn report_to_come(show: Show) -> Int? {
+  airing = try show.aired.last()
+  :story(story) = show.items[show.aired.size - 1].kind else return none
+  if story.intro is not none and airing.report_at is none { story.length } else { none }
 }

@@ -1,4 +1,4 @@
-import ./samples { air_at, at_second, evening, show_of }
+import ./samples { DrawnShow, air_at, at_second, evening, show_of }
 
 // How far over each block of the sample is at this second, after takes at those.
 fn overs(takes: [Int], second: Int) -> List<Int> {
@@ -47,4 +47,32 @@ test "a show that opens with a break keeps the distance between its breaks" {
   var show = show_of("break ads 1:00 at 0:30\nend at 2:00")
   air_at(edit show, [0])
   expect show_clock(show, at_second(0)) == 30 and next_take(show) == at_second(90)
+}
+
+test "the show's clock rounds to the nearest second" {
+  var show = show_of(evening)
+  expect show_clock(show, at_second(7)) == 0
+  air_at(edit show, [0])
+  offsets = [-501ms, -500ms, 499ms, 500ms, 1499ms, 1500ms]
+  expect offsets.map(offset => show_clock(show, at_second(0) + offset)) == [-1, 0, 0, 1, 1, 2]
+}
+
+test "if the rest goes to plan, a break is as late as its block was said to be over" (
+  drawn: DrawnShow,
+) {
+  var (show, second) = drawn.build()
+  var is_on_schedule = true
+  for block in blocks(show, at_second(second)) {
+    while show.aired.size <= block.closing {
+      second = max(second, show_clock(show, next_take(show) else at_second(second)))
+      air_at(edit show, [second])
+    }
+
+    :fixed(fixed) = show.items[block.closing].kind else panic("a break closes each block")
+    late = second - fixed.at
+    if is_on_schedule { expect late == max(block.over, 0) }
+    is_on_schedule = late == 0
+  }
+
+  expect show.is_over()
 }
