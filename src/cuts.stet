@@ -1,11 +1,30 @@
 // Proposes which optional stories to cut from a block that's over.
-import ./items { Item }
+part proofs/cuts
+
+import ./items { Item, Slug }
 import ./shows { Show }
 import ./timing { Block }
+
+// The block's optional stories that a producer could still drop.
+spec fn candidates(show: Show, block: Block) -> [Item] {
+  if not (block.first <= block.closing <= show.items.size) { return [] }
+  show.items[block.first..block.closing].filter(item => can_cut(show, item))
+}
+
+spec fn can_cut(show: Show, item: Item) -> Bool {
+  item.kind is :story(story) and story.is_optional and show.can_remove(item.slug)
+}
+
+spec fn time_saved(cuts: [Item]) -> Int { cuts.sum(cut => cut.length()) }
+
+spec fn named(stories: [Item], slugs: [Slug]) -> [Item] {
+  stories.filter(story => slugs.has(story.slug))
+}
 
 // Returns the cuts that make the block fit and lose the least time. If no cuts are enough, it
 // returns all that there are.
 pub fn suggest(show: Show, block: Block) -> List<Item> {
+  proved require timing.is_block(show, block)
   claim every cut in result { cut.kind is :story(story) and story.is_optional }
   claim every cut in result { show.items[block.first..block.closing].has(cut) }
 
@@ -18,17 +37,54 @@ pub fn suggest(show: Show, block: Block) -> List<Item> {
 
   claim if block.over <= 0 { result.is_empty() }
 
+  // A producer can drop each of them, and none is counted twice.
+  claim every cut in result { show.can_remove(cut.slug) }
+  claim shows.has_unique_slugs(result)
+
+  // They're enough, if any are.
+  claim if time_saved(candidates(show, block)) >= block.over {
+    time_saved(result) >= block.over
+  } else {
+    result == candidates(show, block)
+  }
+
+  // No other choice that's enough loses less time.
+  claim every slugs: List<Slug> {
+    if time_saved(named(candidates(show, block), slugs)) >= block.over {
+      time_saved(result) <= time_saved(named(candidates(show, block), slugs))
+    }
+  }
+
   first_open = max(block.first, show.locked_count())
+  proof finds_candidates(show, block, first_open)
   if block.over <= 0 or first_open >= block.closing { return [] }
 
   optional = show.items[first_open..block.closing].filter(item => item.is_optional())
   lengths = optional.map(item => item.length())
+  prove lengths.sum() == time_saved(optional)
+  prove shows.has_unique_slugs(optional)
+  prove every slugs: List<Slug> {
+    0 <= time_saved(named(optional, slugs)) <= time_saved(optional)
+  }
+
   if lengths.sum() <= block.over { return optional }
 
   is_kept = fullest_fit(lengths, lengths.sum() - block.over)
   var cuts = List<Item>()
   for index, item in optional {
+    invariant time_saved(cuts) + chosen_total(lengths, is_kept, index)
+      == time_saved(optional[..index])
+    invariant every cut in cuts { optional[..index].has(cut) }
+    invariant shows.has_unique_slugs(cuts)
+
     if not is_kept[index] { cuts.push(item) }
+  }
+
+  prove every slugs: List<Slug> {
+    entry(lengths, lengths.size, time_saved(optional) - time_saved(named(optional, slugs)))
+      is not none
+  } by {
+    has_every_choice(optional, lengths, slugs, lengths.size)
   }
 
   cuts
@@ -37,21 +93,47 @@ pub fn suggest(show: Show, block: Block) -> List<Item> {
 // Chooses the lengths that come closest to filling `room` without exceeding it. Of equal choices it
 // takes the one that ends soonest, since a running order puts its stronger stories first.
 fn fullest_fit(lengths: [Int], room: Int) -> List<Bool> {
+  proved require room >= 0 and every length in lengths { length >= 0 }
+  claim result.size == lengths.size
+  claim chosen_total(lengths, result, lengths.size) <= room
+  claim every total in chosen_total(lengths, result, lengths.size) + 1..=room {
+    entry(lengths, lengths.size, total) is none
+  }
+
   // For each total, how many lengths from the top it takes before some of them add up to it.
   var needed = List<Int?>.filled(room + 1, none)
   needed[0] = 0
   for index, length in lengths {
+    invariant needed.size == room + 1
+    invariant every sum in 0..=room { needed[sum] == entry(lengths, index, sum) }
+
     for total in reverse length..room + 1 {
+      invariant needed.size == room + 1
+      invariant every sum in 0..=room {
+        needed[sum] == entry(lengths, if sum < total { index } else { index + 1 }, sum)
+      }
+
       if needed[total] is none and needed[total - length] is not none { needed[total] = index + 1 }
     }
   }
 
   var is_kept = List.filled(lengths.size, false)
   var left = needed.find_last_where(count => count is not none) else panic("0 can always be made")
+  spec fullest = left
+  proof choose_none(lengths, is_kept, lengths.size)
   while needed[left] is some(count) and count > 0 {
+    invariant 0 <= left <= room and is_kept.size == lengths.size
+    invariant needed[left] is some(most)
+      and most <= lengths.size
+      and every i in 0..most { not is_kept[i] }
+    invariant chosen_total(lengths, is_kept, lengths.size) + left == fullest
+
+    proof leads_back(lengths, lengths.size, left)
+    proof choose_one_more(lengths, is_kept, count - 1, lengths.size)
     is_kept[count - 1] = true
     left -= lengths[count - 1]
   }
 
+  proof leads_back(lengths, lengths.size, left)
   is_kept
 }

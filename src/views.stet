@@ -58,6 +58,8 @@ pub fn block_timings(show: Show, now: Moment) -> Text {
 }
 
 fn advice(show: Show, block: Block) -> Text {
+  proved require timing.is_block(show, block)
+
   if block.over <= 0 { return "" }
   suggested = cuts.suggest(show, block)
   if suggested.is_empty() { return "; no optional story can be cut" }
