@@ -1,4 +1,4 @@
-import ./samples { air_at, at_second, evening, show_of }
+import ./samples { DrawnShow, air_at, at_second, evening, show_of }
 import ./times
 
 fn first_cuts(show: Show, second: Int = 0) -> List<Item> {
@@ -15,6 +15,12 @@ test "two short stories are cut if that loses less than one long one" {
 test "of two equal stories, the later is cut" {
   expect slugs(first_cuts(show_of("story a 0:30 optional\nstory b 0:30 optional\nend at 0:40")))
     == "b"
+}
+
+test "cutting a story saves its introduction too" {
+  stories = "story a 0:20 intro 0:10 optional\nstory b 0:25 optional\nstory c 0:40 optional\n"
+  expect slugs(first_cuts(show_of("{stories}end at 1:05"))) == "a"
+  expect slugs(first_cuts(show_of("{stories}end at 1:15"))) == "b"
 }
 
 test "a story is no longer suggested once it's next" {
@@ -42,4 +48,38 @@ test "no other choice of cuts fits and loses less" (stories: Few, room: Room) {
   over = stories.sum(story => Int(story.length)) - room
   best = savings.filter(saved => saved >= over).min() else savings.max()
   expect first_cuts(show_of("{text}end at {times.format(room)}")).sum(cut => cut.length()) == best
+}
+
+// A choice of cuts, and how far over its block is once they've really been dropped.
+data Trial { slugs: List<Slug>, over: Int }
+
+// Tries each way to cut the stories before a break. Those that cut later stories come later.
+fn trials(show: Show, block_number: Int, now: Moment) -> List<Trial> {
+  var choices: List<List<Slug>> = [[]], breaks_passed = 0
+  for item in show.items[show.aired.size..] {
+    match item.kind {
+      :fixed(_) => breaks_passed += 1
+      :story(story) => if story.is_optional and breaks_passed == block_number {
+        choices += choices.map(choice => choice + [item.slug])
+      }
+    }
+  }
+
+  choices.filter_map(choice => {
+    var shortened = copy show
+    shortened.change(:drop(choice)) catch _ { return none }
+    Trial { slugs: choice, over: timing.blocks(shortened, now)[block_number].over }
+  })
+}
+
+test "in each block of a show that's on air, no drop does better than the suggested one" (
+  drawn: DrawnShow,
+) {
+  (show, second) = drawn.build()
+  for number, block in timing.blocks(show, at_second(second)) {
+    tried = trials(show, number, at_second(second))
+    best = tried.filter(trial => trial.over <= 0).reversed().max_by(trial => trial.over)
+      else tried.last()
+    expect suggest(show, block).map(cut => cut.slug) == best?.slugs
+  }
 }

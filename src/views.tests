@@ -30,6 +30,12 @@ test "the advice says when cuts aren't enough" {
   expect timings("story a 1:00\nend at 0:55") == "to end: 0:05 over; no optional story can be cut\n"
 }
 
+test "the advice is for each block, and counts the introductions of its cuts" {
+  first = "story a 0:20 intro 0:10 optional\nbreak ads 0:10 at 0:05\n"
+  expect timings("{first}story b 0:10 optional\nstory c 0:15 optional\nstory d 0:30\nend at 0:50")
+    == "to ads: 0:25 over; cut a to be 0:05 under\nto end: 0:20 over; cut b c to be 0:05 under\n"
+}
+
 test "the log has each part's real start and length, and how late each break was" {
   var show = show_of(evening)
   air_at(edit show, [0, 28, 40, 125, 170, 210, 270])
