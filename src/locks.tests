@@ -1,5 +1,9 @@
+import system { FakeDisk }
 import ./items { Story }
-import ./samples { evening, show_of }
+import ./probes { held_items }
+import ./samples { air_at, evening, show_of }
+
+with Fs, Disk, FileInfo, FileControl = FakeDisk.new()
 
 // The items that a change to the sample locks, with the shared ones in parentheses.
 fn locked_by(change: Change) -> Text {
@@ -21,4 +25,41 @@ test "a change locks only its story and the neighbors on each side" {
   expect locked_by(:insert("otter", Story { length: 10 }, :after("fire"))) == "(fire) council"
   expect locked_by(:drop(["council"])) == "(fire) council panda"
   expect locked_by(:move("headlines", :before("end"))) == "headlines fire (weather) end"
+}
+
+test "playout holds the item on air and the next, and lets go of those that have aired" {
+  var show = show_of(evening), playout = open_for_playout("."), seen = List<Text>()
+  loop {
+    expect playout.follow(show)
+    seen.push(held_items(".", show.items))
+    if show.is_over() { break }
+    air_at(edit show, [0])
+  }
+
+  expect seen == [
+    "",
+    "(headlines) (fire)",
+    "(fire) (council)",
+    "(fire) (council)",
+    "(council) (panda)",
+    "(panda) (ads)",
+    "(ads) (sport)",
+    "(sport) (weather)",
+    "(sport) (weather)",
+    "(weather) (end)",
+    "(end)",
+  ]
+}
+
+test "playout says when a producer has one of its items, and takes that once it's free" {
+  var show = show_of(evening), playout = open_for_playout(".")
+  producer = open(".")
+  expect producer.try_all(touched_by(show, :drop(["fire"]))) is none
+  air_at(edit show, [0])
+  expect not playout.follow(show)
+
+  _ = take producer
+  expect held_items(".", show.items) == "(headlines)"
+  expect playout.follow(show)
+  expect held_items(".", show.items) == "(headlines) (fire)"
 }

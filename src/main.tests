@@ -5,6 +5,7 @@ import server/scenarios {
   CommandResult, HostProcess, becomes_true, check_all_or_nothing, check_concurrent, main_host,
   run_command, start_command, move_clock, wait, write_file,
 }
+import ./probes
 import ./samples { evening }
 
 // Runs a scene in which the folder `six` has the sample show.
@@ -192,6 +193,43 @@ test "playout doesn't wait for a producer, whose change is refused whole" with s
     producer.type_text("y\n")
     expect producer.wait_for_exit(1s) == 1 and producer.stderr().contains("too late")
     expect order() == "headlines fire council panda ads sport weather end"
+  })
+}
+
+// The items that any process has locked, with the shared ones in parentheses.
+fn held() -> Text {
+  main_host().run_function(() => probes.held_items("six", journal.open("six").show.items))
+}
+
+test "playout's locks move with it, and survive a restart" with scenarios {
+  with_show(() => {
+    manual = each("", "--manual")
+    playout = start_command("six play {manual}")
+    playout.type_text("\n")
+    wait(29s)
+    expect held() == "(headlines) (fire)"
+    playout.type_text("\n")
+    wait(2s)
+    expect held() == "(fire) (council)"
+
+    playout.signal(:kill)
+    wait(1s)
+    expect held() == ""
+    _ = start_command("six play {manual}")
+    wait(1s)
+    expect held() == "(fire) (council)"
+  })
+}
+
+test "playout locks the next story as soon as a producer lets go of it" with scenarios {
+  with_show(() => {
+    _ = start_command("six play")
+    producer = propose("drop council")
+    wait(31s)
+    expect held() == "(fire) council panda"
+    producer.signal(:kill)
+    wait(200ms)
+    expect held() == "(fire) (council)"
   })
 }
 

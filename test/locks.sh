@@ -12,6 +12,23 @@ eventually() {
   exit 1
 }
 
+# Asks the kernel which items are locked. The shared ones are in parentheses.
+is_held() {
+  python3 - "$1" <<'END'
+import fcntl, hashlib, struct, sys
+
+held = []
+with open("six/locks") as locks:
+    for slug in "abcdefgh":
+        byte = int.from_bytes(hashlib.sha256(slug.encode()).digest()[:8], "big") >> 3
+        question = struct.pack("hhqqi4x", fcntl.F_WRLCK, 0, byte, 1, 0)
+        kind = struct.unpack("hhqqi4x", fcntl.fcntl(locks, fcntl.F_GETLK, question))[0]
+        if kind != fcntl.F_UNLCK:
+            held.append(slug if kind == fcntl.F_WRLCK else f"({slug})")
+sys.exit(" ".join(held) != sys.argv[1])
+END
+}
+
 printf 'story %s 0:10\n' a b c d e f g > plan
 echo 'end at 1:10' >> plan
 "$PROGRAM" six new plan > /dev/null
@@ -29,6 +46,7 @@ echo >&3
 eventually grep -qs 'TAKE a' cues
 eventually grep -qs 'Make this change' question
 kill -STOP $producer
+eventually is_held '(a) (b) c d'
 
 "$PROGRAM" six play 2>&1 | grep -q 'already playing'
 "$PROGRAM" six drop d 2>&1 | grep -q 'another producer has locked'
@@ -41,6 +59,7 @@ kill -CONT $producer
 echo y >&4
 if wait $producer; then echo 'a story was dropped while it was next'; exit 1; fi
 grep -q 'too late' refusal
+eventually is_held '(b) (c)'
 
 "$PROGRAM" six drop d > /dev/null
 printf '\n\n\n\n\n\n' >&3
