@@ -23,6 +23,17 @@ pub GaveUp is Shown {
 }
 
 pub fn run(folder: Path, change: Change, asks_first: Bool) {
+  // It saves just the change that it was given, once, and only after it has been locked and
+  // confirmed.
+  claim Journal.add.calls.size <= 1
+  claim before Journal.add(_, event) {
+    event == :changed(change)
+      and lock_neighbors(change: change) returned _
+      and (not asks_first or confirm(change: change) returned _)
+  }
+
+  claim if succeeds { Journal.add returned _ }
+
   var saved = journal.open(folder)
   held = lock_neighbors(folder, edit saved, change)
   if asks_first { confirm(saved.show, change) }
@@ -37,6 +48,15 @@ pub fn run(folder: Path, change: Change, asks_first: Bool) {
 }
 
 fn lock_neighbors(folder: Path, edit saved: Journal, change: Change) -> Locks {
+  // What it locked is what the change touches, in the order as it was read after the locking.
+  claim if succeeds {
+    last Locks.try_all(_, wanted) returned none and wanted == locks.touched_by(saved.show, change)
+  }
+
+  claim if succeeds {
+    after Locks.try_all(_, _) returned _ { Journal.catch_up returned _ }
+  }
+
   began = Clock.monotonic()
   loop {
     wanted = locks.touched_by(saved.show, change)

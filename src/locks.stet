@@ -7,13 +7,42 @@
 import io
 import sha256
 import system
-import ./items { Slug }
+import ./items { Item, Slug }
 import ./shows { Change, Show }
 
 pub data Neighbors { shared: List<Slug> = [], exclusive: List<Slug> = [] }
 
+// Whether a change puts a story into the gap above this position, or takes one from either side of
+// it.
+spec fn touches_gap(order: [Item], change: Change, gap: Int) -> Bool {
+  match change {
+    :insert(_, _, place) => shows.is_gap(order, gap, place)
+    :move(slug, place) => shows.is_gap(order, gap, place) or is_beside(order, gap, slug)
+    :drop(slugs) => any slug in slugs { is_beside(order, gap, slug) }
+  }
+}
+
+spec fn is_beside(order: [Item], gap: Int, slug: Slug) -> Bool {
+  order.get(gap)?.slug == slug or order.get(gap - 1)?.slug == slug
+}
+
 // Returns what a change has to lock. Fails with a Refusal if the story or the place isn't open.
 pub fn touched_by(show: Show, change: Change) -> Neighbors {
+  // It locks both sides of each gap that it touches, and no other item.
+  claim if succeeds {
+    every i, item in show.items {
+      result.exclusive.has(item.slug) == touches_gap(show.items, change, i)
+        and result.shared.has(item.slug) == touches_gap(show.items, change, i + 1)
+    }
+  }
+
+  // It never asks for a lock that would keep playout from what's on air or next.
+  claim if succeeds and not show.aired.is_empty() {
+    every slug in result.exclusive {
+      every i in 0..=show.aired.size { show.items.get(i)?.slug != slug }
+    }
+  }
+
   var touched = Neighbors {}
   match change {
     :insert(_, _, place) => touched.add_gap(show, show.open_gap(place))
@@ -21,7 +50,19 @@ pub fn touched_by(show: Show, change: Change) -> Neighbors {
       touched.add_story(show, show.open_story(slug))
       touched.add_gap(show, show.open_gap(place))
     }
-    :drop(slugs) => for slug in slugs { touched.add_story(show, show.open_story(slug)) }
+    :drop(slugs) => for index, slug in slugs {
+      invariant every i, item in show.items {
+        touched.exclusive.has(item.slug)
+          == any done in slugs[..index] { is_beside(show.items, i, done) }
+      }
+
+      invariant every i, item in show.items {
+        touched.shared.has(item.slug)
+          == any done in slugs[..index] { is_beside(show.items, i + 1, done) }
+      }
+
+      touched.add_story(show, show.open_story(slug))
+    }
   }
 
   touched

@@ -27,6 +27,33 @@ test "a change locks only its story and the neighbors on each side" {
   expect locked_by(:move("headlines", :before("end"))) == "headlines fire (weather) end"
 }
 
+fn possible_changes(show: Show) -> List<Change> {
+  stories = show.items.filter(item => not item.is_break()).map(item => item.slug)
+  var changes = stories.map(story => Change.drop([story]))
+  changes += stories.map(story => Change.move(story, :after("fire")))
+  for item in show.items {
+    changes.push(:insert("otter", Story { length: 10 }, :before(item.slug)))
+    for story in stories { changes.push(:move(story, :before(item.slug))) }
+  }
+
+  changes
+}
+
+test "no change that can get its locks disturbs the neighbors of one that holds them" {
+  show = show_of(evening)
+  for first in possible_changes(show) {
+    wanted = touched_by(show, first)
+    holder = open(".")
+    expect holder.try_all(wanted) is none
+    for second in possible_changes(show) {
+      if open(".").try_all(touched_by(show, second)) is not none { continue }
+      var changed = copy show
+      changed.change(second)
+      expect touched_by(changed, first) == wanted
+    }
+  }
+}
+
 test "playout holds the item on air and the next, and lets go of those that have aired" {
   var show = show_of(evening), playout = open_for_playout("."), seen = List<Text>()
   loop {

@@ -218,7 +218,7 @@ pub fn Show.open_gap(self, place: Place) -> Size {
   gap
 }
 
-spec fn is_gap(order: [Item], gap: Int, place: Place) -> Bool {
+pub spec fn is_gap(order: [Item], gap: Int, place: Place) -> Bool {
   match place {
     :before(slug) => order.get(gap)?.slug == slug
     :after(slug) => order.get(gap - 1)?.slug == slug
