@@ -133,13 +133,74 @@ test "a producer who is deciding holds up only changes to the same neighbors" wi
   })
 }
 
+// The items that any process has locked, with the shared ones in parentheses.
+fn held() -> Text {
+  main_host().run_function(() => probes.held_items("six", journal.open("six").show.items))
+}
+
+test "a change waits 2 s for a busy neighbor, and holds nothing between its tries" with scenarios {
+  sim.set_max_delay(0ms)  // Each try then takes no time, so the probe never lands inside one.
+  with_show(() => {
+    _ = propose("drop weather")
+    waiter = start_command("six move fire --before weather")
+    for _ in 0..19 {
+      expect waiter.wait_for_exit(100ms) is none
+      expect held() == "(sport) weather end"
+    }
+
+    expect waiter.wait_for_exit(200ms) == 1
+    expect waiter.stderr() == "rundown: refused: another producer has locked weather\n"
+  })
+}
+
+test "a change that has waited goes ahead, with the locks of its new neighbors" with scenarios {
+  with_show(() => {
+    first = propose("drop panda")
+    second = start_command("six drop council --confirm")
+    wait(1.8s)
+    first.type_text("y\n")
+    wait(100ms)
+    expect held() == "(fire) council ads"
+
+    second.type_text("y\n")
+    expect second.wait_for_exit(1s) == 0
+    expect order() == "headlines fire ads sport weather end"
+  })
+}
+
+test "a change whose neighbors change before it has locked them locks the new ones" with scenarios {
+  with_show(() => {
+    operation = each(1..=30)
+    (_, rival) = sim.pause_at_file_operation(
+      operation,
+      1m,
+      () => {
+        producer = start_command("six drop council --confirm")
+        expect becomes_true(10s, () => producer.stdout().contains("Make this change?"))
+      },
+      _ => run_command("six drop fire panda").exit_code,
+    )
+
+    if operation == 1 { expect rival == 0 }
+    if operation == 30 { expect rival is none }  // So no operation was left out.
+    expect held() == if rival == 0 { "(headlines) council ads" } else { "(fire) council panda" }
+  })
+}
+
 test "a change that's declined or killed leaves no trace and no lock" with scenarios {
   with_show(() => {
     producer = propose("drop council")
-    match each(0..3) {
+    way = each(0..4)
+    match way {
       0 => producer.type_text("\n")
-      1 => producer.close_input()
+      1 => producer.type_text("n\n")
+      2 => producer.close_input()
       else => producer.signal(:kill)
+    }
+
+    if way < 3 {
+      expect producer.wait_for_exit(1s) == 1
+      expect producer.stderr() == "rundown: refused: the change wasn't confirmed\n"
     }
 
     expect run_command("six drop fire").exit_code == 0
@@ -194,11 +255,6 @@ test "playout doesn't wait for a producer, whose change is refused whole" with s
     expect producer.wait_for_exit(1s) == 1 and producer.stderr().contains("too late")
     expect order() == "headlines fire council panda ads sport weather end"
   })
-}
-
-// The items that any process has locked, with the shared ones in parentheses.
-fn held() -> Text {
-  main_host().run_function(() => probes.held_items("six", journal.open("six").show.items))
 }
 
 test "playout's locks move with it, and survive a restart" with scenarios {
@@ -370,6 +426,30 @@ test "a change gives way to a take that's being saved" with scenarios {
 
     expect takes(playout) == "0:00 headlines"
     expect order() == "headlines fire council panda ads sport end"
+  })
+}
+
+test "a playout that's suspended during a take holds a change up for only 2 s" with scenarios {
+  with_show(() => {
+    playout = start_command("six play --manual")
+    wait(1s)
+    _ = sim.pause_at_file_operation(
+      5,
+      1m,
+      () => {
+        playout.type_text("\n")
+        wait(5s)
+      },
+      _ => {
+        producer = start_command("six move fire --before headlines")
+        expect producer.wait_for_exit(1.9s) is none
+        expect producer.wait_for_exit(300ms) == 0
+      },
+    )
+
+    // The take lost its race, so playout took the story that had become the first.
+    expect takes(playout) == "0:00 fire/intro"
+    expect start_command("six drop weather").wait_for_exit(200ms) == 0
   })
 }
 
