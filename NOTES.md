@@ -29,4 +29,6 @@ SPEC.md leaves these open. Each has the answer that the program gives today.
 - Playout stops if it can't save a take or print a cue, so nothing airs without a record.
 - If a slow disk delays a cue by over half a second, the cue still gets its whole length. The log has the time at which the save began.
 - Setting the machine's clock doesn't affect a playout that's running. Setting it forward makes other commands think that the part on air is running long.
+- The log never runs backward. If playout restarts with the machine's clock set back to before the last take, the show's clock carries on from that take.
+- If playout is suspended in the middle of a take, each change waits 2 s for it and then goes ahead.
 - A command that's killed may leave a file in SHOW/drafts, which nothing reads.

@@ -3,7 +3,7 @@ import sim
 import tasks
 import server/scenarios {
   CommandResult, HostProcess, becomes_true, check_all_or_nothing, check_concurrent, main_host,
-  run_command, start_command, move_clock, wait, write_file,
+  run_command, start_command, move_clock, set_disk_fault, wait, write_file,
 }
 import ./probes
 import ./samples { evening }
@@ -338,6 +338,80 @@ test "a restarted playout carries on, and the log says where it stopped" with sc
     expect takes(playout) == "0:40 fire"
     expect logged() == "0:00 headlines, 0:30 fire/intro, 0:40 fire"
     expect run_command("six log").stdout.lines()[2].ends_with("playout was interrupted")
+  })
+}
+
+test "the log doesn't run backward if the clock was set back while playout was down"
+    with scenarios {
+  with_show(() => {
+    _ = start_command("six play")
+    wait(35s)
+    main_host().kill()
+    move_clock(-1h)
+
+    // The show's clock carries on from the last take.
+    is_manual = each(true, false)
+    playout = start_command(if is_manual { "six play --manual" } else { "six play" })
+    wait(2s)
+    playout.type_text("\n")
+    wait(10s)
+    expect logged()
+      == "0:00 headlines, 0:30 fire/intro, {if is_manual { "0:32" } else { "0:40" }} fire"
+  })
+}
+
+test "a restart that's overdue takes the next cue at once, and gives it its whole length"
+    with scenarios {
+  with_show(() => {
+    _ = start_command("six play")
+    wait(5s)
+    main_host().kill()
+    wait(1m)
+    _ = start_command("six play")
+    wait(15s)
+    expect logged() == "0:00 headlines, 1:05 fire/intro, 1:15 fire"
+  })
+}
+
+test "playing a show that's over does nothing" with scenarios {
+  with_show(() => {
+    expect start_command("six play").wait_for_exit(10m) == 0
+    log = run_command("six log")
+    expect run_command(each("six play", "six play --manual"), input: "\n") == CommandResult {}
+    expect run_command("six log") == log
+  })
+}
+
+test "playout stops if it can't save a take, and doesn't print that cue" with scenarios {
+  with_show(() => {
+    playout = start_command("six play")
+    wait(5s)
+    set_disk_fault(each(:full, :error))
+    expect playout.wait_for_exit(30s) == 3
+    set_disk_fault(:ok)
+    expect takes(playout) == "0:00 headlines" and logged() == "0:00 headlines"
+  })
+}
+
+test "playout stops at the first cue that it can't print" with scenarios {
+  with_show(() => {
+    playout = start_command("six play", has_piped_output: true)
+    wait(5s)
+    playout.close_output()
+    expect playout.wait_for_exit(30s) == 3
+    expect logged() == "0:00 headlines, 0:30 fire/intro"
+  })
+}
+
+test "a cue that's saved a second late keeps its length, and is logged from when the save began"
+    with scenarios {
+  with_show(() => {
+    playout = start_command("six play")
+    wait(29s)
+    _ = sim.pause_at_file_operation(5, 1m, () => wait(3s), _ => wait(1s))
+    wait(10s)
+    expect takes(playout) == "0:00 headlines, 0:30 fire/intro, 0:41 fire"
+    expect logged() == takes(playout)
   })
 }
 

@@ -51,3 +51,10 @@ test "the log has each part's real start and length, and how late each break was
 
     """
 }
+
+test "the log tells an early break from a late one" {
+  (second, remark) = each((57, "0:03 early"), (60, "on time"), (63, "0:03 late"))
+  var show = show_of("story a 1:00\nend at 1:00")
+  air_at(edit show, [0, second])
+  expect as_run(show).ends_with("  {remark}\n")
+}
