@@ -81,6 +81,13 @@ pub fn Journal.sync(self) { io.sync(entries_folder(@folder)) }
 // saved, if another process has added an entry since this one caught up.
 pub fn Journal.try_add(edit self, event: Event) -> Bool {
   claim before publish(_, number, _) { number == old @entry_count and apply returned _ }
+  claim before publish(folder, _, entry) {
+    folder == old @folder and entry == json.encode(event) and apply(event: event) returned _
+  }
+
+  claim publish.calls.size <= 1
+  claim if succeeds { publish returned result }
+  claim if fails or not result { @show == old @show and @entry_count == old @entry_count }
 
   var next = copy @show
   apply(edit next, event)

@@ -13,6 +13,20 @@ import ./shows { Place, Show }
 import ./times { Length }
 import ./views
 
+// No command can go around the functions whose claims cover TAKE lines and the journal.
+claim never uses views.cue_line except [playout.Playout.try_air]
+claim never uses journal.publish except [journal.create, journal.Journal.try_add]
+
+claim never uses files except [
+  files.read,
+  journal.create,
+  journal.publish,
+  journal.Journal.sync,
+  journal.watch,
+  locks.open,
+  locks.Locks.try_set,
+]
+
 // Edits a news running order while it's on air.
 data Rundown {
   folder: cli.File,  // the folder that holds the show

@@ -91,6 +91,10 @@ fn wait_for_presses(edit watch: TreeWatch, limit: Duration) -> Int {
 
 // Carries on from where an earlier playout stopped, if there was one.
 fn Playout.start(folder: Path) -> Playout {
+  claim if succeeds and result.saved.show.aired.last() is some(airing) {
+    result.clock.began_at >= airing.latest_take()
+  }
+
   var saved = journal.open(folder)
   held = locks.open_for_playout(folder)
   saved.catch_up()
@@ -120,6 +124,14 @@ fn Playout.next_cue(edit self) -> Cue? {
 fn Playout.try_air(edit self, cue: Cue, now: Moment) -> Bool {
   // A cue is saved before it goes out, so that a restart can't air it again.
   claim before io.write_stdout(_) { Journal.try_add(_, :aired(cue, now)) returned true }
+
+  // It prints that cue's line once, and nothing else.
+  claim io.write_stdout.calls.size <= 1
+  claim before io.write_stdout(line) {
+    last views.cue_line(_, cue, now) returned text and line == text.bytes
+  }
+
+  claim if succeeds and result { io.write_stdout returned _ }
 
   // After a lost race this stays set, so that playout only has to outlast the changes under way.
   @held.set_taking(true)
