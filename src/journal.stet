@@ -122,6 +122,17 @@ fn read_entry(folder: Path, number: Int) -> List<u8>? {
 
 // Returns false if that number is taken.
 fn publish(folder: Path, number: Int, entry: Str) -> Bool {
+  // An entry gets its name after the earlier ones are durable, by a rename that can't replace one.
+  claim before io.rename_new(draft, name, is_durable) {
+    is_durable
+      and name == entry_path(folder, number)
+      and io.sync(entries_folder(folder)) returned _
+      and io.save(draft, _, _) returned _
+  }
+
+  claim if succeeds { result == (io.rename_new returned _) }
+  claim never uses files except [io.sync, io.save, io.rename_new, io.remove]
+
   // The last writer may not have synced its entry's name yet, and a power cut mustn't keep this
   // entry and lose that one.
   io.sync(entries_folder(folder))

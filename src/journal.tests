@@ -39,3 +39,29 @@ test "an entry that's missing, unreadable or against the rules is reported" {
   io.save(entry_path("six", 1), each("", `{"changed":{"drop":["ads"]}}`))
   expect open("six") fails Trouble(:damaged(1))
 }
+
+test "a damaged plan isn't taken for a missing show" {
+  _ = create("six", plan.parse(evening))
+  io.save(entry_path("six", 0), each("", `{"items":[]}`))
+  expect open("six") fails Trouble(:damaged(0))
+}
+
+test "an entry that can't be read isn't taken for the end of the journal" {
+  var journal = create("six", plan.parse(evening))
+  io.make_folders(entry_path("six", 1))
+  expect journal.catch_up() fails io.Error(_)
+}
+
+test "a rename that fails is reported, and as uncertain if the disk may have made it" {
+  var journal = create("six", plan.parse(evening))
+  reason: system.FsError = each(:full, :other)
+  FileControl.rename_new_in.answer_next(:failed(reason))
+  if reason is :full {
+    expect journal.try_add(first_take()) fails io.Error(io.Error { reason: :full, .. })
+    expect io.list_names("six/drafts").is_empty()
+  } else {
+    expect journal.try_add(first_take()) fails Trouble(:unconfirmed(_))
+  }
+
+  expect journal.show.aired.is_empty() and open("six").show == journal.show
+}
