@@ -187,6 +187,21 @@ test "a change whose neighbors change before it has locked them locks the new on
   })
 }
 
+test "an insert can be confirmed too, and keeps its options" with scenarios {
+  with_show(() => {
+    is_optional = each(true, false)
+    producer =
+      propose("insert otter 0:30 --after sport {if is_optional { "--optional" } else { "" }}")
+    advice = if is_optional { "cut otter to be 0:20 under" } else { "no optional story can be cut" }
+    expect producer.stdout().contains("to end: 0:10 over; {advice}\n")
+    expect held() == "(sport) weather" and not order().contains("otter")
+
+    producer.type_text(each("y\n", " Yes \n"))
+    expect producer.wait_for_exit(1s) == 0
+    expect order() == "headlines fire council panda ads sport otter weather end"
+  })
+}
+
 test "a change that's declined or killed leaves no trace and no lock" with scenarios {
   with_show(() => {
     producer = propose("drop council")
@@ -324,6 +339,7 @@ test "setting the machine's clock doesn't move a take" with scenarios {
     move_clock(each(1h, -1h))
     wait(40s)
     expect takes(playout) == "0:00 headlines, 0:30 fire/intro, 0:40 fire"
+    expect playout.stdout().count("to ads: ") == 1  // Its timing hasn't changed either.
   })
 }
 
@@ -338,6 +354,28 @@ test "a restarted playout carries on, and the log says where it stopped" with sc
     expect takes(playout) == "0:40 fire"
     expect logged() == "0:00 headlines, 0:30 fire/intro, 0:40 fire"
     expect run_command("six log").stdout.lines()[2].ends_with("playout was interrupted")
+    expect not run_command("six log").stdout.lines()[1].contains("interrupted")
+  })
+}
+
+test "a playout knows of a take that another made while it was starting" with scenarios {
+  with_show(() => {
+    operation = each(1..=15)
+    (playout, rival) = sim.pause_at_file_operation(
+      operation,
+      1m,
+      () => {
+        starting = start_command("six play --manual")
+        wait(5s)
+        starting
+      },
+      // This takes one cue and stops with 3, unless it's refused.
+      _ => run_command("six play --manual", input: "\n").exit_code,
+    )
+
+    if operation == 1 { expect rival == 3 }
+    if operation == 15 { expect rival != 3 }  // So no operation before the lock was left out.
+    expect playout.stdout().contains("resuming with headlines on air") == (rival == 3)
   })
 }
 
@@ -379,6 +417,8 @@ test "playing a show that's over does nothing" with scenarios {
     log = run_command("six log")
     expect run_command(each("six play", "six play --manual"), input: "\n") == CommandResult {}
     expect run_command("six log") == log
+    shown = run_command("six show").stdout
+    expect shown.count("\naired ") == 8 and shown.ends_with("\nthe show is over\n")
   })
 }
 
@@ -476,6 +516,17 @@ test "by hand, each Enter takes one cue, and the timing follows what really happ
     playout.close_input()
     expect playout.wait_for_exit(1s) == 3
     expect takes(playout) == "0:00 council, 1:00 headlines, 1:00 fire/intro"
+  })
+}
+
+test "every command counts a part that's running long" with scenarios {
+  with_show(() => {
+    playout = start_command("six play --manual")
+    playout.type_text("go\n")  // Only the Enter counts.
+    wait(1m)
+    expect takes(playout) == "0:00 headlines"
+    expect run_command("six show").stdout.contains("\nto ads: 1:00 over; ")
+    expect propose("drop weather").stdout().starts_with("to ads: 1:00 over; ")
   })
 }
 
