@@ -133,6 +133,11 @@ fn Playout.try_air(edit self, cue: Cue, now: Moment) -> Bool {
 
   claim if succeeds and result { io.write_stdout returned _ }
 
+  // Changes are asked to give way for as long as the take hasn't won.
+  claim if succeeds {
+    last PlayoutLocks.set_taking(_, is_taking) returned _ and is_taking != result
+  }
+
   // After a lost race this stays set, so that playout only has to outlast the changes under way.
   @held.set_taking(true)
   if not @saved.try_add(:aired(cue, now)) { return false }
