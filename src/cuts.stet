@@ -95,6 +95,8 @@ pub fn suggest(show: Show, block: Block) -> List<Item> {
 fn fullest_fit(lengths: [Int], room: Int) -> List<Bool> {
   proved require room >= 0 and every length in lengths { length >= 0 }
   claim result.size == lengths.size
+
+  // The choice fits, and the table has no larger total that does.
   claim chosen_total(lengths, result, lengths.size) <= room
   claim every total in chosen_total(lengths, result, lengths.size) + 1..=room {
     entry(lengths, lengths.size, total) is none
@@ -104,11 +106,10 @@ fn fullest_fit(lengths: [Int], room: Int) -> List<Bool> {
   var needed = List<Int?>.filled(room + 1, none)
   needed[0] = 0
   for index, length in lengths {
-    invariant needed.size == room + 1
     invariant every sum in 0..=room { needed[sum] == entry(lengths, index, sum) }
 
     for total in reverse length..room + 1 {
-      invariant needed.size == room + 1
+      // Going downward, the smaller totals don't have this length yet, so it can't count twice.
       invariant every sum in 0..=room {
         needed[sum] == entry(lengths, if sum < total { index } else { index + 1 }, sum)
       }
@@ -120,9 +121,7 @@ fn fullest_fit(lengths: [Int], room: Int) -> List<Bool> {
   var is_kept = List.filled(lengths.size, false)
   var left = needed.find_last_where(count => count is not none) else panic("0 can always be made")
   spec fullest = left
-  proof choose_none(lengths, is_kept, lengths.size)
   while needed[left] is some(count) and count > 0 {
-    invariant 0 <= left <= room and is_kept.size == lengths.size
     invariant needed[left] is some(most)
       and most <= lengths.size
       and every i in 0..most { not is_kept[i] }
@@ -134,6 +133,5 @@ fn fullest_fit(lengths: [Int], room: Int) -> List<Bool> {
     left -= lengths[count - 1]
   }
 
-  proof leads_back(lengths, lengths.size, left)
   is_kept
 }

@@ -306,7 +306,6 @@ fn Show.insert(edit self, story: Item, place: Place) {
   gap = @open_gap(place)
   if @items.any(item => item.slug == story.slug) { fail Refusal.in_use(story.slug) }
   @items.insert(gap, story)
-  proof one_story_apart(@items, gap, old @items)
 }
 
 fn Show.move(edit self, slug: Slug, place: Place) {

@@ -55,9 +55,7 @@ pub fn blocks(show: Show, now: Moment) -> List<Block> {
   var found = List<Block>(), first = show.aired.size, start = next_start(show, now)
   for closing in show.aired.size..show.items.size {
     invariant show.aired.size <= first <= closing
-    invariant every i in first..closing { show.items[i].kind is :story(_) }
     invariant start == block_start(show, first, next_start(show, now))
-    invariant every block in found { is_timed(show, block, next_start(show, now)) }
 
     :fixed(fixed) = show.items[closing].kind else continue
     backtimes = count_back(show.items[first..closing], fixed.at)

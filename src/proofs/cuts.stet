@@ -1,4 +1,5 @@
-// Why the table in `fullest_fit` finds the best choice.
+// The lemmas behind `suggest`, which mostly say why the table in `fullest_fit` finds the best
+// choice.
 part of cuts
 
 // What the chosen ones among the first `count` lengths add up to.
@@ -56,13 +57,6 @@ proof fn choose_one_more(lengths: [Int], is_chosen: [Bool], index: Int, count: I
   if count > 0 { choose_one_more(lengths, is_chosen, index, count - 1) }
 }
 
-proof fn choose_none(lengths: [Int], is_chosen: [Bool], count: Int) {
-  require every is_in in is_chosen { not is_in }
-  claim chosen_total(lengths, is_chosen, count) == 0
-
-  if count > 0 { choose_none(lengths, is_chosen, count - 1) }
-}
-
 proof fn finds_candidates(show: Show, block: Block, first_open: Int) {
   require timing.is_block(show, block) and first_open == max(block.first, show.locked_count())
   claim candidates(show, block)
@@ -70,9 +64,5 @@ proof fn finds_candidates(show: Show, block: Block, first_open: Int) {
 
   split = min(first_open, block.closing)
   locked = show.items[block.first..split]
-  open = show.items[split..block.closing]
   filter_none(locked, item => can_cut(show, item))
-  filter_same(open, item => can_cut(show, item), item => item.is_optional())
-  filter_join(locked, open, item => can_cut(show, item))
-  prove locked + open == show.items[block.first..block.closing]
 }
