@@ -49,19 +49,34 @@ There's no server. They share the show's folder, which should be on a local disk
 - **A cue is saved before it's printed,** so no crash repeats it. A crash between the two loses that cue's TAKE line. The restart says what's on air, and the log marks that story as interrupted.
 
 ## What's proved
+These hold for every call that returns. It isn't proved that the program never panics or hangs.
+
 Of the running order, for any sequence of changes and takes:
 - No story, introduction or report airs twice, and what has aired is the top of the order with nothing skipped.
-- A move loses no story, copies none and parts none from its introduction. An insert adds just its story, and a drop takes out just those that it names.
 - No other item airs between an introduction and its report.
-- No change alters what has aired, what's on air or what's next. One that's refused alters nothing.
-- A suggested cut is an optional story in its own block, which hasn't aired and isn't next.
-- Counting back from a deadline leaves exactly the stories' planned lengths.
+- The record of what aired is only added to. A take records just its own time, and nothing rewrites an earlier one.
+- A change is accepted exactly when its stories and its place are in the order, behind the next item and ahead of the end, and a new story's slug is free. One that's refused alters nothing.
+- A move or an insert puts its story right beside the neighbor that it names, and the rest keep their order. A move loses no story, copies none and parts none from its introduction. An insert adds just its story, and a drop takes out just those that it names.
+- No change alters what has aired, what's on air, what's next or any break.
 
-When playout takes a cue, it prints nothing until the journal has said that this cue is saved.
+Of the timing, for a given order and time:
+- Each break that hasn't started has one block, with just the stories that are still to start between it and the break before.
+- Each backtime, and how far over each block is, are exact. They count introductions, the rest of what's on air and a part that's running long.
+- The next take is due when the part on air has had its planned length, or at a break's time if that's later. The show's clock rounds to the nearest second.
+- A suggested cut is an optional story in its own block, which a producer can still drop.
+- The suggested cuts make the block fit, and no others that do would lose less time. If none are enough, all are suggested, and a block that fits gets none.
+
+Of the steps that one process takes:
+- A change asks to lock the items on both sides of its old and new places and no others, and never for sole use of what's on air or next. It's only saved once it has got those locks and read the order again to see that they're still the right ones, and with `--confirm`, once it has asked.
+- A journal entry is renamed into place after the earlier ones are synced, by a rename that can't replace a file.
+- When playout takes a cue, it prints that cue's line once, and only after the journal has said that the cue is saved.
+- A restarted playout's clock begins no earlier than the last take.
 
 ## What's only tested
-- That fair changes are accepted and land in the right place, and that the suggested cuts are enough and lose the least time. Both are compared with plain models.
-- Dividing the order into blocks, how far over each is, when takes come, reading plans, and all that's printed.
-- The locks, that the journal holds just what the rules accepted, and that processes agree on one journal despite races, kills, power cuts and a failing disk. These are simulated, and the scripts in test/ also race, suspend and kill real processes.
+- That playout really takes each cue when it's due, so that the log never runs backward, and what it does after a stall or a crash.
+- Playout's own locks, that a change keeps its locks until it's saved, and how long it waits for others. A script also asks the real kernel what's locked.
+- That the journal holds just what the rules accepted, and that processes agree on one journal despite races, kills, power cuts and a failing disk. These are simulated, and the scripts in test/ also race, suspend and kill real processes.
+- Which of two equally good sets of cuts is suggested, and which reason a refusal gives.
+- Reading plans, the command line and the answer to `--confirm`, and all that's printed, including the log and the timing.
 
 Each command checks the whole journal against the rules as it reads it, and stops at an entry that breaks them or at a gap in the numbers.
