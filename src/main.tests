@@ -587,3 +587,30 @@ test "once playout has exited with 0, the end of the show survives a power cut" 
     expect logged() == "0:01 end"
   })
 }
+
+// Waits for playout's next take, which is held up for this long at one of its file operations. The
+// first of those comes as soon as playout wakes.
+fn delay_next_take(playout: HostProcess, operation: Int, lateness: Duration) {
+  wait(100ms)
+  earlier = takes(playout)
+  _ = sim.pause_at_file_operation(
+    operation,
+    1h,
+    () => { expect becomes_true(10m, () => takes(playout) != earlier) },
+    _ => wait(lateness),
+  )
+}
+
+// Linux ends a wait of 90 s about 90 ms late.
+test "a show that fits ends on time, though playout wakes 90 ms late for each take" with scenarios {
+  stories = List.filled_by(7, index => "story s{index} 1:30\n").join("")
+  plan = "{stories}story otter 0:20\nstory panda 0:20 optional\nend at 11:10"
+  scenarios.run(main, autostart: false, files: [("plan", plan)], () => {
+    expect run_command("six new plan").exit_code == 0
+    playout = start_command("six play")
+    for _ in 0..7 { delay_next_take(playout, 1, 90ms) }
+    expect playout.wait_for_exit(1m) == 0
+    expect not playout.stdout().contains("cut panda")
+    expect logged().ends_with("10:50 panda, 11:10 end")
+  })
+}
