@@ -6,7 +6,7 @@ import server/scenarios {
   run_command, start_command, move_clock, set_disk_fault, wait, write_file,
 }
 import ./probes
-import ./samples { evening }
+import ./samples { DrawnShow, evening }
 
 // Runs a scene in which the folder `six` has the sample show.
 fn with_show(scene: fn()) {
@@ -612,5 +612,28 @@ test "a show that fits ends on time, though playout wakes 90 ms late for each ta
     expect playout.wait_for_exit(1m) == 0
     expect not playout.stdout().contains("cut panda")
     expect logged().ends_with("10:50 panda, 11:10 end")
+  })
+}
+
+test "delays of under half a second never change what playout prints" (drawn: DrawnShow)
+    with scenarios {
+  sim.set_max_delay(0ms)  // So that these are the only delays.
+  planned = drawn.build().0.items
+  scenarios.run(main, autostart: false, () => {
+    for folder in ["six", "ten"] {
+      main_host().run_function(() => { _ = journal.create("./{folder}", planned) })
+    }
+
+    prompt = start_command("ten play")
+    expect prompt.wait_for_exit(1h) == 0
+
+    // Each later take is held up as playout wakes, or at some point of its save.
+    delayed = start_command("six play")
+    for _ in 0..takes(prompt).count(",") {
+      delay_next_take(delayed, 1 + Sim.below(5), 450ms - Sim.below(450) * 1ms)
+    }
+
+    expect delayed.wait_for_exit(1h) == 0
+    expect delayed.stdout() == prompt.stdout()
   })
 }
