@@ -27,7 +27,7 @@ SPEC.md leaves these open. Each has the answer that the program gives today.
 - A show that opens with a break starts its clock at that break's time.
 - The show's clock keeps running while playout is down. A restart waits out what's left of the part that was on air, and then takes the next. Playing a show that's over does nothing.
 - Playout stops if it can't save a take or print a cue, so nothing airs without a record.
-- If a slow disk delays a cue by over half a second, the cue still gets its whole length. The log has the time at which the save began.
+- A cue that goes out up to half a second late makes that time up, so that small delays don't add up. One that's later still gets its whole length. The log has the time at which the save began.
 - Setting the machine's clock doesn't affect a playout that's running. Setting it forward makes other commands think that the part on air is running long.
 - The log never runs backward. If playout restarts with the machine's clock set back to before the last take, the show's clock carries on from that take.
 - If playout is suspended in the middle of a take, each change waits 2 s for it and then goes ahead.

@@ -62,7 +62,7 @@ Of the running order, for any sequence of changes and takes:
 Of the timing, for a given order and time:
 - Each break that hasn't started has one block, with just the stories that are still to start between it and the break before.
 - Each backtime, and how far over each block is, are exact. They count introductions, the rest of what's on air and a part that's running long.
-- The next take is due when the part on air has had its planned length, or at a break's time if that's later. The show's clock rounds to the nearest second.
+- The next take is due a part's planned length after the moment that playout times it from, or at a break's time if that's later. The show's clock rounds to the nearest second.
 - A suggested cut is an optional story in its own block, which a producer can still drop.
 - The suggested cuts make the block fit, and no others that do would lose less time. If none are enough, all are suggested, and a block that fits gets none.
 
@@ -73,6 +73,7 @@ Of the steps that one process takes:
 - A restarted playout's clock begins no earlier than the last take.
 
 ## What's only tested
+- The moment that playout times each part from, so that small delays don't add up.
 - That playout really takes each cue when it's due, that the log never runs backward, and what it does after a stall or a crash.
 - Playout's own locks, that a change keeps its locks until it's saved, and how long it waits for others. A script also asks the real kernel what's locked.
 - That the journal holds just what the rules accepted, and that processes agree on one journal despite races, kills, power cuts and a failing disk. These are simulated, and the scripts in test/ also race, suspend and kill real processes.

@@ -12,7 +12,7 @@ import ./views
 // The kernel doesn't say when a lock has become free.
 const lock_retry = 100ms
 
-// A save that takes longer than this has delayed its cue by enough to notice.
+// A cue that goes out later than this has been delayed by enough to notice.
 const stall = 500ms
 
 // The time of day is read once, so that setting the machine's clock can't cut a story short.
@@ -20,13 +20,7 @@ type SteadyClock { began_at: Moment, began: MonotonicTime }
 
 fn SteadyClock.now(self) -> Moment { @began_at + clock.since(@began) }
 
-type Playout {
-  saved: Journal,
-  held: PlayoutLocks,
-  clock: SteadyClock,
-  last_timings: Text = "",
-  not_before: Moment,
-}
+type Playout { saved: Journal, held: PlayoutLocks, clock: SteadyClock, last_timings: Text = "" }
 
 // Whether each take comes at its planned time, or when the operator presses Enter.
 pub type Pace = timed | manual
@@ -45,17 +39,24 @@ pub fn run(folder: Path, pace: Pace) {
 }
 
 fn Playout.run_timed(edit self, edit watch: TreeWatch) {
+  var shift = 0s  // From the logged take of the part on air to the moment that it's timed from.
   while @next_cue() is some(cue) {
     now = @clock.now()
-    due = max(timing.next_take(@saved.show) else now, @not_before)
+    due = timing.next_take(@saved.show, shift) else now
     if due <= now {
-      _ = @try_air(cue, now)
+      if @try_air(cue, now) { shift = timed_from(due, @clock.now()) - now }
       continue
     }
 
     pause = @settle()
     _ = tasks.limit_waits(min(pause, due - @clock.now()), () => watch.next())
   }
+}
+
+// Every take is a little late, so a part is timed from when it was due, or the delays would add up.
+// One that went out noticeably late still gets its whole length.
+fn timed_from(due: Moment, printed: Moment) -> Moment {
+  if printed - due > stall { printed } else { due }
 }
 
 fn Playout.run_manual(edit self, edit watch: TreeWatch) {
@@ -107,12 +108,7 @@ fn Playout.start(folder: Path) -> Playout {
   // The log mustn't run backward, even if the machine's clock has.
   var now = Clock.now()
   if saved.show.aired.last() is some(airing) { now = max(now, airing.latest_take()) }
-  Playout {
-    saved,
-    held,
-    clock: SteadyClock { began_at: now, began: Clock.monotonic() },
-    not_before: now,
-  }
+  Playout { saved, held, clock: SteadyClock { began_at: now, began: Clock.monotonic() } }
 }
 
 fn Playout.next_cue(edit self) -> Cue? {
@@ -143,10 +139,6 @@ fn Playout.try_air(edit self, cue: Cue, now: Moment) -> Bool {
   if not @saved.try_add(:aired(cue, now)) { return false }
   @held.set_taking(false)
   io.write_stdout(views.cue_line(@saved.show, cue, now))
-
-  // A cue that went out late still gets its whole length.
-  delay = @clock.now() - now
-  if delay > stall and timing.part_end(@saved.show) is some(end) { @not_before = end + delay }
   true
 }
 

@@ -99,21 +99,21 @@ fn top_of_show(show: Show) -> Moment? {
 }
 
 // When the next take is due. It's none before the show. A break never starts early, so whatever is
-// on air before it is held until its time.
-pub fn next_take(show: Show) -> Moment? {
+// on air before it is held until its time. The part on air is timed from `shift` after its take.
+pub fn next_take(show: Show, shift: Duration = 0s) -> Moment? {
   claim (result is none) == show.aired.is_empty()
 
-  // No part is cut short and no break is early, and there's no other reason to wait.
+  // The part has had its length and no break is early, and there's no other reason to wait.
   claim if result is some(due) and part_end(show) is some(end) and top_of_show(show) is some(top) {
     if report_to_come(show) is none
         and show.items.get(show.aired.size)?.kind is some(:fixed(fixed)) {
-      due == max(end, top + fixed.at * 1s)
+      due == max(end + shift, top + fixed.at * 1s)
     } else {
-      due == end
+      due == end + shift
     }
   }
 
-  end = try part_end(show)
+  end = (try part_end(show)) + shift
   if not show.is_in_intro() and show.items.get(show.aired.size)?.kind is some(:fixed(fixed)) {
     return max(end, (try top_of_show(show)) + fixed.at * 1s)
   }
@@ -122,7 +122,7 @@ pub fn next_take(show: Show) -> Moment? {
 }
 
 // When the part that's on air reaches its planned length. It's none before the show.
-pub fn part_end(show: Show) -> Moment? {
+fn part_end(show: Show) -> Moment? {
   claim result == show.aired.last().map(airing => {
     match (show.items[show.aired.size - 1].kind, airing.report_at) {
       (:story(story), some(report_at)) => report_at + story.length * 1s
