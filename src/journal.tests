@@ -65,3 +65,11 @@ test "a rename that fails is reported, and as uncertain if the disk may have mad
 
   expect journal.show.aired.is_empty() and open("six").show == journal.show
 }
+
+test "a show that has lost its plan is reported, and a new one doesn't inherit its takes" {
+  var journal = create("six", plan.parse(evening))
+  expect journal.try_add(first_take())
+  io.remove(entry_path("six", 0))
+  expect create("six", plan.parse(evening)) fails Trouble(:show_exists)
+  expect open("six") fails Trouble(:damaged(0))
+}
