@@ -73,3 +73,31 @@ test "a show that has lost its plan is reported, and a new one doesn't inherit i
   expect create("six", plan.parse(evening)) fails Trouble(:show_exists)
   expect open("six") fails Trouble(:damaged(0))
 }
+
+test "whichever entries are lost, a show is only read up to its end, and a new one starts afresh" {
+  var journal = create("six", plan.parse(evening)), versions: List<Show> = [copy journal.show]
+  for event in [first_take(), :changed(:drop(["panda"])), :resumed] {
+    journal.add(event)
+    versions.push(journal.show)
+  }
+
+  is_kept = versions.map(_ => each(true, false))
+  for number, kept in is_kept {
+    if not kept { io.remove(entry_path("six", number)) }
+  }
+
+  first_lost = is_kept.find(false) else is_kept.size
+  if is_kept[first_lost..].has(true) {
+    expect open("six") fails Trouble(:damaged(first_lost))
+  } else if first_lost > 0 {
+    expect open("six").show == versions[first_lost - 1]
+  } else {
+    expect open("six") fails Trouble(:no_show)
+  }
+
+  if is_kept.has(true) {
+    expect create("six", plan.parse(evening)) fails Trouble(:show_exists)
+  } else {
+    expect create("six", plan.parse(evening)).show == open("six").show
+  }
+}
