@@ -37,19 +37,22 @@ pub fn create(folder: Path, planned: [Item]) -> Journal {
   show = Show.new(planned)
   io.make_folders(entries_folder(folder))
   io.make_folders("{folder}/drafts")
+
+  // A new plan mustn't inherit the entries of one that's been deleted.
+  if entry_numbers(folder).any(number => number > 0) { fail Trouble.show_exists }
   if not publish(folder, 0, json.encode(Plan { items: planned })) { fail Trouble.show_exists }
   Journal { folder, show, entry_count: 1 }
 }
 
 pub fn open(folder: Path) -> Journal {
-  saved = read_entry(folder, 0) else fail Trouble.no_show
-  show = Show.new(json.decode_saved<Plan>(saved).items) catch _ { fail Trouble.damaged(0) }
-  var journal = Journal { folder, show, entry_count: 1 }
-
   // An entry that's been deleted would look like the end, and playout would repeat all that aired
   // after it. The listing comes first, so that it can't have entries that are merely new.
-  numbers =
-    io.list_names(entries_folder(folder)).filter_map(name => name.strip_suffix(".json")?.to_int())
+  numbers = entry_numbers(folder)
+  if numbers.is_empty() { fail Trouble.no_show }
+
+  saved = read_entry(folder, 0) else fail Trouble.damaged(0)
+  show = Show.new(json.decode_saved<Plan>(saved).items) catch _ { fail Trouble.damaged(0) }
+  var journal = Journal { folder, show, entry_count: 1 }
   journal.catch_up()
   if numbers.any(number => number >= journal.entry_count) {
     fail Trouble.damaged(journal.entry_count)
@@ -114,6 +117,11 @@ fn entries_folder(folder: Path) -> Path { "{folder}/journal" }
 
 fn entry_path(folder: Path, number: Int) -> Path {
   "{entries_folder(folder)}/{number.zero_pad(6)}.json"
+}
+
+fn entry_numbers(folder: Path) -> List<Int> {
+  names = io.list_names(entries_folder(folder)) catch io.Error { reason: :missing, .. } { [] }
+  names.filter_map(name => name.strip_suffix(".json")?.to_int())
 }
 
 fn read_entry(folder: Path, number: Int) -> List<u8>? {
