@@ -1,4 +1,5 @@
 // These tests run the real main, as several processes on a simulated machine.
+import io
 import sim
 import tasks
 import server/scenarios {
@@ -635,5 +636,19 @@ test "delays of under half a second never change what playout prints" (drawn: Dr
 
     expect delayed.wait_for_exit(1h) == 0
     expect delayed.stdout() == prompt.stdout()
+  })
+}
+
+test "a playout whose folder is moved aside stays with its own show, and leaves a new one alone"
+    with scenarios {
+  with_show(() => {
+    playout = start_command("six play")
+    wait(5s)
+    main_host().run_function(() => io.rename("six", "rehearsal"))
+    fresh = run_command("six new plan")
+    wait(30s)
+    expect run_command("six show") == fresh
+    expect takes(playout) == "0:00 headlines, 0:30 fire/intro"
+    expect run_command("rehearsal log").stdout.contains("0:30  fire/intro")
   })
 }
