@@ -652,3 +652,44 @@ test "a playout whose folder is moved aside stays with its own show, and leaves 
     expect run_command("rehearsal log").stdout.contains("0:30  fire/intro")
   })
 }
+
+type Clearing = moved | deleted | emptied
+
+// Gives the name `six` to a new show, which has none of the old one's stories.
+fn replace_show(clearing: Clearing) {
+  main_host().run_function(() => match clearing {
+    :moved => io.rename("six", "old")
+    :deleted => io.remove_tree("six")
+    :emptied => for name in io.list_names("six") { io.remove_tree("six/{name}") }
+  })
+
+  write_file("other", "story otter 0:10\nend at 0:10")
+  expect run_command("six new other").exit_code == 0
+}
+
+test "whenever a show is replaced, a command only saves to the show that it has read"
+    with scenarios {
+  with_show(() => {
+    clearing = each(Clearing.all)
+    command = each("drop panda", "play --manual")
+    operation = each(1..=40)
+    (outcome, replaced) = sim.pause_at_file_operation(
+      operation,
+      1m,
+      () => run_command("six {command}", input: "\n"),
+      _ => replace_show(clearing),
+    )
+
+    if operation == 1 { expect replaced is not none }
+    if operation == 40 { expect replaced is none }  // So no operation was left out.
+    if replaced is none { return }
+
+    expect run_command("six show").exit_code == 0 and order() == "otter end"
+    expect logged() == if outcome.stdout.contains("TAKE otter") { "0:00 otter" } else { "" }
+    if clearing is :moved {
+      expect run_command("old show").stdout.contains("panda") == (outcome.exit_code != 0)
+      expect run_command("old log").stdout.contains("headlines")
+        == outcome.stdout.contains("TAKE headlines")
+    }
+  })
+}
