@@ -77,6 +77,7 @@ Of the steps that one process takes:
 - That playout really takes each cue when it's due, that the log never runs backward, and what it does after a stall or a crash.
 - Playout's own locks, that a change keeps its locks until it's saved, and how long it waits for others. A script also asks the real kernel what's locked.
 - That the journal holds just what the rules accepted, and that processes agree on one journal despite races, kills, power cuts and a failing disk. These are simulated, and the scripts in test/ also race, suspend and kill real processes.
+- That a command stays with its own show when the folder is renamed or replaced.
 - Which of two equally good sets of cuts is suggested, and which reason a refusal gives.
 - Reading plans, the command line and the answer to `--confirm`, and all that's printed, including the log and the timing.
 

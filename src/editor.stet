@@ -35,7 +35,7 @@ pub fn run(folder: Path, change: Change, asks_first: Bool) {
   claim if succeeds { Journal.add returned _ }
 
   var saved = journal.open(folder)
-  held = lock_neighbors(folder, edit saved, change)
+  held = lock_neighbors(edit saved, change)
   if asks_first { confirm(saved.show, change) }
 
   give_way_to_playout(held)
@@ -47,7 +47,7 @@ pub fn run(folder: Path, change: Change, asks_first: Bool) {
   io.write_stdout(views.block_timings(saved.show, Clock.now()))
 }
 
-fn lock_neighbors(folder: Path, edit saved: Journal, change: Change) -> Locks {
+fn lock_neighbors(edit saved: Journal, change: Change) -> Locks {
   // What it locked is what the change touches, in the order as it was read after the locking.
   claim if succeeds {
     last Locks.try_all(_, wanted) returned none and wanted == locks.touched_by(saved.show, change)
@@ -60,7 +60,7 @@ fn lock_neighbors(folder: Path, edit saved: Journal, change: Change) -> Locks {
   began = Clock.monotonic()
   loop {
     wanted = locks.touched_by(saved.show, change)
-    held = locks.open(folder)
+    held = locks.open(saved.folder)
     obstacle = held.try_all(wanted)
 
     // The neighbors may have changed, or gone to air, before they were locked.

@@ -6,7 +6,7 @@
 // and decides again. No lock covers the journal, so a writer that's suspended holds nobody up.
 import codec
 import file_watch
-import io
+import io { Folder }
 import json { Json }
 import ./items { Item }
 import ./shows { Change, Cue, Show }
@@ -30,29 +30,46 @@ pub Trouble is Shown {
   }
 }
 
-// `show` is what the first `entry_count` entries add up to.
-pub type Journal { folder: Path, pub readonly show: Show, entry_count: Int }
-
-pub fn create(folder: Path, planned: [Item]) -> Journal {
-  show = Show.new(planned)
-  io.make_folders(entries_folder(folder))
-  io.make_folders("{folder}/drafts")
-
-  // A new plan mustn't inherit the entries of one that's been deleted.
-  if entry_numbers(folder).any(number => number > 0) { fail Trouble.show_exists }
-  if not publish(folder, 0, json.encode(Plan { items: planned })) { fail Trouble.show_exists }
-  Journal { folder, show, entry_count: 1 }
+// `show` is what the first `entry_count` entries add up to. The folders are held open, since their
+// paths may lead to another show by the time that an entry is saved.
+pub type Journal {
+  pub readonly folder: Folder,
+  entries: Folder,
+  pub readonly show: Show,
+  entry_count: Int,
 }
 
-pub fn open(folder: Path) -> Journal {
+const entries_name = "journal"
+
+pub fn create(path: Path, planned: [Item]) -> Journal {
+  show = Show.new(planned)
+  folder = Folder.open_or_create(path)
+  folder.make_folders(entries_name)
+  folder.make_folders("drafts")
+  entries = folder.subfolder(entries_name)
+
+  // A new plan mustn't inherit the entries of one that's been deleted.
+  if entry_numbers(entries).any(number => number > 0) { fail Trouble.show_exists }
+  if not publish(folder, entries, 0, json.encode(Plan { items: planned })) {
+    fail Trouble.show_exists
+  }
+
+  Journal { folder, entries, show, entry_count: 1 }
+}
+
+pub fn open(path: Path) -> Journal {
+  (folder, entries) = open_folders(path) catch io.Error { reason: :missing, .. } {
+    fail Trouble.no_show
+  }
+
   // An entry that's been deleted would look like the end, and playout would repeat all that aired
   // after it. The listing comes first, so that it can't have entries that are merely new.
-  numbers = entry_numbers(folder)
+  numbers = entry_numbers(entries)
   if numbers.is_empty() { fail Trouble.no_show }
 
-  saved = read_entry(folder, 0) else fail Trouble.damaged(0)
+  saved = read_entry(entries, 0) else fail Trouble.damaged(0)
   show = Show.new(json.decode_saved<Plan>(saved).items) catch _ { fail Trouble.damaged(0) }
-  var journal = Journal { folder, show, entry_count: 1 }
+  var journal = Journal { folder, entries, show, entry_count: 1 }
   journal.catch_up()
   if numbers.any(number => number >= journal.entry_count) {
     fail Trouble.damaged(journal.entry_count)
@@ -61,14 +78,20 @@ pub fn open(folder: Path) -> Journal {
   journal
 }
 
+fn open_folders(path: Path) -> (Folder, Folder) {
+  folder = Folder.open_to_edit(path)
+  entries = folder.subfolder(entries_name)
+  (folder, entries)
+}
+
 // Reports each new entry, through inotify.
-pub fn watch(folder: Path) -> file_watch.TreeWatch {
-  file_watch.watch_tree(entries_folder(folder), [])
+pub fn watch(path: Path) -> file_watch.TreeWatch {
+  file_watch.watch_tree("{path}/{entries_name}", [])
 }
 
 // Reads the entries that other processes have added.
 pub fn Journal.catch_up(edit self) {
-  while read_entry(@folder, @entry_count) is some(saved) {
+  while read_entry(@entries, @entry_count) is some(saved) {
     apply(edit @show, json.decode_saved<Event>(saved)) catch _ {
       fail Trouble.damaged(@entry_count)
     }
@@ -78,14 +101,16 @@ pub fn Journal.catch_up(edit self) {
 }
 
 // Makes the entries that have been read durable, in case their writer stopped before it could.
-pub fn Journal.sync(self) { io.sync(entries_folder(@folder)) }
+pub fn Journal.sync(self) { @entries.sync() }
 
 // Saves an event, or fails with a Refusal if the show doesn't allow it. Returns false, with nothing
 // saved, if another process has added an entry since this one caught up.
 pub fn Journal.try_add(edit self, event: Event) -> Bool {
-  claim before publish(_, number, _) { number == old @entry_count and apply returned _ }
-  claim before publish(folder, _, entry) {
-    folder == old @folder and entry == json.encode(event) and apply(event: event) returned _
+  claim before publish(_, _, number, _) { number == old @entry_count and apply returned _ }
+  claim before publish(_, entries, _, entry) {
+    entries.handle == old @entries.handle
+      and entry == json.encode(event)
+      and apply(event: event) returned _
   }
 
   claim publish.calls.size <= 1
@@ -94,7 +119,7 @@ pub fn Journal.try_add(edit self, event: Event) -> Bool {
 
   var next = copy @show
   apply(edit next, event)
-  if not publish(@folder, @entry_count, json.encode(event)) { return false }
+  if not publish(@folder, @entries, @entry_count, json.encode(event)) { return false }
   @show = next
   @entry_count += 1
   true
@@ -113,43 +138,39 @@ fn apply(edit show: Show, event: Event) {
   }
 }
 
-fn entries_folder(folder: Path) -> Path { "{folder}/journal" }
+fn entry_name(number: Int) -> Text { "{number.zero_pad(6)}.json" }
 
-fn entry_path(folder: Path, number: Int) -> Path {
-  "{entries_folder(folder)}/{number.zero_pad(6)}.json"
+fn entry_numbers(entries: Folder) -> List<Int> {
+  entries.list_names().filter_map(name => name.strip_suffix(".json")?.to_int())
 }
 
-fn entry_numbers(folder: Path) -> List<Int> {
-  names = io.list_names(entries_folder(folder)) catch io.Error { reason: :missing, .. } { [] }
-  names.filter_map(name => name.strip_suffix(".json")?.to_int())
-}
-
-fn read_entry(folder: Path, number: Int) -> List<u8>? {
-  io.read(entry_path(folder, number)) catch io.Error { reason: :missing, .. } { return none }
+fn read_entry(entries: Folder, number: Int) -> List<u8>? {
+  entries.read(entry_name(number)) catch io.Error { reason: :missing, .. } { return none }
 }
 
 // Returns false if that number is taken.
-fn publish(folder: Path, number: Int, entry: Str) -> Bool {
+fn publish(folder: Folder, entries: Folder, number: Int, entry: Str) -> Bool {
   // An entry gets its name after the earlier ones are durable, by a rename that can't replace one.
-  claim before io.rename_new(draft, name, is_durable) {
+  claim before Folder.rename_new(source, draft, name, is_durable, target) {
     is_durable
-      and name == entry_path(folder, number)
-      and io.sync(entries_folder(folder)) returned _
-      and io.save(draft, _, _) returned _
+      and name == entry_name(number)
+      and target?.handle == entries.handle
+      and Folder.sync(entries, "") returned _
+      and Folder.save(source, draft, _, _, _) returned _
   }
 
-  claim if succeeds { result == (io.rename_new returned _) }
-  claim never uses files except [io.sync, io.save, io.rename_new, io.remove]
+  claim if succeeds { result == (Folder.rename_new returned _) }
+  claim never uses files except [Folder.sync, Folder.save, Folder.rename_new, Folder.remove]
 
   // The last writer may not have synced its entry's name yet, and a power cut mustn't keep this
   // entry and lose that one.
-  io.sync(entries_folder(folder))
+  entries.sync()
 
-  draft: Path = "{folder}/drafts/{codec.hex(Random.bytes(16))}"
-  io.save(draft, "{entry}\n", durable: false)  // The rename syncs it.
-  io.rename_new(draft, entry_path(folder, number)) catch cause {
+  draft = "drafts/{codec.hex(Random.bytes(16))}"
+  folder.save(draft, "{entry}\n", durable: false)  // The rename syncs it.
+  folder.rename_new(draft, entry_name(number), into: entries) catch cause {
     if cause.reason is :other | :busy { fail Trouble.unconfirmed(cause) }
-    io.remove(draft, durable: false)
+    folder.remove(draft, durable: false)
     if cause.reason is :exists { return false }
     fail cause
   }

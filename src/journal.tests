@@ -5,6 +5,8 @@ import ./samples { at_second, evening }
 
 with Fs, Disk, FileInfo, FileControl = FakeDisk.new(), Random = FakeRandom.new()
 
+fn entry_path(number: Int) -> Path { "six/journal/{entry_name(number)}" }
+
 fn first_take() -> Event { :aired(Cue { slug: "headlines", part: :main }, at_second(0)) }
 
 test "what was saved survives a power cut" {
@@ -34,21 +36,21 @@ test "a show has to be created, and only once" {
 test "an entry that's missing, unreadable or against the rules is reported" {
   var journal = create("six", plan.parse(evening))
   expect journal.try_add(first_take()) and journal.try_add(:changed(:drop(["panda"])))
-  io.remove(entry_path("six", 1))
+  io.remove(entry_path(1))
   expect open("six") fails Trouble(:damaged(1))
-  io.save(entry_path("six", 1), each("", `{"changed":{"drop":["ads"]}}`))
+  io.save(entry_path(1), each("", `{"changed":{"drop":["ads"]}}`))
   expect open("six") fails Trouble(:damaged(1))
 }
 
 test "a damaged plan isn't taken for a missing show" {
   _ = create("six", plan.parse(evening))
-  io.save(entry_path("six", 0), each("", `{"items":[]}`))
+  io.save(entry_path(0), each("", `{"items":[]}`))
   expect open("six") fails Trouble(:damaged(0))
 }
 
 test "an entry that can't be read isn't taken for the end of the journal" {
   var journal = create("six", plan.parse(evening))
-  io.make_folders(entry_path("six", 1))
+  io.make_folders(entry_path(1))
   expect journal.catch_up() fails io.Error(_)
 }
 
@@ -69,7 +71,7 @@ test "a rename that fails is reported, and as uncertain if the disk may have mad
 test "a show that has lost its plan is reported, and a new one doesn't inherit its takes" {
   var journal = create("six", plan.parse(evening))
   expect journal.try_add(first_take())
-  io.remove(entry_path("six", 0))
+  io.remove(entry_path(0))
   expect create("six", plan.parse(evening)) fails Trouble(:show_exists)
   expect open("six") fails Trouble(:damaged(0))
 }
@@ -83,7 +85,7 @@ test "whichever entries are lost, a show is only read up to its end, and a new o
 
   is_kept = versions.map(_ => each(true, false))
   for number, kept in is_kept {
-    if not kept { io.remove(entry_path("six", number)) }
+    if not kept { io.remove(entry_path(number)) }
   }
 
   first_lost = is_kept.find(false) else is_kept.size

@@ -82,7 +82,7 @@ fn Neighbors.add_gap(edit self, show: Show, gap: Int) {
 // One holder's locks. Dropping it releases them all.
 pub type Locks { file: io.File }
 
-pub fn open(folder: Path) -> Locks { Locks { file: io.open_to_write("{folder}/locks") } }
+pub fn open(folder: io.Folder) -> Locks { Locks { file: folder.open_to_write("locks") } }
 
 // Locks each item, until it meets one that someone else holds, and returns that one. It never
 // waits, so there are no deadlocks.
@@ -117,7 +117,7 @@ pub fn Locks.is_playout_taking(self) -> Bool {
 
 pub type PlayoutLocks { locks: Locks, slugs: List<Slug> = [] }
 
-pub fn open_for_playout(folder: Path) -> PlayoutLocks {
+pub fn open_for_playout(folder: io.Folder) -> PlayoutLocks {
   locks = open(folder)
   if not locks.try_set(playout_byte, :exclusive) { fail AlreadyPlaying {} }
   PlayoutLocks { locks }

@@ -5,6 +5,8 @@ import ./samples { air_at, evening, show_of }
 
 with Fs, Disk, FileInfo, FileControl = FakeDisk.new()
 
+fn here() -> io.Folder { io.Folder.open_to_edit(".") }
+
 // The items that a change to the sample locks, with the shared ones in parentheses.
 fn locked_by(change: Change) -> Text {
   show = show_of(evening)
@@ -43,10 +45,10 @@ test "no change that can get its locks disturbs the neighbors of one that holds 
   show = show_of(evening)
   for first in possible_changes(show) {
     wanted = touched_by(show, first)
-    holder = open(".")
+    holder = open(here())
     expect holder.try_all(wanted) is none
     for second in possible_changes(show) {
-      if open(".").try_all(touched_by(show, second)) is not none { continue }
+      if open(here()).try_all(touched_by(show, second)) is not none { continue }
       var changed = copy show
       changed.change(second)
       expect touched_by(changed, first) == wanted
@@ -55,7 +57,7 @@ test "no change that can get its locks disturbs the neighbors of one that holds 
 }
 
 test "playout holds the item on air and the next, and lets go of those that have aired" {
-  var show = show_of(evening), playout = open_for_playout("."), seen = List<Text>()
+  var show = show_of(evening), playout = open_for_playout(here()), seen = List<Text>()
   loop {
     expect playout.follow(show)
     seen.push(held_items(".", show.items))
@@ -79,8 +81,8 @@ test "playout holds the item on air and the next, and lets go of those that have
 }
 
 test "playout says when a producer has one of its items, and takes that once it's free" {
-  var show = show_of(evening), playout = open_for_playout(".")
-  producer = open(".")
+  var show = show_of(evening), playout = open_for_playout(here())
+  producer = open(here())
   expect producer.try_all(touched_by(show, :drop(["fire"]))) is none
   air_at(edit show, [0])
   expect not playout.follow(show)

@@ -19,6 +19,7 @@ claim never uses journal.publish except [journal.create, journal.Journal.try_add
 
 claim never uses files except [
   files.read,
+  io.Folder.open_to_edit,
   journal.create,
   journal.publish,
   journal.Journal.sync,

@@ -458,8 +458,8 @@ test "a cue that's saved a second late keeps its length, and is logged from when
 
 test "wherever playout stalls, the first story gets its whole length" with scenarios {
   with_show(() => {
-    operation = each(1..=30)
-    _ = sim.pause_at_file_operation(
+    operation = each(1..=60)
+    (_, stalled) = sim.pause_at_file_operation(
       operation,
       1m,
       () => {
@@ -471,6 +471,8 @@ test "wherever playout stalls, the first story gets its whole length" with scena
       // At 30 s a file call fails, and playout stops as it does for any disk error.
       _ => wait(25s),
     )
+
+    if operation == 60 { expect stalled is none }  // So no operation was left out.
   })
 }
 
@@ -672,7 +674,7 @@ test "whenever a show is replaced, a command only saves to the show that it has 
   with_show(() => {
     clearing = each(Clearing.all)
     command = each("drop panda", "play --manual")
-    operation = each(1..=40)
+    operation = each(1..=60)
     (outcome, replaced) = sim.pause_at_file_operation(
       operation,
       1m,
@@ -681,7 +683,7 @@ test "whenever a show is replaced, a command only saves to the show that it has 
     )
 
     if operation == 1 { expect replaced is not none }
-    if operation == 40 { expect replaced is none }  // So no operation was left out.
+    if operation == 60 { expect replaced is none }  // So no operation was left out.
     if replaced is none { return }
 
     expect run_command("six show").exit_code == 0 and order() == "otter end"

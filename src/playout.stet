@@ -97,7 +97,7 @@ fn Playout.start(folder: Path) -> Playout {
   }
 
   var saved = journal.open(folder)
-  held = locks.open_for_playout(folder)
+  held = locks.open_for_playout(saved.folder)
   saved.catch_up()
   saved.sync()
   if saved.show.cue_on_air() is some(cue) {
