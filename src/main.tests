@@ -695,3 +695,20 @@ test "whenever a show is replaced, a command only saves to the show that it has 
     }
   })
 }
+
+test "a change gives way to a restart that's being saved" with scenarios {
+  with_show(() => {
+    expect run_command("six play --manual", input: "\n").exit_code == 3
+    operation = each(1..=60)
+    (_, was_paused) = sim.pause_at_file_operation(
+      operation,
+      1m,
+      () => run_command("six play --manual"),
+      _ => if main_host().run_function(() => io.list_names("six/drafts")).size > 0 {
+        expect start_command("six drop weather").wait_for_exit(500ms) is none
+      },
+    )
+
+    if operation == 60 { expect was_paused is none }  // So no operation was left out.
+  })
+}
