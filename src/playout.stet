@@ -28,6 +28,11 @@ pub type Pace = timed | manual
 pub data InputEnded {}
 
 pub fn run(folder: Path, pace: Pace) {
+  // Whatever playout saves, it has first asked changes to give way.
+  claim before Journal.try_add(_, _) {
+    last PlayoutLocks.set_taking(_, is_taking) returned _ and is_taking
+  }
+
   var playout = Playout.start(folder)
 
   // The watch begins before the next read, so that no change can arrive unseen between the two.
