@@ -30,6 +30,6 @@ SPEC.md leaves these open. Each has the answer that the program gives today.
 - A cue that goes out up to half a second late makes that time up, so that small delays don't add up. One that's later still gets its whole length. The log has the time at which the save began.
 - Setting the machine's clock doesn't affect a playout that's running. Setting it forward makes other commands think that the part on air is running long.
 - The log never runs backward. If playout restarts with the machine's clock set back to before the last take, the show's clock carries on from that take.
-- If playout is suspended in the middle of a take, each change waits 2 s for it and then goes ahead.
+- If playout is suspended while it saves a take or a restart, each change waits 2 s for it and then goes ahead.
 - A running command stays with the show that it opened, even if its folder is renamed or another show takes its name. If its show is deleted, it stops with 3.
 - A command that's killed may leave a file in SHOW/drafts, which nothing reads.

@@ -70,6 +70,7 @@ Of the steps that one process takes:
 - A change asks to lock the items on both sides of its old and new places and no others, and never for sole use of what's on air or next. It's only saved once it has got those locks and read the order again to see that they're still the right ones, and with `--confirm`, once it has asked.
 - A journal entry is renamed into place after the earlier ones are synced, by a rename that can't replace a file.
 - When playout takes a cue, it prints that cue's line once, and only after the journal has said that the cue is saved.
+- Playout asks changes to give way before it saves anything. That they do is only tested.
 - A restarted playout's clock begins no earlier than the last take.
 
 ## What's only tested

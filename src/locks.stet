@@ -104,7 +104,7 @@ pub data AlreadyPlaying {}
 // Only one process can hold this byte, which is past those of the items.
 const playout_byte = 1 << 61
 
-// Playout holds this byte while it saves a take.
+// Playout holds this byte while it saves a take or a restart.
 const taking_byte = playout_byte + 1
 
 pub fn Locks.is_playout_taking(self) -> Bool {

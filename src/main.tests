@@ -710,5 +710,10 @@ test "a change gives way to a restart that's being saved" with scenarios {
     )
 
     if operation == 60 { expect was_paused is none }  // So no operation was left out.
+
+    // Once the restart is saved, nothing has to wait for it.
+    _ = start_command("six play --manual")
+    wait(1s)
+    expect start_command("six drop panda").wait_for_exit(500ms) == 0
   })
 }

@@ -106,7 +106,9 @@ fn Playout.start(folder: Path) -> Playout {
   saved.catch_up()
   saved.sync()
   if saved.show.cue_on_air() is some(cue) {
+    held.set_taking(true)
     saved.add(:resumed)
+    held.set_taking(false)
     io.write_stdout(views.indent("resuming with {views.cue_name(cue)} on air"))
   }
 
