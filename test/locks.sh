@@ -61,7 +61,18 @@ if wait $producer; then echo 'a story was dropped while it was next'; exit 1; fi
 grep -q 'too late' refusal
 eventually is_held '(b) (c)'
 
-"$PROGRAM" six drop d > /dev/null
+# A change that can't print its result, because the pipe is full, has already let go of its locks.
+mkfifo result
+exec 5<> result
+dd if=/dev/zero of=result bs=4096 oflag=nonblock 2> /dev/null || true
+"$PROGRAM" six drop d > result 3>&- &
+producer=$!
+eventually sh -c '! "$PROGRAM" six show | grep -q "^open  *d "'
+eventually is_held '(b) (c)'
+kill -0 $producer
+dd bs=4096 count=1 <&5 > /dev/null 2>&1
+wait $producer
+
 printf '\n\n\n\n\n\n' >&3
 wait $playout
 trap - EXIT
