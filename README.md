@@ -46,7 +46,7 @@ The exit code is 1 if a command was refused and changed nothing, 2 for a mistake
 There's no server. They share the show's folder, which should be on a local disk. Producers with different accounts need a common group and a umask of 002.
 - **Locks** are the kernel's, on one byte of SHOW/locks for each item, so a dead process leaves none. Playout holds the item on air and the next. A change holds its story and the neighbors of its old and new places, and gives up after waiting 2 s for another producer.
 - **The journal** has a numbered file for each change and take. An atomic rename picks one winner for each number, and the loser is judged again. So playout never waits for a producer, even a suspended one, whose change is refused if air gets there first. Playout hears of changes through inotify.
-- **A cue is saved before it's printed,** so no crash repeats it. A crash between the two loses that cue's TAKE line. The restart says what's on air, and the log marks that story as interrupted.
+- **A cue is saved before it's printed,** so no crash repeats it. A crash between the two loses that cue's TAKE line. Unless the show is then over, the restart says what's on air, and the log marks that story as interrupted.
 
 ## What's proved
 These hold for every call that returns. It isn't proved that the program never panics or hangs.
@@ -76,7 +76,7 @@ Of the steps that one process takes:
 ## What's only tested
 - The moment that playout times each part from, so that small delays don't add up.
 - That playout really takes each cue when it's due, that the log never runs backward, and what it does after a stall or a crash.
-- Playout's own locks, that a change keeps its locks until it's saved, and how long it waits for others. A script also asks the real kernel what's locked.
+- Playout's own locks, that a change keeps its locks until it's saved and no longer, and how long it waits for others. A script also asks the real kernel what's locked.
 - That the journal holds just what the rules accepted, and that processes agree on one journal despite races, kills, power cuts and a failing disk. These are simulated, and the scripts in test/ also race, suspend and kill real processes.
 - That a command stays with its own show when the folder is renamed or replaced.
 - Which of two equally good sets of cuts is suggested, and which reason a refusal gives.
