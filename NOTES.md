@@ -1,16 +1,7 @@
 # Notes
 
 ## Open questions
-SPEC.md leaves these open. Each has the answer that the program gives today.
-- **What happens when a block is still over at its break?** The break starts late, and the next block has that much less time. Playout never cuts a story by itself, since the spec only proposes cuts. A station whose breaks interrupt whatever is on air needs another rule.
-- **Is a break fixed to the time of day?** No, to the show's clock, which reads 0:00 when the first story airs.
-- **And when a block is under?** Playout holds the last item until the break's time. With `--manual` the operator decides, and may take a break early.
-- **Does a break count as "the next" story?** Yes. The story after a break can be changed until that break starts.
-- **Is an introduction a story of its own?** No. It's the first part of its report's story, so the two have one name and one lock, and are required or optional together.
-- **Should a restart repeat a cue that may never have been printed?** No, since it might air twice. So if playout dies or loses its output between saving a cue and printing it, the log has that cue as aired, and the restart waits out its length. The log marks it only once playout restarts, and never if it's the end of the show. The alternative is to ask the operator.
-- **Is the first story "next" while `--manual` waits for the first Enter?** No. Nothing is locked until the first take, so a producer can still change what that Enter takes. The alternative is to lock it as soon as playout starts.
-- **When did a cue air, if the disk or the output stalled?** The log has the time at which its save began, and until the next take the timing leaves the stall out. Recording when it was printed would take a second entry for each cue.
-- **What if the machine's clock is set during a show?** A playout that's running ignores it, but other commands don't. Set forward, they think that the part on air is running long, and may suggest needless cuts. Set back, they miss a part that is. The alternative is to save the time since boot with each take.
+There are none.
 
 ## Rules that must always hold
 1. No story airs twice.
@@ -20,8 +11,17 @@ SPEC.md leaves these open. Each has the answer that the program gives today.
 5. A change happens whole or not at all. One that loses the race to air is refused.
 6. A suggested cut is never a required story, or one that it's too late to drop.
 7. A producer holds up only those who are changing the same neighbors, and never playout.
+8. The cue that playout says it's standing by with is the one that its first Enter takes, whatever producers do meanwhile.
+9. A playout that never took a cue leaves nothing locked.
+10. A change that exits with 0 has been saved.
 
 ## Other rules
+- A break is fixed to the show's clock, which reads 0:00 when the first story airs, and not to the time of day.
+- If a block is still over at its break, the break starts late, and the next block has that much less time. Playout never cuts a story by itself.
+- If a block is under, playout holds its last item until the break's time. With `--manual` the operator decides, and may take a break early.
+- A break counts as the next item, so the story after it can be changed until that break starts.
+- An introduction is the first part of its report's story. The two have one name and one lock, and are required or optional together.
+- A restart never repeats a cue that was saved, even one that was never printed. The log has that cue as aired, and the restart waits out its length. The log marks it only once playout restarts, and never if it's the end of the show.
 - A story can be put right behind the one that's next.
 - Breaks can't be inserted, moved or dropped. A dropped story's slug can be used again, and an aired one's can't.
 - Moving a story to where it already is, or next to itself, succeeds and changes nothing.

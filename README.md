@@ -48,6 +48,10 @@ There's no server. They share the show's folder, which should be on a local disk
 - **The journal** has a numbered file for each change and take. An atomic rename picks one winner for each number, and the loser is judged again. So playout never waits for a producer, even a suspended one, whose change is refused if air gets there first. Playout hears of changes through inotify.
 - **A cue is saved before it's printed,** so no crash repeats it. A crash between the two loses that cue's TAKE line. Unless the show is then over, the restart says what's on air, and the log marks that story as interrupted.
 
+## Limits
+- **Setting the machine's clock during a show misleads the producers' timing,** though a playout that's running ignores it. Set forward, the other commands think that the part on air is running long, and may suggest needless cuts. Set back, they miss a part that is.
+- **A stalled cue is logged from when its save began,** and not from when it went out. If the disk or the output stalls, the timing also leaves that out until the next take.
+
 ## What's proved
 These hold for every call that returns. It isn't proved that the program never panics or hangs.
 
