@@ -717,3 +717,25 @@ test "a change gives way to a restart that's being saved" with scenarios {
     expect start_command("six drop panda").wait_for_exit(500ms) == 0
   })
 }
+
+const lead_and_fire = "story lead 0:30 intro 0:10\nstory fire 1:00\nend at 1:40\n"
+
+fn with_plan(plan: Str, scene: fn()) {
+  scenarios.run(main, autostart: false, files: [("plan", plan)], () => {
+    expect run_command("six new plan").exit_code == 0
+    scene()
+  })
+}
+
+test "the lead can't be dropped while playout waits for its first Enter" with scenarios {
+  with_plan(lead_and_fire, () => {
+    playout = start_command("six play --manual")
+    wait(1s)
+    expect run_command("six drop lead")
+      == failure(1, "refused: too late: lead is next, on air or aired")
+    playout.type_text("\n")
+    wait(1s)
+    expect playout.stdout()
+      == "     standing by with lead/intro next\n     to end: on time\n0:00 TAKE lead/intro\n"
+  })
+}
