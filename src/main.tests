@@ -739,3 +739,107 @@ test "the lead can't be dropped while playout waits for its first Enter" with sc
       == "     standing by with lead/intro next\n     to end: on time\n0:00 TAKE lead/intro\n"
   })
 }
+
+// The cue that playout has said it's standing by with.
+fn standby_cue(playout: HostProcess) -> Text? {
+  output = playout.stdout()
+  first_line = output.cut('\n').0
+  copy try first_line.strip_prefix("     standing by with ")?.strip_suffix(" next")
+}
+
+// The slug that `show` marks as next.
+fn marked_next() -> Text? {
+  row = try run_command("six show").stdout.lines().first_where(row => row.starts_with("NEXT"))
+  "{try row.words().get(1)}"
+}
+
+// Each of these changes what comes first.
+table LeadChange | arguments: Str                    | first_cue: Str | new_order: Str {
+  drop           | "drop lead"                       | "fire"         | "fire end"
+  move_away      | "move lead --after fire"          | "fire"         | "fire lead end"
+  move_ahead     | "move fire --before lead"         | "fire"         | "fire lead end"
+  insert_ahead   | "insert otter 0:10 --before lead" | "otter"        | "otter lead fire end"
+}
+
+// Checks that the change either came before the standby or was refused whole, and that Enter takes
+// the cue that playout has named.
+fn expect_one_winner(playout: HostProcess, change: LeadChange, outcome: CommandResult) {
+  was_made = outcome.exit_code == 0
+  expect was_made or (outcome.exit_code == 1 and outcome.stderr.contains("too late"))
+  cue = if was_made { change.first_cue } else { "lead/intro" }
+  expect standby_cue(playout) == cue
+
+  playout.type_text("\n")
+  wait(1s)
+  expect takes(playout) == "0:00 {cue}"
+  expect order() == if was_made { change.new_order } else { "lead fire end" }
+}
+
+test "wherever a producer is suspended, playout stands by, and Enter takes the cue that it named"
+    with scenarios {
+  with_plan(lead_and_fire, () => {
+    change = each(LeadChange.all)
+    operation = each(1..=50)
+    (outcome, started) = sim.pause_at_file_operation(
+      operation,
+      1m,
+      () => run_command("six {change.arguments}"),
+      _ => {
+        playout = start_command("six play --manual")
+        expect becomes_true(1s, () => standby_cue(playout) is not none)
+        playout
+      },
+    )
+
+    if operation == 1 { expect outcome.exit_code == 1 }
+    if operation == 50 { expect started is none }  // So no operation was left out.
+    if started is some(playout) { expect_one_winner(playout, change, outcome) }
+  })
+}
+
+test "wherever playout is suspended on its way to standby, a story that's marked next stays next"
+    with scenarios {
+  with_plan(lead_and_fire, () => {
+    if each(false, true) { expect run_command("six play --manual").exit_code == 3 }
+    change = each(LeadChange.drop, LeadChange.insert_ahead)
+    operation = each(1..=60)
+    (playout, rival) = sim.pause_at_file_operation(
+      operation,
+      1m,
+      () => {
+        starting = start_command("six play --manual")
+        wait(5s)
+        starting
+      },
+      _ => (marked_next(), run_command("six {change.arguments}")),
+    )
+
+    if operation == 1 { expect rival?.1.exit_code == 0 }
+    if operation == 60 { expect rival is none }  // So no operation was left out.
+    (next, outcome) = rival else return
+    expect next == if outcome.exit_code == 0 { none } else { "lead" }
+    expect_one_winner(playout, change, outcome)
+  })
+}
+
+test "wherever playout is killed before its first take, the show is as it was" with scenarios {
+  with_plan(lead_and_fire, () => {
+    fresh = run_command("six show")
+    operation = each(1..=60)
+    (_, killed) = sim.pause_at_file_operation(
+      operation,
+      1m,
+      () => {
+        _ = start_command("six play --manual")
+        wait(5s)
+      },
+      _ => main_host().kill(),
+    )
+
+    if operation == 60 { expect killed is none }  // So no operation was left out.
+    if killed is none { main_host().power_loss() }
+    expect run_command("six show") == fresh and logged() == "" and held() == ""
+    expect run_command("six drop lead").exit_code == 0
+    expect run_command("six play").stdout.starts_with("0:00 TAKE fire\n")
+  })
+}
