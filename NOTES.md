@@ -23,6 +23,7 @@ There are none.
 - An introduction is the first part of its report's story. The two have one name and one lock, and are required or optional together.
 - A restart never repeats a cue that was saved, even one that was never printed. The log has that cue as aired, and the restart waits out its length. The log marks it only once playout restarts, and never if it's the end of the show.
 - A story can be put right behind the one that's next.
+- A standby is saved in the journal, so `--manual` stops with 3 before its first Enter if it can't save that.
 - Breaks can't be inserted, moved or dropped. A dropped story's slug can be used again, and an aired one's can't.
 - Moving a story to where it already is, or next to itself, succeeds and changes nothing.
 - Each block is timed as if the break before it were on time, until that break has really started.
@@ -33,6 +34,6 @@ There are none.
 - Playout stops if it can't save a take or print a cue, so nothing airs without a record.
 - A cue that goes out up to half a second late makes that time up, so that small delays don't add up. One that's later still gets its whole length.
 - The log never runs backward. If playout restarts with the machine's clock set back to before the last take, the show's clock carries on from that take.
-- If playout is suspended while it saves a take or a restart, each change waits 2 s for it and then goes ahead.
+- If playout is suspended while it saves a take, a restart or a standby, each change waits 2 s for it and then goes ahead.
 - A running command stays with the show that it opened, even if its folder is renamed or another show takes its name. If its show is deleted, it stops with 3.
 - A command that's killed may leave a file in SHOW/drafts, which nothing reads. Nothing else in SHOW may be deleted: changes and takes need that folder, a second playout can start once SHOW/locks is gone, and the loss of the journal's last entries can't be noticed.

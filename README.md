@@ -38,6 +38,8 @@ A plan has the three kinds of line above. Times are M:SS or H:MM:SS, from 0:01 t
 | `play` | Prints a TAKE line as each part goes to air: by the clock, or with `--manual` at each Enter. Run it again to carry on after a crash |
 | `log` | Prints what really aired, how long it ran, and how late each break was |
 
+While `--manual` waits for its first Enter, the first item is next, and playout says which cue it's standing by with. If playout stops before any take, that item is open again.
+
 After a change, both the producer and playout see how far over or under each block is, and which optional stories would make it fit with the least time lost. Nothing is cut until a producer drops it. With `--confirm`, a change holds its locks, shows its effect and asks first.
 
 The exit code is 1 if a command was refused and changed nothing, 2 for a mistake in the command line or the plan, and 3 for trouble with files, input or output. After a 3, use `show` to see whether the change was made.
@@ -46,6 +48,7 @@ The exit code is 1 if a command was refused and changed nothing, 2 for a mistake
 There's no server. They share the show's folder, which should be on a local disk. Producers with different accounts need a common group and a umask of 002.
 - **Locks** are the kernel's, on one byte of SHOW/locks for each item, so a dead process leaves none. Playout holds the item on air and the next. A change holds its story and the neighbors of its old and new places, and gives up after waiting 2 s for another producer.
 - **The journal** has a numbered file for each change and take. An atomic rename picks one winner for each number, and the loser is judged again. So playout never waits for a producer, even a suspended one, whose change is refused if air gets there first. Playout hears of changes through inotify.
+- **A standby** is a journal entry together with a lock that playout holds. The entry settles its race with a change to the first item, and the lock ends it when playout does.
 - **A cue is saved before it's printed,** so no crash repeats it. A crash between the two loses that cue's TAKE line. Unless the show is then over, the restart says what's on air, and the log marks that story as interrupted.
 
 ## Limits
@@ -61,7 +64,7 @@ Of the running order, for any sequence of changes and takes:
 - The record of what aired is only added to. A take records just its own time, and nothing rewrites an earlier one.
 - A change is accepted exactly when its stories and its place are in the order, behind the next item and ahead of the end, and a new story's slug is free. One that's refused alters nothing.
 - A move or an insert puts its story right beside the neighbor that it names, and the rest keep their order. A move loses no story, copies none and parts none from its introduction. An insert adds just its story, and a drop takes out just those that it names.
-- No change alters what has aired, what's on air, what's next or any break.
+- No change alters what has aired, what's on air, what's next or any break. During standby, none alters the cue that Enter will take.
 
 Of the timing, for a given order and time:
 - Each break that hasn't started has one block, with just the stories that are still to start between it and the break before.
@@ -74,6 +77,7 @@ Of the steps that one process takes:
 - A change asks to lock the items on both sides of its old and new places and no others, and never for sole use of what's on air or next. It's only saved once it has got those locks and read the order again to see that they're still the right ones, and with `--confirm`, once it has asked.
 - A journal entry is renamed into place after the earlier ones are synced, by a rename that can't replace a file.
 - When playout takes a cue, it prints that cue's line once, and only after the journal has said that the cue is saved.
+- Playout holds a standby's lock before it saves the entry, and then reads the order again for the cue that it names.
 - Playout asks changes to give way before it saves anything. That they do is only tested.
 - A restarted playout's clock begins no earlier than the last take.
 
@@ -82,8 +86,9 @@ Of the steps that one process takes:
 - That playout really takes each cue when it's due, that the log never runs backward, and what it does after a stall or a crash.
 - Playout's own locks, that a change keeps its locks until it's saved and no longer, and how long it waits for others. A script also asks the real kernel what's locked.
 - That the journal holds just what the rules accepted, and that processes agree on one journal despite races, kills, power cuts and a failing disk. These are simulated, and the scripts in test/ also race, suspend and kill real processes.
+- That other commands see a standby from when it's saved until its playout ends, so that the first Enter takes the cue that was named, and a playout that took none leaves nothing locked. Playout and a change are each suspended at every file operation while the other runs.
 - That a command stays with its own show when the folder is renamed or replaced.
 - Which of two equally good sets of cuts is suggested, and which reason a refusal gives.
 - Reading plans, the command line and the answer to `--confirm`, and all that's printed, including the log and the timing.
 
-Each command checks the whole journal against the rules as it reads it, and stops at an entry that breaks them or at a gap in the numbers.
+Each command checks the whole journal against the rules as it reads it, and stops at an entry that breaks them or at a gap in the numbers. That check leaves out standbys, since no entry says when one ended.

@@ -29,7 +29,7 @@ pub fn suggest(show: Show, block: Block) -> List<Item> {
   claim every cut in result { show.items[block.first..block.closing].has(cut) }
 
   // No cut has aired, is on air or is next.
-  claim if not show.aired.is_empty() {
+  claim if show.is_live() {
     every cut in result {
       every i in 0..=show.aired.size { show.items.get(i)?.slug != cut.slug }
     }

@@ -74,8 +74,10 @@ fn trials(show: Show, block_number: Int, now: Moment) -> List<Trial> {
 
 test "in each block of a show that's on air, no drop does better than the suggested one" (
   drawn: DrawnShow,
+  is_standing_by: Bool,
 ) {
-  (show, second) = drawn.build()
+  var (show, second) = drawn.build()
+  show.set_standby(is_standing_by and show.aired.is_empty())
   for number, block in timing.blocks(show, at_second(second)) {
     tried = trials(show, number, at_second(second))
     best = tried.filter(trial => trial.over <= 0).reversed().max_by(trial => trial.over)

@@ -36,7 +36,10 @@ pub fn run(folder: Path, change: Change, asks_first: Bool) {
 
   var saved = journal.open(folder)
   held = lock_neighbors(edit saved, change)
-  if asks_first { confirm(saved.show, change) }
+  if asks_first {
+    confirm(saved.show, change)
+    saved.catch_up()  // A standby may have ended meanwhile, and that adds no entry to lose to.
+  }
 
   give_way_to_playout(held)
 

@@ -4,15 +4,20 @@
 // A writer prepares its entry in SHOW/drafts, and renames it to the next number with a rename that
 // can't replace a file. So the kernel picks one winner for each number, and a loser reads what won
 // and decides again. No lock covers the journal, so a writer that's suspended holds nobody up.
+//
+// A standby has to end when its playout does, so it takes both an entry and a lock. Playout gets
+// the lock first. Any change then either wins an earlier number than the entry, or reads the entry
+// and finds the lock held.
 import codec
 import file_watch
 import io { Folder }
 import json { Json }
 import ./items { Item }
+import ./locks
 import ./shows { Change, Cue, Show }
 
 data Plan { items: List<Item> }
-pub type Event = changed(Change) | aired(Cue, Moment) | resumed
+pub type Event = changed(Change) | aired(Cue, Moment) | resumed | stood_by
 
 Plan is Json { is_saved = true }
 Event is Json { is_saved = true }
@@ -37,6 +42,7 @@ pub type Journal {
   entries: Folder,
   pub readonly show: Show,
   entry_count: Int,
+  pub readonly standby_count: Int = 0,
 }
 
 const entries_name = "journal"
@@ -89,15 +95,24 @@ pub fn watch(path: Path) -> file_watch.TreeWatch {
   file_watch.watch_tree("{path}/{entries_name}", [])
 }
 
-// Reads the entries that other processes have added.
+// Reads the entries that other processes have added, and finds out if playout is standing by.
 pub fn Journal.catch_up(edit self) {
+  // No entry says when a standby ended, so a saved change can't be judged by one.
+  @show.set_standby(false)
   while read_entry(@entries, @entry_count) is some(saved) {
-    apply(edit @show, json.decode_saved<Event>(saved)) catch _ {
-      fail Trouble.damaged(@entry_count)
-    }
-
-    @entry_count += 1
+    event = json.decode_saved<Event>(saved) catch _ { fail Trouble.damaged(@entry_count) }
+    apply(edit @show, event) catch _ { fail Trouble.damaged(@entry_count) }
+    @count(event)
   }
+
+  if @show.aired.is_empty() and @standby_count > 0 {
+    @show.set_standby(locks.is_standby_held(@folder, @standby_count))
+  }
+}
+
+fn Journal.count(edit self, event: Event) {
+  @entry_count += 1
+  if event is :stood_by { @standby_count += 1 }
 }
 
 // Makes the entries that have been read durable, in case their writer stopped before it could.
@@ -121,7 +136,7 @@ pub fn Journal.try_add(edit self, event: Event) -> Bool {
   apply(edit next, event)
   if not publish(@folder, @entries, @entry_count, json.encode(event)) { return false }
   @show = next
-  @entry_count += 1
+  @count(event)
   true
 }
 
@@ -135,6 +150,7 @@ fn apply(edit show: Show, event: Event) {
     :changed(change) => show.change(change)
     :aired(cue, at) => show.air(cue, at)
     :resumed => show.mark_interrupted()
+    :stood_by => {}  // That depends on its lock, which `catch_up` tests.
   }
 }
 

@@ -2,7 +2,7 @@
 // goes when its process does, however that ends.
 //
 // A shared lock keeps an item where it is. An exclusive one lets its holder change the item, or
-// what comes just before it. The show's rules don't depend on these locks, since the journal
+// what comes just before it. The show's rules don't depend on the items' locks, since the journal
 // settles every race. They keep a change's neighbors still from when it's planned until it's saved.
 import io
 import sha256
@@ -37,7 +37,7 @@ pub fn touched_by(show: Show, change: Change) -> Neighbors {
   }
 
   // It never asks for a lock that would keep playout from what's on air or next.
-  claim if succeeds and not show.aired.is_empty() {
+  claim if succeeds and show.is_live() {
     every slug in result.exclusive {
       every i in 0..=show.aired.size { show.items.get(i)?.slug != slug }
     }
@@ -82,7 +82,9 @@ fn Neighbors.add_gap(edit self, show: Show, gap: Int) {
 // One holder's locks. Dropping it releases them all.
 pub type Locks { file: io.File }
 
-pub fn open(folder: io.Folder) -> Locks { Locks { file: folder.open_to_write("locks") } }
+const file_name = "locks"
+
+pub fn open(folder: io.Folder) -> Locks { Locks { file: folder.open_to_write(file_name) } }
 
 // Locks each item, until it meets one that someone else holds, and returns that one. It never
 // waits, so there are no deadlocks.
@@ -104,14 +106,26 @@ pub data AlreadyPlaying {}
 // Only one process can hold this byte, which is past those of the items.
 const playout_byte = 1 << 61
 
-// Playout holds this byte while it saves a take or a restart.
+// Playout holds this byte while it saves a take, a restart or a standby.
 const taking_byte = playout_byte + 1
 
-pub fn Locks.is_playout_taking(self) -> Bool {
-  match Disk.is_locked(@file.handle, taking_byte, 1) {
+// Each of a show's standbys has a byte of its own, so that a new playout can't revive an old one.
+// They're numbered from 1.
+fn standby_byte(number: Int) -> Int { taking_byte + number }
+
+pub fn Locks.is_playout_taking(self) -> Bool { is_held(@file, taking_byte) }
+
+// Whether the playout that began this standby is still running.
+pub fn is_standby_held(folder: io.Folder, number: Int) -> Bool {
+  file = folder.open(file_name) catch io.Error { reason: :missing, .. } { return false }
+  is_held(file, standby_byte(number))
+}
+
+fn is_held(file: io.File, byte: Int) -> Bool {
+  match Disk.is_locked(file.handle, byte, 1) {
     :locked => true
     :unlocked => false
-    :failed(reason) => fail @file.error(reason)
+    :failed(reason) => fail file.error(reason)
   }
 }
 
@@ -126,6 +140,11 @@ pub fn open_for_playout(folder: io.Folder) -> PlayoutLocks {
 // Producers only test this lock and never hold it, so it's always free.
 pub fn PlayoutLocks.set_taking(self, is_taking: Bool) {
   _ = @locks.try_set(taking_byte, if is_taking { :exclusive } else { :unlock })
+}
+
+// This lock is always free too. It's kept until playout ends.
+pub fn PlayoutLocks.hold_standby(self, number: Int) {
+  _ = @locks.try_set(standby_byte(number), :exclusive)
 }
 
 // Moves the locks to the item on air and the next. Returns false if a producer still holds one of

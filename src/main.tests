@@ -10,8 +10,10 @@ import ./probes
 import ./samples { DrawnShow, evening }
 
 // Runs a scene in which the folder `six` has the sample show.
-fn with_show(scene: fn()) {
-  scenarios.run(main, autostart: false, files: [("plan", evening)], () => {
+fn with_show(scene: fn()) { with_plan(evening, scene) }
+
+fn with_plan(plan: Str, scene: fn()) {
+  scenarios.run(main, autostart: false, files: [("plan", plan)], () => {
     expect run_command("six new plan").exit_code == 0
     scene()
   })
@@ -506,9 +508,9 @@ test "whatever races or fails, each story airs once, straight after its introduc
 test "by hand, each Enter takes one cue, and the timing follows what really happened"
     with scenarios {
   with_show(() => {
+    expect run_command("six move council --before headlines").exit_code == 0
     playout = start_command("six play --manual")
     wait(5s)
-    expect run_command("six move council --before headlines").exit_code == 0
     playout.type_text("\n")
     wait(1m)
     expect run_command("six drop headlines").exit_code == 1
@@ -533,21 +535,24 @@ test "every command counts a part that's running long" with scenarios {
   })
 }
 
+// Whether some process has drafted an entry, and hasn't renamed it yet.
+fn is_saving() -> Bool {
+  main_host().run_function(() => io.list_names("six/drafts")).size > 0
+}
+
 test "a change gives way to a take that's being saved" with scenarios {
   with_show(() => {
     playout = start_command("six play --manual")
     wait(1s)
-
-    // By its fifth file operation playout has begun the take, but hasn't renamed its draft.
     _ = sim.pause_at_file_operation(
-      5,
+      10,
       1m,
       () => {
         playout.type_text("\n")
         wait(1s)
       },
       _ => {
-        expect logged() == ""
+        expect is_saving() and logged() == ""
         expect start_command("six drop weather").wait_for_exit(500ms) is none
       },
     )
@@ -559,16 +564,16 @@ test "a change gives way to a take that's being saved" with scenarios {
 
 test "a playout that's suspended during a take holds a change up for only 2 s" with scenarios {
   with_show(() => {
-    playout = start_command("six play --manual")
-    wait(1s)
-    _ = sim.pause_at_file_operation(
-      5,
+    (playout, _) = sim.pause_at_file_operation(
+      26,
       1m,
       () => {
-        playout.type_text("\n")
+        starting = start_command("six play")
         wait(5s)
+        starting
       },
       _ => {
+        expect is_saving()
         producer = start_command("six move fire --before headlines")
         expect producer.wait_for_exit(1.9s) is none
         expect producer.wait_for_exit(300ms) == 0
@@ -577,6 +582,29 @@ test "a playout that's suspended during a take holds a change up for only 2 s" w
 
     // The take lost its race, so playout took the story that had become the first.
     expect takes(playout) == "0:00 fire/intro"
+    expect start_command("six drop weather").wait_for_exit(200ms) == 0
+  })
+}
+
+test "a first Enter whose take loses a race still takes the lead" with scenarios {
+  with_show(() => {
+    playout = start_command("six play --manual")
+    wait(1s)
+    _ = sim.pause_at_file_operation(
+      10,
+      1m,
+      () => {
+        playout.type_text("\n")
+        wait(5s)
+      },
+      _ => {
+        expect is_saving()
+        expect run_command("six move fire --before headlines").stderr.contains("too late")
+        expect run_command("six drop fire").exit_code == 0
+      },
+    )
+
+    expect takes(playout) == "0:00 headlines"
     expect start_command("six drop weather").wait_for_exit(200ms) == 0
   })
 }
@@ -674,7 +702,7 @@ test "whenever a show is replaced, a command only saves to the show that it has 
   with_show(() => {
     clearing = each(Clearing.all)
     command = each("drop panda", "play --manual")
-    operation = each(1..=60)
+    operation = each(1..=100)
     (outcome, replaced) = sim.pause_at_file_operation(
       operation,
       1m,
@@ -683,7 +711,7 @@ test "whenever a show is replaced, a command only saves to the show that it has 
     )
 
     if operation == 1 { expect replaced is not none }
-    if operation == 60 { expect replaced is none }  // So no operation was left out.
+    if operation == 100 { expect replaced is none }  // So no operation was left out.
     if replaced is none { return }
 
     expect run_command("six show").exit_code == 0 and order() == "otter end"
@@ -704,7 +732,7 @@ test "a change gives way to a restart that's being saved" with scenarios {
       operation,
       1m,
       () => run_command("six play --manual"),
-      _ => if main_host().run_function(() => io.list_names("six/drafts")).size > 0 {
+      _ => if is_saving() {
         expect start_command("six drop weather").wait_for_exit(500ms) is none
       },
     )
@@ -719,13 +747,6 @@ test "a change gives way to a restart that's being saved" with scenarios {
 }
 
 const lead_and_fire = "story lead 0:30 intro 0:10\nstory fire 1:00\nend at 1:40\n"
-
-fn with_plan(plan: Str, scene: fn()) {
-  scenarios.run(main, autostart: false, files: [("plan", plan)], () => {
-    expect run_command("six new plan").exit_code == 0
-    scene()
-  })
-}
 
 test "the lead can't be dropped while playout waits for its first Enter" with scenarios {
   with_plan(lead_and_fire, () => {
@@ -802,7 +823,7 @@ test "wherever playout is suspended on its way to standby, a story that's marked
   with_plan(lead_and_fire, () => {
     if each(false, true) { expect run_command("six play --manual").exit_code == 3 }
     change = each(LeadChange.drop, LeadChange.insert_ahead)
-    operation = each(1..=60)
+    operation = each(1..=90)
     (playout, rival) = sim.pause_at_file_operation(
       operation,
       1m,
@@ -815,7 +836,7 @@ test "wherever playout is suspended on its way to standby, a story that's marked
     )
 
     if operation == 1 { expect rival?.1.exit_code == 0 }
-    if operation == 60 { expect rival is none }  // So no operation was left out.
+    if operation == 90 { expect rival is none }  // So no operation was left out.
     (next, outcome) = rival else return
     expect next == if outcome.exit_code == 0 { none } else { "lead" }
     expect_one_winner(playout, change, outcome)
@@ -825,7 +846,7 @@ test "wherever playout is suspended on its way to standby, a story that's marked
 test "wherever playout is killed before its first take, the show is as it was" with scenarios {
   with_plan(lead_and_fire, () => {
     fresh = run_command("six show")
-    operation = each(1..=60)
+    operation = each(1..=90)
     (_, killed) = sim.pause_at_file_operation(
       operation,
       1m,
@@ -836,10 +857,96 @@ test "wherever playout is killed before its first take, the show is as it was" w
       _ => main_host().kill(),
     )
 
-    if operation == 60 { expect killed is none }  // So no operation was left out.
+    if operation == 90 { expect killed is none }  // So no operation was left out.
     if killed is none { main_host().power_loss() }
     expect run_command("six show") == fresh and logged() == "" and held() == ""
     expect run_command("six drop lead").exit_code == 0
     expect run_command("six play").stdout.starts_with("0:00 TAKE fire\n")
+  })
+}
+
+test "a standby that ends leaves the lead open, and the next one names the new lead"
+    with scenarios {
+  with_plan(lead_and_fire, () => {
+    expect run_command("six play --manual") == CommandResult {
+      ..failure(3, "the input ended before the show did"),
+      stdout: "     standing by with lead/intro next\n     to end: on time\n",
+    }
+
+    expect run_command("six move fire --before lead")
+      == CommandResult { stdout: "to end: on time\n" }
+    expect run_command("six play --manual", input: "\n\n\n\n") == CommandResult {
+      stdout: """
+             standing by with fire next
+             to end: on time
+        0:00 TAKE fire
+        0:00 TAKE lead/intro
+        0:00 TAKE lead
+        0:00 TAKE end
+
+        """,
+    }
+  })
+}
+
+test "playout doesn't wait for a change to the lead that's at --confirm, which is then refused"
+    with scenarios {
+  with_plan(lead_and_fire, () => {
+    change = each(LeadChange.all)
+    producer = propose(change.arguments)
+    playout = start_command("six play --manual")
+    expect becomes_true(200ms, () => standby_cue(playout) is not none)
+    producer.type_text("y\n")
+    expect producer.wait_for_exit(1s) == 1
+    wait(200ms)
+    expect held() == "(lead)"
+    expect_one_winner(playout, change, CommandResult { exit_code: 1, stderr: producer.stderr() })
+  })
+}
+
+test "no command suggests the lead as a cut during standby, and the rest stays open"
+    with scenarios {
+  with_plan("story a 0:10 optional\nstory b 0:20 optional\nstory c 0:30\nend at 0:50", () => {
+    playout = start_command("six play --manual")
+    wait(1s)
+    advice = "to end: 0:10 over; cut b to be 0:10 under\n"
+    expect playout.stdout() == "     standing by with a next\n     {advice}"
+    expect run_command("six show").stdout == """
+      STATE  SLUG  LENGTH  BACKTIME  NOTES
+      NEXT   a       0:10     -0:10  optional
+      open   b       0:20      0:00  optional
+      open   c       0:30      0:20
+      open   end     0:00      0:50  == fixed ==
+
+      {advice}
+      """
+
+    expect run_command("six move c --after a").stdout == advice
+    producer = propose("move b --after a")
+    expect producer.stdout().starts_with(advice)
+
+    playout.signal(:kill)
+    wait(1s)
+    producer.type_text("y\n")
+    expect producer.wait_for_exit(1s) == 0
+    expect producer.stdout().ends_with("] to end: 0:10 over; cut a to be on time\n")
+  })
+}
+
+test "a restart mid-show doesn't stand by" with scenarios {
+  with_plan(lead_and_fire, () => {
+    expect run_command("six play --manual", input: "\n").exit_code == 3
+    expect run_command("six play --manual").stdout
+      == "     resuming with lead/intro on air\n     to end: on time\n"
+  })
+}
+
+test "a show that opens with a break stands by with that" with scenarios {
+  with_plan("break ads 0:10 at 0:10\nend at 0:20", () => {
+    playout = start_command("six play --manual")
+    wait(1s)
+    expect standby_cue(playout) == "ads" and marked_next() == "ads"
+    expect run_command("six insert otter 0:10 --before ads").stderr.contains("too late")
+    expect run_command("six insert otter 0:10 --after ads").exit_code == 0
   })
 }

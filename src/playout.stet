@@ -65,6 +65,8 @@ fn timed_from(due: Moment, printed: Moment) -> Moment {
 }
 
 fn Playout.run_manual(edit self, edit watch: TreeWatch) {
+  if @saved.show.aired.is_empty() { @stand_by() }
+
   var presses = 0
   while @next_cue() is some(cue) {
     if presses > 0 {
@@ -74,6 +76,27 @@ fn Playout.run_manual(edit self, edit watch: TreeWatch) {
 
     pause = @settle()
     presses = wait_for_presses(edit watch, pause)
+  }
+}
+
+// Makes the first item next, and tells the operator which cue that is.
+fn Playout.stand_by(edit self) {
+  // Whoever reads the entry finds its lock held, and no cue is named until the entry is saved.
+  claim before Journal.add(saved, _) {
+    PlayoutLocks.hold_standby(_, saved.standby_count + 1) returned _
+  }
+
+  claim before Playout.next_cue(_) { Journal.add(_, :stood_by) returned _ }
+  claim before views.cue_name(named) {
+    last Playout.next_cue(_) returned some(cue) and named == cue
+  }
+
+  @held.hold_standby(@saved.standby_count + 1)
+  @held.set_taking(true)
+  @saved.add(:stood_by)
+  @held.set_taking(false)
+  if @next_cue() is some(cue) {
+    io.write_stdout(views.indent("standing by with {views.cue_name(cue)} next"))
   }
 }
 

@@ -48,7 +48,11 @@ pub Refusal is Shown {
 }
 
 // The last entry of `aired` is on air now, unless it's the end of the show.
-pub type Show { pub readonly items: List<Item>, pub readonly aired: List<Airing> }
+pub type Show {
+  pub readonly items: List<Item>,
+  pub readonly aired: List<Airing>,
+  pub readonly is_standing_by: Bool = false,  // Playout is waiting for its first Enter.
+}
   claim @items.size > 0 and @items[@items.size - 1].is_break()
   claim has_unique_slugs(@items)
   // What has aired is the top of the running order, so nothing was skipped.
@@ -76,6 +80,9 @@ pub type Show { pub readonly items: List<Item>, pub readonly aired: List<Airing>
     }
   }
 
+// Whether playout has reached the show, so that some item is next.
+pub spec fn Show.is_live(self) -> Bool { @is_standing_by or not @aired.is_empty() }
+
 pub spec fn Show.has_aired(self, cue: Cue) -> Bool {
   any i in 0..min(@aired.size, @items.size) {
     @aired[i].slug == cue.slug
@@ -98,7 +105,7 @@ pub proof fn nothing_airs_twice(show: Show) {
 }
 
 pub fn Show.new(planned: [Item]) -> Show {
-  claim if succeeds { result.items == planned and result.aired.is_empty() }
+  claim if succeeds { result.items == planned and not result.is_live() }
 
   if planned.last()?.is_break() != true { fail Refusal.no_end }
   var slugs = Set<Text>()
@@ -184,10 +191,17 @@ pub fn Show.mark_interrupted(edit self) {
   if not @aired.is_empty() { @aired[@aired.size - 1].was_interrupted = true }
 }
 
+// During standby the first item is next, though nothing has aired.
+pub fn Show.set_standby(edit self, is_standing_by: Bool) {
+  claim @is_standing_by == is_standing_by and @items == old @items and @aired == old @aired
+
+  @is_standing_by = is_standing_by
+}
+
 // How many items at the top can no longer change: those that have aired, the one that's on air and
 // the next.
 pub fn Show.locked_count(self) -> Size {
-  if @aired.is_empty() { 0 } else { min(@aired.size + 1, @items.size) }
+  if @aired.is_empty() and not @is_standing_by { 0 } else { min(@aired.size + 1, @items.size) }
 }
 
 fn Show.position(self, slug: Slug) -> Size {
@@ -229,16 +243,14 @@ pub spec fn is_gap(order: [Item], gap: Int, place: Place) -> Bool {
 // slip there can't change the rule too.
 pub spec fn Show.can_remove(self, slug: Slug) -> Bool {
   any i in 0..@items.size {
-    @items[i].slug == slug
-      and @items[i].kind is :story(_)
-      and (@aired.is_empty() or i > @aired.size)
+    @items[i].slug == slug and @items[i].kind is :story(_) and (not @is_live() or i > @aired.size)
   }
 }
 
 // Whether this place is behind the next item and ahead of the show's end.
 spec fn Show.can_fill(self, place: Place) -> Bool {
   any i in 0..@items.size {
-    is_gap(@items, i, place) and (@aired.is_empty() or i > @aired.size)
+    is_gap(@items, i, place) and (not @is_live() or i > @aired.size)
   }
 }
 
@@ -270,12 +282,15 @@ spec fn is_at(order: [Item], slug: Slug, place: Place) -> Bool {
 pub fn Show.change(edit self, change: Change) {
   claim succeeds == (old self).allows(change)
   claim if fails { identical(self, old self) }
-  claim @aired == old @aired
+  claim @aired == old @aired and @is_standing_by == old @is_standing_by
 
   // What has aired, what's on air and what's next all stay as they are.
-  claim if not @aired.is_empty() {
+  claim if @is_live() {
     every i in 0..=@aired.size { @items.get(i) == (old @items).get(i) }
   }
+
+  // The operator's next Enter takes the cue that it would have.
+  claim if @is_live() { @next_cue() == (old self).next_cue() }
 
   // Only a drop takes anything out, and no story is copied or parted from its introduction.
   claim if succeeds {

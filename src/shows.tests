@@ -48,7 +48,7 @@ test "a drop of several stories is refused whole" {
 }
 
 type Name = a | b | c | d | e | ads | end
-type Step = advance | insert(Name, Spot) | move(Name, Spot) | drop(Name, Name)
+type Step = advance | standby(Bool) | insert(Name, Spot) | move(Name, Spot) | drop(Name, Name)
 data Spot { neighbor: Name, is_after: Bool }
 
 fn Name.slug(self) -> Slug { Slug.of(@name) else panic("each name is a slug") }
@@ -58,7 +58,7 @@ fn Spot.place(self) -> Place {
 }
 
 // The model keeps what playout has reached apart from what producers may still change.
-data Model { reached: List<Text> = [], open: List<Text> }
+data Model { reached: List<Text> = [], open: List<Text>, has_aired: Bool = false }
 
 fn Model.can_remove(self, story: Name) -> Bool {
   story is not :ads | :end and @open.has(story.name)
@@ -88,6 +88,15 @@ fn Model.accepts(edit self, step: Step) -> Bool {
         @reached.push(@open.remove(0))
       }
 
+      @has_aired = true
+      true
+    }
+    :standby(is_on) => {
+      if not @has_aired {
+        @open = @reached + @open
+        @reached = if is_on { [@open.remove(0)] } else { [] }
+      }
+
       true
     }
     :insert(story, spot) => not (@reached + @open).has(story.name) and @put(story, spot)
@@ -103,6 +112,7 @@ fn Model.accepts(edit self, step: Step) -> Bool {
 fn Show.take_step(edit self, step: Step) {
   match step {
     :advance => if not @is_over() { air_at(edit self, [0]) }
+    :standby(is_on) => @set_standby(is_on)
     :insert(story, spot) => @change(:insert(story.slug(), Story { length: 10 }, spot.place()))
     :move(story, spot) => @change(:move(story.slug(), spot.place()))
     :drop(first, second) => @change(:drop([first.slug(), second.slug()]))

@@ -34,6 +34,19 @@ echo 'end at 1:10' >> plan
 "$PROGRAM" six new plan > /dev/null
 
 mkfifo keys answer
+
+# A standby locks the lead, until its playout is killed.
+"$PROGRAM" six play --manual < keys > cues &
+playout=$!
+exec 3> keys
+eventually grep -qs 'standing by with a next' cues
+eventually is_held '(a)'
+"$PROGRAM" six drop a 2>&1 | grep -q 'too late'
+kill -KILL $playout
+wait $playout || true
+exec 3>&-
+"$PROGRAM" six move a --before b > /dev/null
+
 "$PROGRAM" six play --manual < keys > cues &
 playout=$!
 exec 3> keys

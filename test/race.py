@@ -46,7 +46,10 @@ def play_until_killed():
             assert playout.wait() == 0
         playout.kill()
         lines = playout.stdout.read().decode().splitlines()
-    return [line.split()[2] for line in lines if " TAKE " in line]
+    cues = [line.split()[2] for line in lines if " TAKE " in line]
+    if cues and "standing by" in lines[0]:
+        assert lines[0].split()[3] == cues[0]
+    return cues
 
 
 with open("plan", "w") as plan:
