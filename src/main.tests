@@ -414,11 +414,12 @@ test "a restart that's overdue takes the next cue at once, and gives it its whol
   })
 }
 
-test "playing a show that's over does nothing" with scenarios {
+test "playing a show that's over says so, and changes nothing" with scenarios {
   with_show(() => {
     expect start_command("six play").wait_for_exit(10m) == 0
     log = run_command("six log")
-    expect run_command(each("six play", "six play --manual"), input: "\n") == CommandResult {}
+    expect run_command(each("six play", "six play --manual"), input: "\n")
+      == CommandResult { stdout: "     the show is over\n" }
     expect run_command("six log") == log
     shown = run_command("six show").stdout
     expect shown.count("\naired ") == 8 and shown.ends_with("\nthe show is over\n")
