@@ -951,3 +951,41 @@ test "a show that opens with a break stands by with that" with scenarios {
     expect run_command("six insert otter 0:10 --after ads").exit_code == 0
   })
 }
+
+test "however far another playout gets, one that exits with 0 says how the show ended"
+    with scenarios {
+  with_plan("end at 0:01", () => {
+    command = each("six play", "six play --manual")
+    is_killed = each(true, false)
+    operation = each(1..=60)
+    (first, second) = sim.pause_at_file_operation(
+      operation,
+      1m,
+      () => {
+        starting = start_command("six play")
+        wait(5s)
+        starting
+      },
+      _ => {
+        if is_killed { main_host().kill() }
+        (logged(), run_command(command, input: "\n"))
+      },
+    )
+
+    if operation == 60 { expect second is none }  // So no operation was left out.
+    (log, outcome) = second else return
+    over = "     the show is over\n"
+    if outcome.stderr.contains("already playing") {
+      expect not is_killed and first.stdout() == "0:01 TAKE end\n"
+    } else {
+      expect outcome.exit_code == 0
+      expect if log == "" {
+        outcome.stdout.ends_with("0:01 TAKE end\n")
+      } else {
+        outcome.stdout == over
+      }
+
+      expect is_killed or (first.exit_code() == 0 and first.stdout() == over)
+    }
+  })
+}
