@@ -30,7 +30,7 @@ There are none.
 - A part that's running long is timed as if it ended now. Times are rounded to the nearest second.
 - Of cuts that lose the same time, those later in the block are suggested.
 - A show that opens with a break starts its clock at that break's time.
-- The show's clock keeps running while playout is down. A restart waits out what's left of the part that was on air, and then takes the next. Playing a show that's over does nothing.
+- The show's clock keeps running while playout is down. A restart waits out what's left of the part that was on air, and then takes the next.
 - Playout stops if it can't save a take or print a cue, so nothing airs without a record.
 - A cue that goes out up to half a second late makes that time up, so that small delays don't add up. One that's later still gets its whole length.
 - The log never runs backward. If playout restarts with the machine's clock set back to before the last take, the show's clock carries on from that take.

@@ -35,7 +35,7 @@ A plan has the three kinds of line above. Times are M:SS or H:MM:SS, from 0:01 t
 | `insert SLUG LENGTH PLACE` | Adds a story. PLACE is `--before SLUG` or `--after SLUG`. It also takes `--intro LENGTH` and `--optional` |
 | `move SLUG PLACE` | Moves a story, with its introduction |
 | `drop SLUG…` | Takes out all of these stories, or none |
-| `play` | Prints a TAKE line as each part goes to air: by the clock, or with `--manual` at each Enter. Run it again to carry on after a crash |
+| `play` | Prints a TAKE line as each part goes to air: by the clock, or with `--manual` at each Enter. Run it again to carry on after a crash. If the show is over, it only says so |
 | `log` | Prints what really aired, how long it ran, and how late each break was |
 
 While `--manual` waits for its first Enter, the first item is next, and playout says which cue it's standing by with. If playout stops before any take, that item is open again.
@@ -49,7 +49,7 @@ There's no server. They share the show's folder, which should be on a local disk
 - **Locks** are the kernel's, on one byte of SHOW/locks for each item, so a dead process leaves none. Playout holds the item on air and the next. A change holds its story and the neighbors of its old and new places, and gives up after waiting 2 s for another producer.
 - **The journal** has a numbered file for each change and take. An atomic rename picks one winner for each number, and the loser is judged again. So playout never waits for a producer, even a suspended one, whose change is refused if air gets there first. Playout hears of changes through inotify.
 - **A standby** is a journal entry together with a lock that playout holds. The entry settles its race with a change to the first item, and the lock ends it when playout does.
-- **A cue is saved before it's printed,** so no crash repeats it. A crash between the two loses that cue's TAKE line. Unless the show is then over, the restart says what's on air, and the log marks that story as interrupted.
+- **A cue is saved before it's printed,** so no crash repeats it. A crash between the two loses that cue's TAKE line. The restart then says that the show is over, or else says what's on air, and the log marks that story as interrupted.
 
 ## Limits
 - **Setting the machine's clock during a show misleads the producers' timing,** though a playout that's running ignores it. Set forward, the other commands think that the part on air is running long, and may suggest needless cuts. Set back, they miss a part that is.

@@ -34,6 +34,10 @@ pub fn run(folder: Path, pace: Pace) {
   }
 
   var playout = Playout.start(folder)
+  if playout.saved.show.is_over() {
+    io.write_stdout(views.indent(views.show_is_over))
+    return
+  }
 
   // The watch begins before the next read, so that no change can arrive unseen between the two.
   var watch = journal.watch(folder)

@@ -47,9 +47,11 @@ fn notes(item: Item) -> Text {
   }
 }
 
+pub const show_is_over = "the show is over\n"
+
 // A line for each block that's still to finish, with what to cut if it's over.
 pub fn block_timings(show: Show, now: Moment) -> Text {
-  if show.is_over() { return "the show is over\n" }
+  if show.is_over() { return show_is_over }
   timing.blocks(show, now)
     .map(
       block => "to {show.items[block.closing].slug}: {over_or_under(block.over)}{advice(show, block)}\n"
