@@ -37,7 +37,8 @@ test "a missing show, a second show and a bad plan are reported" with scenarios 
       == failure(2, "line 1 of the plan: expected: story SLUG LENGTH [intro LENGTH] [optional]")
     expect run_command("ten new lost") == failure(3, "\"lost\": no such file or folder")
     expect run_command("ten show") == failure(3, "that folder has no show in it")
-    expect run_command("six new plan") == failure(3, "that folder already has a show in it")
+    expect run_command("six new plan")
+      == failure(1, "refused: that folder already has a show in it")
   })
 }
 
