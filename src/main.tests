@@ -990,3 +990,36 @@ test "however far another playout gets, one that exits with 0 says how the show 
     }
   })
 }
+
+// The names and sizes of all that's in the show's folder.
+fn folder_contents() -> Text {
+  main_host().run_function(() => {
+    io.walk("six", _ => true).map(entry => "{entry.name} {entry.stat.size}").join(", ")
+  })
+}
+
+type Damage = spared | deleted | overwritten
+
+fn Damage.apply_to(self, path: Path) {
+  main_host().run_function(() => {
+    if self is not :spared { io.remove(path) }
+    if self is :overwritten { io.save(path, "junk") }
+  })
+}
+
+test "whatever state a show is in, `new` is refused and changes nothing" with scenarios {
+  with_show(() => {
+    to_plan = each(Damage.all)
+    if to_plan is :deleted or each(false, true) {
+      expect run_command("six drop panda").exit_code == 0
+    }
+
+    to_plan.apply_to("six/journal/000000.json")
+    each(Damage.all).apply_to("six/drafts")
+    before = folder_contents()
+    if each(false, true) { set_disk_fault(:full, optional: true) }
+    expect run_command("six new plan")
+      == failure(1, "refused: that folder already has a show in it")
+    expect folder_contents() == before
+  })
+}
