@@ -30,7 +30,7 @@ A plan has the three kinds of line above. Times are M:SS or H:MM:SS, from 0:01 t
 
 | `rundown SHOW …` | What it does |
 |-|-|
-| `new PLAN` | Creates the show in the folder SHOW |
+| `new PLAN` | Creates the show in the folder SHOW. It's refused if there's one already, even a damaged one |
 | `show` | Prints the order, what's locked, and each story's backtime: when it has to start for its break to be on time |
 | `insert SLUG LENGTH PLACE` | Adds a story. PLACE is `--before SLUG` or `--after SLUG`. It also takes `--intro LENGTH` and `--optional` |
 | `move SLUG PLACE` | Moves a story, with its introduction |

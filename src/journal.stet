@@ -22,13 +22,14 @@ pub type Event = changed(Change) | aired(Cue, Moment) | resumed | stood_by
 Plan is Json { is_saved = true }
 Event is Json { is_saved = true }
 
-pub type Trouble = no_show | show_exists | damaged(entry: Int) | unconfirmed(io.Error)
+pub data ShowExists {}
+
+pub type Trouble = no_show | damaged(entry: Int) | unconfirmed(io.Error)
 
 pub Trouble is Shown {
   fn text(self) -> LogLine {
     match self {
       :no_show => "that folder has no show in it"
-      :show_exists => "that folder already has a show in it"
       :damaged(entry) => "entry {entry} of the journal is missing or damaged"
       :unconfirmed(cause) => "the disk failed, so this may or may not have been saved: {cause}"
     }
@@ -51,14 +52,13 @@ pub fn create(path: Path, planned: [Item]) -> Journal {
   show = Show.new(planned)
   folder = Folder.open_or_create(path)
   folder.make_folders(entries_name)
-  folder.make_folders("drafts")
   entries = folder.subfolder(entries_name)
 
-  // A new plan mustn't inherit the entries of one that's been deleted.
-  if entry_numbers(entries).any(number => number > 0) { fail Trouble.show_exists }
-  if not publish(folder, entries, 0, json.encode(Plan { items: planned })) {
-    fail Trouble.show_exists
-  }
+  // Any entry counts, since a new plan mustn't inherit those of one that's been deleted.
+  if not entry_numbers(entries).is_empty() { fail ShowExists {} }
+
+  folder.make_folders("drafts")
+  if not publish(folder, entries, 0, json.encode(Plan { items: planned })) { fail ShowExists {} }
 
   Journal { folder, entries, show, entry_count: 1 }
 }

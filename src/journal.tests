@@ -30,7 +30,7 @@ test "a change that loses the race to a take is judged again, and refused" {
 test "a show has to be created, and only once" {
   expect open("six") fails Trouble(:no_show)
   _ = create("six", plan.parse(evening))
-  expect create("six", plan.parse("end at 1:00")) fails Trouble(:show_exists)
+  expect create("six", plan.parse("end at 1:00")) fails ShowExists(_)
 }
 
 test "an entry that's missing, unreadable or against the rules is reported" {
@@ -72,7 +72,7 @@ test "a show that has lost its plan is reported, and a new one doesn't inherit i
   var journal = create("six", plan.parse(evening))
   expect journal.try_add(first_take())
   io.remove(entry_path(0))
-  expect create("six", plan.parse(evening)) fails Trouble(:show_exists)
+  expect create("six", plan.parse(evening)) fails ShowExists(_)
   expect open("six") fails Trouble(:damaged(0))
 }
 
@@ -98,7 +98,7 @@ test "whichever entries are lost, a show is only read up to its end, and a new o
   }
 
   if is_kept.has(true) {
-    expect create("six", plan.parse(evening)) fails Trouble(:show_exists)
+    expect create("six", plan.parse(evening)) fails ShowExists(_)
   } else {
     expect create("six", plan.parse(evening)).show == open("six").show
   }

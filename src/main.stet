@@ -112,6 +112,8 @@ fn main() -> u8 {
       editor.GaveUp(reason) => io.report(exit_refused, "rundown: refused: {reason}")
       locks.AlreadyPlaying(_) =>
         io.report(exit_refused, "rundown: refused: the show is already playing")
+      journal.ShowExists(_) =>
+        io.report(exit_refused, "rundown: refused: that folder already has a show in it")
       plan.BadPlan(mistake) => io.report(exit_bad_input, "rundown: {mistake}")
       journal.Trouble(trouble) => io.report(exit_trouble, "rundown: {trouble}")
       playout.InputEnded(_) =>
