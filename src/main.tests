@@ -1023,3 +1023,13 @@ test "whatever state a show is in, `new` is refused and changes nothing" with sc
     expect folder_contents() == before
   })
 }
+
+fn has_folder(path: Path) -> Bool { main_host().run_function(() => io.exists(path)) }
+
+test "a plan with a Latin-1 letter is a mistake on that line" with scenarios {
+  with_show(() => {
+    write_file("latin", concat(["story a 0:10\nstory caf", [0xe9], " 0:10\nend at 0:20\n"]))
+    expect run_command("ten new latin") == failure(2, "line 2 of the plan: the line isn't UTF-8")
+    expect not has_folder("ten")
+  })
+}
