@@ -1033,3 +1033,30 @@ test "a plan with a Latin-1 letter is a mistake on that line" with scenarios {
     expect not has_folder("ten")
   })
 }
+
+test "whatever bytes a plan's line has, it's accepted or named as a mistake" (
+  junk: List<u8>,
+  is_comment: Bool,
+  has_windows_marks: Bool,
+) with scenarios {
+  with_show(() => {
+    number = 1 + Sim.below(3)
+    var contents = concat([if has_windows_marks { "\u{feff}" } else { "" }])
+    for index, line in ["story a 0:10", "story b 0:10", "end at 0:20"] {
+      contents.extend(line)
+      if index + 1 == number {
+        contents.extend(if is_comment { " # " } else { " ?" })
+        contents.extend(junk.filter(byte => byte != '\n'))
+      }
+
+      contents.extend(if has_windows_marks { "\r\n" } else { "\n" })
+    }
+
+    write_file("drawn", contents)
+    outcome = run_command("ten new drawn")
+    is_valid = is_comment and contents.utf8() is not none
+    expect outcome.exit_code == if is_valid { 0 } else { 2 }
+    expect is_valid or outcome.stderr.starts_with("rundown: line {number} of the plan: ")
+    expect has_folder("ten") == is_valid
+  })
+}
