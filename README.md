@@ -26,7 +26,7 @@ rundown six show
 wait
 rundown six log
 ```
-A plan has the three kinds of line above. Times are M:SS or H:MM:SS, from 0:01 to 24:00:00, and `at` counts from the top of the show. A slug has ASCII letters, digits, `-` and `_`.
+A plan is UTF-8, and has the three kinds of line above. Times are M:SS or H:MM:SS, from 0:01 to 24:00:00, and `at` counts from the top of the show. A slug has ASCII letters, digits, `-` and `_`.
 
 | `rundown SHOW …` | What it does |
 |-|-|

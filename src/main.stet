@@ -78,7 +78,7 @@ const exit_trouble: u8 = 3
 
 fn run(folder: Path, command: Command, asks_first: Bool) {
   match command {
-    :new(file) => print_order(journal.create(folder, plan.parse(io.read_text(file.path()))).show)
+    :new(file) => print_order(journal.create(folder, plan.parse(io.read(file.path()))).show)
     :show => print_order(journal.open(folder).show)
     :insert(slug, length, options) => {
       story = Story {

@@ -3,6 +3,7 @@ import ./items { Break, Item, Slug, Story }
 import ./times { Seconds }
 
 pub table Problem | message: LogLine {
+  not_utf8        | "the line isn't UTF-8"
   unknown_line    | "a line must begin with story, break or end"
   bad_story       | "expected: story SLUG LENGTH [intro LENGTH] [optional]"
   bad_break       | "expected: break SLUG LENGTH at TIME"
@@ -21,14 +22,17 @@ pub BadPlan is Shown {
   fn text(self) -> LogLine { "line {@line_number} of the plan: {@problem.message}" }
 }
 
-pub fn parse(text: Str) -> List<Item> {
+const byte_order_mark = "\u{feff}"
+
+pub fn parse(contents: [u8]) -> List<Item> {
   var planned = List<Item>(), slugs = Set<Text>(), previous_break_end = 0, has_ended = false
-  lines = text.lines()
-  for index, line in lines {
+  lines = (contents.strip_prefix(byte_order_mark) else contents).lines()
+  for index, bytes in lines {
+    line_number = index + 1
+    line = bytes.utf8() else fail BadPlan { line_number, problem: :not_utf8 }
     words = line.cut('#').0.words().list()
     if words.is_empty() { continue }
 
-    line_number = index + 1
     if has_ended { fail BadPlan { line_number, problem: :after_end } }
     item = parse_item(words) catch problem { fail BadPlan { line_number, problem } }
     if not slugs.add(item.slug) { fail BadPlan { line_number, problem: :repeated_slug } }
