@@ -32,7 +32,9 @@ pub fn run(folder: Path, change: Change, asks_first: Bool) {
       and (not asks_first or confirm(change: change) returned _)
   }
 
-  claim if succeeds { Journal.add returned _ }
+  claim if succeeds {
+    Journal.add returned _ and Journal.try_add(_, :changed(change)) returned true
+  }
 
   var saved = journal.open(folder)
   held = lock_neighbors(edit saved, change)

@@ -142,6 +142,10 @@ pub fn Journal.try_add(edit self, event: Event) -> Bool {
 
 // Like `try_add`, but each time that it loses a race, it judges the event again by what won.
 pub fn Journal.add(edit self, event: Event) {
+  // However many races it loses, it only returns once the event is saved, and saves it once.
+  claim if succeeds { Journal.try_add(_, event) returned true }
+  claim before Journal.try_add(_, tried) { tried == event and Journal.try_add never returned true }
+
   while not @try_add(event) { @catch_up() }
 }
 

@@ -103,3 +103,11 @@ test "whichever entries are lost, a show is only read up to its end, and a new o
     expect create("six", plan.parse(evening)).show == open("six").show
   }
 }
+
+test "an event is saved once, however many races it loses" {
+  var journal = create("six", plan.parse(evening))
+  for _ in 0..each(0, 1, 4, 30, 1000) { FileControl.rename_new_in.answer_next(:failed(:exists)) }
+  journal.add(:changed(:drop(["panda"])))
+  expect journal.show.items.size == 7 and open("six").show == journal.show
+  expect entry_numbers(journal.entries) == [0, 1]
+}

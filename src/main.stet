@@ -77,6 +77,11 @@ const exit_bad_input: u8 = 2
 const exit_trouble: u8 = 3
 
 fn run(folder: Path, command: Command, asks_first: Bool) {
+  // A change only succeeds once the editor has saved it.
+  claim if succeeds and command is :insert(_, _, _) | :move(_, _) | :drop(_) {
+    editor.run returned _
+  }
+
   match command {
     :new(file) => print_order(journal.create(folder, plan.parse(io.read(file.path()))).show)
     :show => print_order(journal.open(folder).show)
@@ -105,6 +110,13 @@ fn place(before: Slug?, after: Slug?) -> Place {
 fn print_order(show: Show) { io.write_stdout(views.running_order(show, Clock.now())) }
 
 fn main() -> u8 {
+  // Once the command line is read, it exits with 0 only if the command succeeded.
+  claim if result == 0 {
+    after cli.read<Rundown>(_, _, _, _, _) returned rundown {
+      run(command: rundown.command) returned _
+    }
+  }
+
   rundown = cli.read<Rundown>("rundown") catch e { return cli.report(e) }
   run(rundown.folder.path(), rundown.command, rundown.confirm) catch failure {
     return match failure {
