@@ -74,7 +74,7 @@ Of the timing, for a given order and time:
 - The suggested cuts make the block fit, and no others that do would lose less time. If none are enough, all are suggested, and a block that fits gets none.
 
 Of the steps that one process takes:
-- A change asks to lock the items on both sides of its old and new places and no others, and never for sole use of what's on air or next. It's only saved once it has got those locks and read the order again to see that they're still the right ones, and with `--confirm`, once it has asked.
+- A change asks to lock the items on both sides of its old and new places and no others, and never for sole use of what's on air or next. It's only saved once the kernel has granted every one of those locks, and it has read the order again to see that they're still the right ones, and with `--confirm`, once it has asked.
 - A change only exits with 0 once its entry has been renamed into the journal, however many races it loses, and it's never saved twice.
 - A journal entry is renamed into place after the earlier ones are synced, by a rename that can't replace a file.
 - When playout takes a cue, it prints that cue's line once, and only after the journal has said that the cue is saved.

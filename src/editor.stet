@@ -55,7 +55,9 @@ pub fn run(folder: Path, change: Change, asks_first: Bool) {
 fn lock_neighbors(edit saved: Journal, change: Change) -> Locks {
   // What it locked is what the change touches, in the order as it was read after the locking.
   claim if succeeds {
-    last Locks.try_all(_, wanted) returned none and wanted == locks.touched_by(saved.show, change)
+    last Locks.try_all(holder, wanted) returned none
+      and wanted == locks.touched_by(saved.show, change)
+      and holder.is_same(result)
   }
 
   claim if succeeds {

@@ -82,6 +82,8 @@ fn Neighbors.add_gap(edit self, show: Show, gap: Int) {
 // One holder's locks. Dropping it releases them all.
 pub type Locks { file: io.File }
 
+pub spec fn Locks.is_same(self, other: Locks) -> Bool { @file.handle == other.file.handle }
+
 const file_name = "locks"
 
 pub fn open(folder: io.Folder) -> Locks { Locks { file: folder.open_to_write(file_name) } }
@@ -89,7 +91,21 @@ pub fn open(folder: io.Folder) -> Locks { Locks { file: folder.open_to_write(fil
 // Locks each item, until it meets one that someone else holds, and returns that one. It never
 // waits, so there are no deadlocks.
 pub fn Locks.try_all(self, wanted: Neighbors) -> Slug? {
+  // It only returns none once the kernel has given it every lock that was wanted.
+  claim if succeeds and result is none {
+    (every slug in wanted.shared { was_granted(self, slug, :shared) })
+      and every slug in wanted.exclusive { was_granted(self, slug, :exclusive) }
+  }
+
+  claim if succeeds and result is some(slug) {
+    last Locks.try_set(_, byte_for(slug), _) returned false
+  }
+
   // A holder's later lock replaces its earlier one, so the stronger kind has to come last.
+  claim before Disk.lock(_, _, _, mode) {
+    mode is :exclusive or (mode is :shared and Disk.lock(_, _, _, :exclusive) never called)
+  }
+
   for slug in wanted.shared {
     if not @try_set(byte_for(slug), :shared) { return slug }
   }
@@ -99,6 +115,10 @@ pub fn Locks.try_all(self, wanted: Neighbors) -> Slug? {
   }
 
   none
+}
+
+spec fn was_granted(holder: Locks, slug: Slug, mode: system.Lock) -> Bool {
+  Disk.lock(holder.file.handle, byte_for(slug), 1, mode) returned :done
 }
 
 pub data AlreadyPlaying {}

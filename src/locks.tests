@@ -92,3 +92,32 @@ test "playout says when a producer has one of its items, and takes that once it'
   expect playout.follow(show)
   expect held_items(".", show.items) == "(headlines) (fire)"
 }
+
+type Wish = free | shared | exclusive | both
+type Wishes = List<Wish> where it.size <= 12
+
+test "a holder gets every lock that it wants, however many, unless another has one" (
+  wishes: Wishes,
+) {
+  var order = List<Item>(), wanted = Neighbors {}, expected = List<Text>()
+  for index, wish in wishes {
+    slug = Slug.of("s{index}") else panic("that's a slug")
+    order.push(Item { slug, kind: :story(Story { length: 10 }) })
+    if wish is :shared | :both { wanted.shared.push(slug) }
+    if wish is :exclusive | :both { wanted.exclusive.push(slug) }
+    if wish is not :free {
+      expected.push(if wish is :shared { "({slug})" } else { slug })
+    }
+  }
+
+  holder = open(here())
+  expect holder.try_all(wanted) is none
+  expect held_items(".", order) == expected.join(" ")
+  _ = take holder
+
+  for index, item in order {
+    rival = open(here())
+    expect rival.try_all(Neighbors { exclusive: [item.slug] }) is none
+    expect open(here()).try_all(wanted) == if wishes[index] is :free { none } else { item.slug }
+  }
+}

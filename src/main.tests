@@ -1060,3 +1060,14 @@ test "whatever bytes a plan's line has, it's accepted or named as a mistake" (
     expect has_folder("ten") == is_valid
   })
 }
+
+test "a drop of several stories holds the neighbors of each" with scenarios {
+  stories = "abcdefghijkl".chars.map(slug => "story {slug} 0:10\n").join("")
+  with_plan("{stories}end at 2:00", () => {
+    _ = propose("drop b f j")
+    expect held() == "(a) b c (e) f g (i) j k"
+    expect run_command("six drop k") == failure(1, "refused: another producer has locked j")
+    expect run_command("six insert x 0:10 --before i")
+      == failure(1, "refused: another producer has locked i")
+  })
+}
