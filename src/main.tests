@@ -1071,3 +1071,44 @@ test "a drop of several stories holds the neighbors of each" with scenarios {
       == failure(1, "refused: another producer has locked i")
   })
 }
+
+// When each cue was taken, counted from the first, as the journal has it.
+fn take_times() -> List<Duration> {
+  aired = main_host().run_function(() => copy journal.open("six").show.aired)
+  aired.map(airing => airing.at - aired[0].at)
+}
+
+const seconds_apart =
+  "story a 0:01\nstory b 0:01\nstory c 0:01\nstory d 0:01\nstory e 0:01\nend at 0:01"
+
+test "a change just before a take doesn't bring it forward" with scenarios {
+  sim.set_max_delay(0ms)
+  with_plan(seconds_apart, () => {
+    playout = start_command("six play")
+    wait(1s - each(20ms, 200ms, 450ms, 900ms))
+    expect run_command("six drop e").exit_code == 0
+    expect playout.wait_for_exit(10s) == 0
+    expect take_times() == [0s, 1s, 2s, 3s, 4s]
+  })
+}
+
+test "a late cue makes up as much as half a second, and a later one gets its whole length"
+    with scenarios {
+  sim.set_max_delay(0ms)
+  with_plan(seconds_apart, () => {
+    playout = start_command("six play")
+    lateness = each(10ms, 480ms, 501ms, 700ms, 950ms, 3s)
+
+    // It's held up as it wakes, or during its save.
+    delay_next_take(playout, each(1, 5), lateness)
+    expect playout.wait_for_exit(10s) == 0
+    times = take_times()
+    if lateness < 500ms {
+      expect times[2] == 2s
+    } else {
+      expect 2s + lateness <= times[2] < 2s + lateness + 20ms  // The save itself takes a little.
+    }
+
+    expect times[3..] == [times[2] + 1s, times[2] + 2s, times[2] + 3s]
+  })
+}
