@@ -69,7 +69,7 @@ Of the running order, for any sequence of changes and takes:
 Of the timing, for a given order and time:
 - Each break that hasn't started has one block, with just the stories that are still to start between it and the break before.
 - Each backtime, and how far over each block is, are exact. They count introductions, the rest of what's on air and a part that's running long.
-- The next take is due a part's planned length after the moment that playout times it from, or at a break's time if that's later. The show's clock rounds to the nearest second.
+- The next take is due a part's planned length after its cue was due, or after it went out if that was over half a second late, or at a break's time if that's later. It's never due more than half a second before the part's length is up. The show's clock rounds to the nearest second.
 - A suggested cut is an optional story in its own block, which a producer can still drop.
 - The suggested cuts make the block fit, and no others that do would lose less time. If none are enough, all are suggested, and a block that fits gets none.
 
@@ -78,13 +78,14 @@ Of the steps that one process takes:
 - A change only exits with 0 once its entry has been renamed into the journal, however many races it loses, and it's never saved twice.
 - A journal entry is renamed into place after the earlier ones are synced, by a rename that can't replace a file.
 - When playout takes a cue, it prints that cue's line once, and only after the journal has said that the cue is saved.
+- Timed playout never takes a cue before it's due. By playout's own clock, the part on air has had at least its planned length less half a second, both since playout last printed a cue and since the take in the log. After a restart, it has had its whole length since that take.
 - Playout holds a standby's lock before it saves the entry, and then reads the order again for the cue that it names.
 - Playout asks changes to give way before it saves anything. That they do is only tested.
 - A restarted playout's clock begins no earlier than the last take.
 
 ## What's only tested
-- The moment that playout times each part from, so that small delays don't add up.
-- That playout really takes each cue when it's due, that the log never runs backward, and what it does after a stall or a crash.
+- That playout remembers when each cue was due, so that small delays don't add up.
+- That playout takes each cue as soon as it's due, that the log never runs backward, and what it does after a stall or a crash.
 - Playout's own locks, that a change keeps its locks until it's saved and no longer, and how long it waits for others. A script also asks the real kernel what's locked.
 - That the journal holds just what the rules accepted, and that processes agree on one journal despite races, kills, power cuts and a failing disk. These are simulated, and the scripts in test/ also race, suspend and kill real processes.
 - That other commands see a standby from when it's saved until its playout ends, so that the first Enter takes the cue that was named, and a playout that took none leaves nothing locked. Playout and a change are each suspended at every file operation while the other runs.

@@ -6,19 +6,20 @@ import tasks
 import ./journal { Journal }
 import ./locks { PlayoutLocks }
 import ./shows { Cue }
-import ./timing
+import ./timing { Sent }
 import ./views
 
 // The kernel doesn't say when a lock has become free.
 const lock_retry = 100ms
 
-// A cue that goes out later than this has been delayed by enough to notice.
-const stall = 500ms
-
 // The time of day is read once, so that setting the machine's clock can't cut a story short.
 type SteadyClock { began_at: Moment, began: MonotonicTime }
 
-fn SteadyClock.now(self) -> Moment { @began_at + clock.since(@began) }
+fn SteadyClock.now(self) -> Moment {
+  claim last Clock.monotonic returned reading and result == @began_at + (reading - @began)
+
+  @began_at + clock.since(@began)
+}
 
 type Playout { saved: Journal, held: PlayoutLocks, clock: SteadyClock, last_timings: Text = "" }
 
@@ -48,24 +49,50 @@ pub fn run(folder: Path, pace: Pace) {
 }
 
 fn Playout.run_timed(edit self, edit watch: TreeWatch) {
-  var shift = 0s  // From the logged take of the part on air to the moment that it's timed from.
+  // No part is cut short. Since each earlier cue was printed, the clock has run for the planned
+  // length of the part on air, less the half second that it may make up.
+  claim before Playout.try_air(playout, _, now) {
+    after Playout.try_air(_, _, _) returned true {
+      any SteadyClock.now(reader) returned printed {
+        reader == playout.clock
+          and now >= printed + timing.planned_on_air(playout.saved.show) - 500ms
+      }
+    }
+  }
+
+  // That holds in the log too, and a part that an earlier playout took makes nothing up.
+  claim before Playout.try_air(playout, _, now) {
+    if playout.saved.show.aired.last() is some(airing) {
+      end = airing.latest_take() + timing.planned_on_air(playout.saved.show)
+      now >= end or (now >= end - 500ms and Playout.try_air returned true)
+    }
+  }
+
+  // Those times are the clock's own, and a take waits until it's due.
+  claim before Playout.try_air(playout, _, now) {
+    last SteadyClock.now(playout.clock) returned now
+      and last timing.next_take(show, _) returned due
+      and show == playout.saved.show
+      and (due else now) <= now
+  }
+
+  var sent: Sent? = none
   while @next_cue() is some(cue) {
+    invariant (sent is none) == (Playout.try_air never returned true)
+    invariant after Playout.try_air(_, _, _) returned true {
+      sent is some(latest) and SteadyClock.now(@clock) returned latest.printed
+    }
+
     now = @clock.now()
-    due = timing.next_take(@saved.show, shift) else now
+    due = timing.next_take(@saved.show, sent) else now
     if due <= now {
-      if @try_air(cue, now) { shift = timed_from(due, @clock.now()) - now }
+      if @try_air(cue, now) { sent = Sent { due, printed: @clock.now() } }
       continue
     }
 
     pause = @settle()
     _ = tasks.limit_waits(min(pause, due - @clock.now()), () => watch.next())
   }
-}
-
-// Every take is a little late, so a part is timed from when it was due, or the delays would add up.
-// One that went out noticeably late still gets its whole length.
-fn timed_from(due: Moment, printed: Moment) -> Moment {
-  if printed - due > stall { printed } else { due }
 }
 
 fn Playout.run_manual(edit self, edit watch: TreeWatch) {

@@ -98,27 +98,75 @@ fn top_of_show(show: Show) -> Moment? {
   if show.items[0].kind is :fixed(fixed) { opening.at - fixed.at * 1s } else { opening.at }
 }
 
+// When timed playout's latest cue was due, and when it really went out.
+pub data Sent { due: Moment, printed: Moment }
+
+// A cue that goes out later than this has been delayed by enough to notice.
+const stall = 500ms
+
+// Every take is a little late, so a part is timed from when it was due, or the delays would add up.
+// One that went out noticeably late still gets its whole length.
+fn timed_from(sent: Sent) -> Moment {
+  claim result == if sent.printed - sent.due > 500ms { sent.printed } else { sent.due }
+
+  if sent.printed - sent.due > stall { sent.printed } else { sent.due }
+}
+
 // When the next take is due. It's none before the show. A break never starts early, so whatever is
-// on air before it is held until its time. The part on air is timed from `shift` after its take.
-pub fn next_take(show: Show, shift: Duration = 0s) -> Moment? {
+// on air before it is held until its time. Without `sent`, that part is timed from its logged take.
+pub fn next_take(show: Show, sent: Sent? = none) -> Moment? {
   claim (result is none) == show.aired.is_empty()
 
+  // Whatever it's told, the part makes up no more than half a second, as it's logged or as it's
+  // seen.
+  claim if result is some(due) and part_end(show) is some(end) { due >= end - 500ms }
+  claim if result is some(due) and sent is some(latest) {
+    due >= latest.printed + planned_on_air(show) - 500ms
+  }
+
   // The part has had its length and no break is early, and there's no other reason to wait.
-  claim if result is some(due) and part_end(show) is some(end) and top_of_show(show) is some(top) {
+  claim if result is some(due)
+      and part_end(show) is some(logged_end)
+      and top_of_show(show) is some(top) {
+    end = match sent {
+      some(latest) => max(timed_from(latest) + planned_on_air(show), logged_end - 500ms)
+      none => logged_end
+    }
+
     if report_to_come(show) is none
         and show.items.get(show.aired.size)?.kind is some(:fixed(fixed)) {
-      due == max(end + shift, top + fixed.at * 1s)
+      due == max(end, top + fixed.at * 1s)
     } else {
-      due == end + shift
+      due == end
     }
   }
 
-  end = (try part_end(show)) + shift
+  var end = try part_end(show)
+  if sent is some(latest) {
+    // The journal has the last word, in case its latest take isn't the cue that was sent.
+    end = max(timed_from(latest) + planned_on_air(show), end - stall)
+  }
+
   if not show.is_in_intro() and show.items.get(show.aired.size)?.kind is some(:fixed(fixed)) {
     return max(end, (try top_of_show(show)) + fixed.at * 1s)
   }
 
   end
+}
+
+// The planned length of the part that's on air. It's 0 before the show.
+pub fn planned_on_air(show: Show) -> Duration {
+  claim result == match show.aired.last() {
+    some(airing) => match (show.items[show.aired.size - 1].kind, airing.report_at) {
+      (:story(story), some(_)) => story.length * 1s
+      (:story(story), none) => (story.intro else story.length) * 1s
+      (:fixed(fixed), _) => fixed.length * 1s
+    }
+    none => 0s
+  }
+
+  if show.aired.is_empty() { return 0s }
+  show.items[show.aired.size - 1].part_length(if show.is_in_intro() { :intro } else { :main }) * 1s
 }
 
 // When the part that's on air reaches its planned length. It's none before the show.
@@ -131,10 +179,7 @@ fn part_end(show: Show) -> Moment? {
     }
   })
 
-  airing = try show.aired.last()
-  length =
-    show.items[show.aired.size - 1].part_length(if show.is_in_intro() { :intro } else { :main })
-  airing.latest_take() + length * 1s
+  (try show.aired.last()).latest_take() + planned_on_air(show)
 }
 
 // When the item after the one on air can start. A part that's running long is taken to end now.

@@ -49,6 +49,17 @@ test "a show that opens with a break keeps the distance between its breaks" {
   expect show_clock(show, at_second(0)) == 30 and next_take(show) == at_second(90)
 }
 
+test "a part is timed from when it was due, unless it went out over half a second late" {
+  var show = show_of(evening)
+  air_at(edit show, [0])
+  due = at_second(0)
+  expect next_take(show, Sent { due, printed: due + 500ms }) == at_second(30)
+  expect next_take(show, Sent { due, printed: due + 501ms }) == at_second(30) + 501ms
+
+  // What was sent is long past, so the journal's take is another playout's.
+  expect next_take(show, Sent { due: due - 1h, printed: due - 1h }) == at_second(30) - 500ms
+}
+
 test "the show's clock rounds to the nearest second" {
   var show = show_of(evening)
   expect show_clock(show, at_second(7)) == 0
