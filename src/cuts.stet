@@ -106,6 +106,7 @@ fn fullest_fit(lengths: [Int], room: Int) -> List<Bool> {
   var needed = List<Int?>.filled(room + 1, none)
   needed[0] = 0
   for index, length in lengths {
+    // The table is complete for the lengths before this one.
     invariant every sum in 0..=room { needed[sum] == entry(lengths, index, sum) }
 
     for total in reverse length..room + 1 {

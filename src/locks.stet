@@ -56,6 +56,7 @@ pub fn touched_by(show: Show, change: Change) -> Neighbors {
           == any done in slugs[..index] { is_beside(show.items, i, done) }
       }
 
+      // The item above each of those gaps is shared.
       invariant every i, item in show.items {
         touched.shared.has(item.slug)
           == any done in slugs[..index] { is_beside(show.items, i + 1, done) }

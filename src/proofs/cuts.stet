@@ -61,8 +61,4 @@ proof fn finds_candidates(show: Show, block: Block, first_open: Int) {
   require timing.is_block(show, block) and first_open == max(block.first, show.locked_count())
   claim candidates(show, block)
     == show.items[min(first_open, block.closing)..block.closing].filter(item => item.is_optional())
-
-  split = min(first_open, block.closing)
-  locked = show.items[block.first..split]
-  filter_none(locked, item => can_cut(show, item))
 }
