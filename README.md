@@ -78,8 +78,8 @@ Of the steps that one process takes:
 - A change only exits with 0 once its entry has been renamed into the journal, however many races it loses, and it's never saved twice.
 - A journal entry is renamed into place after the earlier ones are synced, by a rename that can't replace a file.
 - When playout takes a cue, it prints that cue's line once, and only after the journal has said that the cue is saved.
-- Timed playout never takes a cue before it's due. By playout's own clock, the part on air has had at least its planned length less half a second, both since playout last printed a cue and since the take in the log. After a restart, it has had its whole length since that take.
-- Playout holds a standby's lock before it saves the entry, and then reads the order again for the cue that it names.
+- Timed playout never takes a cue before it's due. By playout's own clock, the part on air has had at least its planned length less half a second, both since playout last printed a cue and since the take in the log. The first cue after a restart waits for that part's whole length.
+- Playout asks for a standby's lock before it saves the entry, and then reads the order again for the cue that it names.
 - Playout asks changes to give way before it saves anything. That they do is only tested.
 - A restarted playout's clock begins no earlier than the last take.
 

@@ -40,7 +40,7 @@ pub fn run(folder: Path, change: Change, asks_first: Bool) {
   held = lock_neighbors(edit saved, change)
   if asks_first {
     confirm(saved.show, change)
-    saved.catch_up()  // A standby may have ended meanwhile, and that adds no entry to lose to.
+    saved.catch_up()  // A standby may have ended meanwhile, which changes the advice.
   }
 
   give_way_to_playout(held)

@@ -28,6 +28,7 @@ with ThreadPoolExecutor(len(PRODUCERS)) as pool:
 
 expected = []
 for producer in PRODUCERS:
-    expected += [f"head{producer}", *(f"p{producer}-{story}" for story in STORIES), f"tail{producer}"]
+    inserted = [f"p{producer}-{story}" for story in STORIES]
+    expected += [f"head{producer}", *inserted, f"tail{producer}"]
 order = [row.split()[1] for row in run("show").split("\n\n")[0].splitlines()[1:]]
 assert order == expected + ["end"], f"{len(expected) + 1 - len(order)} stories vanished"
