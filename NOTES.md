@@ -5,15 +5,19 @@ There are none.
 
 ## Rules that must always hold
 1. No story airs twice.
-2. No story is skipped, or lost because it was being moved. Only a drop takes one out.
+2. No story is skipped, or lost because it was being moved. Only a drop, a float or `unfloat --for` takes one out of the order.
 3. An introduction and its report move together, and nothing airs between them.
 4. Nobody can change what has aired, what's on air or what's next.
 5. A change happens whole or not at all. One that loses the race to air is refused.
 6. A suggested cut is never a required story, or one that it's too late to drop.
-7. A producer holds up only those who are changing the same neighbors, and never playout.
+7. A producer holds up only those who are changing the same neighbors or want the same floated story, and never playout.
 8. The cue that playout says it's standing by with is the one that its first Enter takes, whatever producers do meanwhile.
 9. A playout that never took a cue leaves nothing locked.
 10. A change that exits with 0 has been saved.
+11. Until it's dropped, a story is in exactly one place, the running order or the floated list, with its introduction, whatever races or crashes happen.
+12. A story never airs while it's floated, and one that has aired is never floated.
+13. All the fills suggested at one time can be brought back together, and they put no block over.
+14. A suggested fill is never a required story.
 
 ## Other rules
 - A break is fixed to the show's clock, which reads 0:00 when the first story airs, and not to the time of day.
@@ -24,11 +28,14 @@ There are none.
 - A restart never repeats a cue that was saved, even one that was never printed. The log has that cue as aired, and the restart waits out its length. The log marks it only once playout restarts, and never if it's the end of the show.
 - A story can be put right behind the one that's next.
 - A standby is saved in the journal, so `--manual` stops with 3 before its first Enter if it can't save that.
-- Breaks can't be inserted, moved or dropped. A dropped story's slug can be used again, and an aired one's can't.
+- Breaks can't be inserted, moved or dropped. A dropped story's slug can be used again, and an aired or floated one's can't.
 - Moving a story to where it already is, or next to itself, succeeds and changes nothing.
-- Each block is timed as if the break before it were on time, until that break has really started.
+- Each block is timed as if the break before it were on time, until that break has really started. Fills go by that timing, so a block may be offered one while the block before it is over.
 - A part that's running long is timed as if it ended now. Times are rounded to the nearest second.
 - Of cuts that lose the same time, those later in the block are suggested.
+- A block is offered no fill once its break is next, and the stories that would have fitted are left for later blocks.
+- Unfloating a slug that the show doesn't have is refused with `isn't floated`, and inserting a floated one with `is floated`.
+- A floated story's line in a plan comes before the `end` line, like any other.
 - A show that opens with a break starts its clock at that break's time.
 - The show's clock keeps running while playout is down. A restart waits out what's left of the part that was on air, and then takes the next.
 - Playout stops if it can't save a take or print a cue, so nothing airs without a record.
