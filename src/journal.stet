@@ -12,14 +12,12 @@ import codec
 import file_watch
 import io { Folder }
 import json { Json }
-import ./items { Item }
 import ./locks
+import ./plan { Plan }
 import ./shows { Change, Cue, Show }
 
-data Plan { items: List<Item> }
 pub type Event = changed(Change) | aired(Cue, Moment) | resumed | stood_by
 
-Plan is Json { is_saved = true }
 Event is Json { is_saved = true }
 
 pub data ShowExists {}
@@ -48,8 +46,8 @@ pub type Journal {
 
 const entries_name = "journal"
 
-pub fn create(path: Path, planned: [Item]) -> Journal {
-  show = Show.new(planned)
+pub fn create(path: Path, planned: Plan) -> Journal {
+  show = Show.new(planned.items, planned.floated)
   folder = Folder.open_or_create(path)
   folder.make_folders(entries_name)
   entries = folder.subfolder(entries_name)
@@ -58,7 +56,7 @@ pub fn create(path: Path, planned: [Item]) -> Journal {
   if not entry_numbers(entries).is_empty() { fail ShowExists {} }
 
   folder.make_folders("drafts")
-  if not publish(folder, entries, 0, json.encode(Plan { items: planned })) { fail ShowExists {} }
+  if not publish(folder, entries, 0, json.encode(planned)) { fail ShowExists {} }
 
   Journal { folder, entries, show, entry_count: 1 }
 }
@@ -74,7 +72,8 @@ pub fn open(path: Path) -> Journal {
   if numbers.is_empty() { fail Trouble.no_show }
 
   saved = read_entry(entries, 0) else fail Trouble.damaged(0)
-  show = Show.new(json.decode_saved<Plan>(saved).items) catch _ { fail Trouble.damaged(0) }
+  planned = json.decode_saved<Plan>(saved) catch _ { fail Trouble.damaged(0) }
+  show = Show.new(planned.items, planned.floated) catch _ { fail Trouble.damaged(0) }
   var journal = Journal { folder, entries, show, entry_count: 1 }
   journal.catch_up()
   if numbers.any(number => number >= journal.entry_count) {

@@ -1,7 +1,7 @@
 import clock { FakeRandom }
 import system { FakeDisk }
 import ./plan
-import ./samples { at_second, evening }
+import ./samples { at_second, evening, with_spares }
 
 with Fs, Disk, FileInfo, FileControl = FakeDisk.new(), Random = FakeRandom.new()
 
@@ -110,4 +110,17 @@ test "an event is saved once, however many races it loses" {
   journal.add(:changed(:drop(["panda"])))
   expect journal.show.items.size == 7 and open("six").show == journal.show
   expect entry_numbers(journal.entries) == [0, 1]
+}
+
+test "the plan's floated stories are saved" {
+  created = create("six", plan.parse(with_spares))
+  expect created.show.floated.size == 3 and open("six").show == created.show
+}
+
+test "a show from before stories could be floated still opens" {
+  _ = create("six", plan.parse(evening))
+  old_plan = `{"items":[{"slug":"a","kind":{"story":{"length":10,"is_optional":false}}},{"slug":"end","kind":{"fixed":{"at":60,"length":0}}}]}`
+  io.save(entry_path(0), old_plan)
+  io.save(entry_path(1), `{"changed":{"drop":["a"]}}`)
+  expect open("six").show == samples.show_of("end at 1:00")
 }

@@ -33,8 +33,10 @@ test "a new show can be read by another command" with scenarios {
 test "a missing show, a second show and a bad plan are reported" with scenarios {
   with_show(() => {
     write_file("bad", "story a")
-    expect run_command("ten new bad")
-      == failure(2, "line 1 of the plan: expected: story SLUG LENGTH [intro LENGTH] [optional]")
+    expect run_command("ten new bad") == failure(
+      2,
+      "line 1 of the plan: expected: story SLUG LENGTH [intro LENGTH] [optional] [floated]",
+    )
     expect run_command("ten new lost") == failure(3, "\"lost\": no such file or folder")
     expect run_command("ten show") == failure(3, "that folder has no show in it")
     expect run_command("six new plan")
@@ -651,7 +653,7 @@ test "a show that fits ends on time, though playout wakes 90 ms late for each ta
 test "delays of under half a second never change what playout prints" (drawn: DrawnShow)
     with scenarios {
   sim.set_max_delay(0ms)  // So that these are the only delays.
-  planned = drawn.build().0.items
+  planned = plan.Plan { items: drawn.build().0.items }
   scenarios.run(main, autostart: false, () => {
     for folder in ["six", "ten"] {
       main_host().run_function(() => { _ = journal.create("./{folder}", planned) })

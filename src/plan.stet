@@ -1,11 +1,17 @@
 // Reads the text file that a show starts from. README.md describes its lines.
+import json { Json }
 import ./items { Break, Item, Slug, Story }
 import ./times { Seconds }
+
+// The running order, and the stories that start out floated.
+pub data Plan { items: List<Item>, floated: List<Item> = [] }
+
+pub Plan is Json { is_saved = true }
 
 pub table Problem | message: LogLine {
   not_utf8        | "the line isn't UTF-8"
   unknown_line    | "a line must begin with story, break or end"
-  bad_story       | "expected: story SLUG LENGTH [intro LENGTH] [optional]"
+  bad_story       | "expected: story SLUG LENGTH [intro LENGTH] [optional] [floated]"
   bad_break       | "expected: break SLUG LENGTH at TIME"
   bad_end         | "expected: end at TIME"
   bad_slug        | "a slug must be one word of letters, digits, - and _"
@@ -24,8 +30,8 @@ pub BadPlan is Shown {
 
 const byte_order_mark = "\u{feff}"
 
-pub fn parse(contents: [u8]) -> List<Item> {
-  var planned = List<Item>(), slugs = Set<Text>(), previous_break_end = 0, has_ended = false
+pub fn parse(contents: [u8]) -> Plan {
+  var planned = Plan { items: [] }, slugs = Set<Text>(), previous_break_end = 0, has_ended = false
   lines = (contents.strip_prefix(byte_order_mark) else contents).lines()
   for index, bytes in lines {
     line_number = index + 1
@@ -34,7 +40,11 @@ pub fn parse(contents: [u8]) -> List<Item> {
     if words.is_empty() { continue }
 
     if has_ended { fail BadPlan { line_number, problem: :after_end } }
-    item = parse_item(words) catch problem { fail BadPlan { line_number, problem } }
+    is_floated = words is ["story", _, _, .., "floated"]
+    item = parse_item(if is_floated { words[..words.size - 1] } else { words[..] }) catch problem {
+      fail BadPlan { line_number, problem }
+    }
+
     if not slugs.add(item.slug) { fail BadPlan { line_number, problem: :repeated_slug } }
     if item.kind is :fixed(fixed) {
       if fixed.at < previous_break_end { fail BadPlan { line_number, problem: :overlap } }
@@ -42,7 +52,7 @@ pub fn parse(contents: [u8]) -> List<Item> {
     }
 
     has_ended = words[0] == "end"
-    planned.push(item)
+    if is_floated { planned.floated.push(item) } else { planned.items.push(item) }
   }
 
   if not has_ended {

@@ -8,7 +8,7 @@ test "each kind of line is read, and comments and blank lines are skipped" {
     story otter 0:30 intro 0:05 optional
     end at 6:00
     """
-  expect parse(text) == [
+  expect parse(text).items == [
     Item { slug: "fire", kind: :story(Story { intro: 15, length: 110 }) },
     Item { slug: "ads", kind: :fixed(Break { at: 180, length: 120 }) },
     Item { slug: "panda", kind: :story(Story { length: 40, is_optional: true }) },
@@ -38,4 +38,20 @@ test "a mistake is reported with its line" {
   }
 
   expect parse("end at 1:00\nstory a 1:00") fails BadPlan { line_number: 2, problem: :after_end }
+}
+
+test "any story may be floated, and those keep the plan's order" {
+  lines = ["story d 0:10", "story c 0:10 optional", "story b 0:10 intro 0:05 optional"]
+  planned = parse("story floated 0:10\n{lines.join(" floated\n")} floated  # spare\nend at 1:00")
+  expect planned.items.map(item => item.slug) == ["floated", "end"]
+  expect planned.floated == parse("{lines.join("\n")}\nend at 1:00").items[..3]
+}
+
+test "floated is only a story's last word, and doesn't free its slug" {
+  expect parse("story a 1:00 floated optional") fails BadPlan { problem: :bad_story, .. }
+  expect parse("story a 1:00 floated floated") fails BadPlan { problem: :bad_story, .. }
+  expect parse("break a 1:00 at 1:00 floated") fails BadPlan { problem: :bad_break, .. }
+  expect parse("end at 1:00 floated") fails BadPlan { problem: :bad_end, .. }
+  expect parse("end at 1:00\nstory a 1:00 floated") fails BadPlan { problem: :after_end, .. }
+  expect parse("story a 1:00 floated\nstory a 2:00") fails BadPlan { problem: :repeated_slug, .. }
 }

@@ -15,7 +15,23 @@ pub const evening = """
   end at 6:00
   """
 
-pub fn show_of(text: Str) -> Show { Show.new(plan.parse(text)) }
+// Its first block is 0:20 over, and its second is 0:45 under.
+pub const with_spares = """
+  story lead 0:30
+  story otter 0:25 optional floated
+  story fire 1:00 intro 0:10
+  story panda 0:40 optional
+  break ads 1:00 at 2:00
+  story weather 1:00
+  story cats 0:15 intro 0:05 optional floated
+  story chess 0:45 optional floated
+  end at 4:45
+  """
+
+pub fn show_of(text: Str) -> Show {
+  planned = plan.parse(text)
+  Show.new(planned.items, planned.floated)
+}
 
 // The moment at which the show's clock reads this.
 pub fn at_second(second: Int) -> Moment { Moment.from_seconds(1_800_000_000) + second * 1s }

@@ -27,6 +27,7 @@ pub type Refusal =
   | unknown(Slug)
   | in_use(Slug)
   | is_break(Slug)
+  | is_floated(Slug)
   | too_late(Slug)
   | too_late_for(Place)
   | no_end
@@ -38,6 +39,7 @@ pub Refusal is Shown {
       :in_use(slug) => "{slug} is already in the running order"
       :unknown(slug) => "{slug} isn't in the running order"
       :is_break(slug) => "{slug} is a fixed break"
+      :is_floated(slug) => "{slug} is floated"
       :too_late(slug) => "too late: {slug} is next, on air or aired"
       :too_late_for(:before(slug)) => "too late: playout has locked the place before {slug}"
       :too_late_for(:after(slug)) => "too late: playout has locked the place after {slug}"
@@ -50,11 +52,16 @@ pub Refusal is Shown {
 // The last entry of `aired` is on air now, unless it's the end of the show.
 pub type Show {
   pub readonly items: List<Item>,
+  pub readonly floated: List<Item>,  // These stories have no place in the order.
   pub readonly aired: List<Airing>,
   pub readonly is_standing_by: Bool = false,  // Playout is waiting for its first Enter.
 }
   claim @items.size > 0 and @items[@items.size - 1].is_break()
   claim has_unique_slugs(@items)
+  // Only stories are floated, each just once, and none is in the order too.
+  claim every story in @floated { not story.is_break() }
+  claim has_unique_slugs(@floated)
+  claim every story in @floated { not has_slug(@items, story.slug) }
   // What has aired is the top of the running order, so nothing was skipped.
   claim @aired.size <= @items.size
   claim every i in 0..@aired.size { @aired[i].slug == @items[i].slug }
@@ -92,6 +99,10 @@ pub spec fn Show.has_aired(self, cue: Cue) -> Bool {
 
 spec fn breaks(order: [Item]) -> [Item] { order.filter(item => item.is_break()) }
 
+pub spec fn has_slug(list: [Item], slug: Slug) -> Bool {
+  any item in list { item.slug == slug }
+}
+
 pub spec fn has_unique_slugs(order: [Item]) -> Bool {
   every j in 0..order.size {
     every i in 0..j { order[i].slug != order[j].slug }
@@ -104,8 +115,15 @@ pub proof fn nothing_airs_twice(show: Show) {
   }
 }
 
-pub fn Show.new(planned: [Item]) -> Show {
-  claim if succeeds { result.items == planned and not result.is_live() }
+pub proof fn nothing_floated_has_aired(show: Show) {
+  claim every story in show.floated {
+    every airing in show.aired { airing.slug != story.slug }
+  }
+}
+
+pub fn Show.new(planned: [Item], floated: [Item] = []) -> Show {
+  claim if succeeds { result.items == planned and result.floated == floated }
+  claim if succeeds { not result.is_live() }
 
   if planned.last()?.is_break() != true { fail Refusal.no_end }
   var slugs = Set<Text>()
@@ -113,7 +131,12 @@ pub fn Show.new(planned: [Item]) -> Show {
     if not slugs.add(item.slug) { fail Refusal.in_use(item.slug) }
   }
 
-  Show { items: planned, aired: [] }
+  for story in floated {
+    if story.is_break() { fail Refusal.is_break(story.slug) }
+    if not slugs.add(story.slug) { fail Refusal.in_use(story.slug) }
+  }
+
+  Show { items: planned, floated, aired: [] }
 }
 
 pub fn Show.is_over(self) -> Bool { @aired.size == @items.size }
@@ -148,7 +171,7 @@ pub fn Show.next_cue(self) -> Cue? {
 pub fn Show.air(edit self, cue: Cue, at: Moment) {
   claim succeeds == ((old self).next_cue() == cue)
   claim if fails { identical(self, old self) }
-  claim @items == old @items
+  claim @items == old @items and @floated == old @floated
   claim if succeeds { not (old self).has_aired(cue) and @has_aired(cue) }
   claim if succeeds {
     @aired.last() is some(latest)
@@ -182,7 +205,7 @@ pub fn Show.cue_on_air(self) -> Cue? {
 
 // Records that playout stopped during the item on air, so that some of it may not have gone out.
 pub fn Show.mark_interrupted(edit self) {
-  claim @items == old @items and @aired.size == (old @aired).size
+  claim @items == old @items and @floated == old @floated and @aired.size == (old @aired).size
   claim every i, airing in old @aired {
     @aired[i]
       == if i == @aired.size - 1 { Airing { ..airing, was_interrupted: true } } else { airing }
@@ -193,7 +216,7 @@ pub fn Show.mark_interrupted(edit self) {
 
 // During standby the first item is next, though nothing has aired.
 pub fn Show.set_standby(edit self, is_standing_by: Bool) {
-  claim @is_standing_by == is_standing_by and @items == old @items and @aired == old @aired
+  claim identical(self, Show { ..old self, is_standing_by })
 
   @is_standing_by = is_standing_by
 }
@@ -204,8 +227,11 @@ pub fn Show.locked_count(self) -> Size {
   if @aired.is_empty() and not @is_standing_by { 0 } else { min(@aired.size + 1, @items.size) }
 }
 
+pub fn Show.is_floated(self, slug: Slug) -> Bool { @floated.any(story => story.slug == slug) }
+
 fn Show.position(self, slug: Slug) -> Size {
-  @items.find_where(item => item.slug == slug) else fail Refusal.unknown(slug)
+  @items.find_where(item => item.slug == slug)
+    else fail if @is_floated(slug) { Refusal.is_floated(slug) } else { Refusal.unknown(slug) }
 }
 
 // Returns the position of a story that may still be moved or dropped.
@@ -256,7 +282,8 @@ spec fn Show.can_fill(self, place: Place) -> Bool {
 
 spec fn Show.allows(self, change: Change) -> Bool {
   match change {
-    :insert(slug, _, place) => @can_fill(place) and every item in @items { item.slug != slug }
+    :insert(slug, _, place) =>
+      @can_fill(place) and not has_slug(@items, slug) and not has_slug(@floated, slug)
     :move(slug, place) => @can_fill(place) and @can_remove(slug)
     :drop(slugs) => every slug in slugs { @can_remove(slug) }
   }
@@ -283,6 +310,7 @@ pub fn Show.change(edit self, change: Change) {
   claim succeeds == (old self).allows(change)
   claim if fails { identical(self, old self) }
   claim @aired == old @aired and @is_standing_by == old @is_standing_by
+  claim @floated == old @floated
 
   // What has aired, what's on air and what's next all stay as they are.
   claim if @is_live() {
@@ -320,6 +348,7 @@ fn Show.insert(edit self, story: Item, place: Place) {
 
   gap = @open_gap(place)
   if @items.any(item => item.slug == story.slug) { fail Refusal.in_use(story.slug) }
+  if @is_floated(story.slug) { fail Refusal.is_floated(story.slug) }
   @items.insert(gap, story)
 }
 

@@ -1,4 +1,4 @@
-import ./samples { air_at, at_second, evening, show_of }
+import ./samples { air_at, at_second, evening, show_of, with_spares }
 
 test "every part airs in order, with each introduction just before its report" {
   var show = show_of(evening), cues = List<Text>()
@@ -24,6 +24,24 @@ test "a show needs an end, and a slug for each item" {
   expect Show.new([]) fails :no_end
   expect Show.new(planned[..2]) fails :no_end
   expect Show.new(planned + planned) fails :in_use("headlines")
+}
+
+test "only stories start out floated, and not those that are in the order" {
+  planned = show_of(evening).items
+  expect Show.new(planned[1..], [planned[0], planned[0]]) fails :in_use("headlines")
+  expect Show.new(planned, [planned[0]]) fails :in_use("headlines")
+  expect Show.new(planned[5..], [planned[4]]) fails :is_break("ads")
+}
+
+test "a floated story can't be moved or be a neighbor, and keeps its slug" {
+  var show = show_of(with_spares)
+  change: Change = each(
+    :move("otter", :after("fire")),
+    :move("fire", :after("otter")),
+    :insert("moose", Story { length: 10 }, :before("otter")),
+    :insert("otter", Story { length: 10 }, :after("fire")),
+  )
+  expect show.change(change) fails :is_floated("otter")
 }
 
 fn Show.slugs(self) -> List<Text> { @items.map(item => "{item.slug}") }

@@ -26,6 +26,10 @@ pub fn running_order(show: Show, now: Moment) -> Text {
     ])
   }
 
+  for story in show.floated {
+    rows.push(["floated", story.slug, times.format(story.length()), "", notes(story)])
+  }
+
   unicode.format_table(rows, [:left, :left, :right, :right]) + "\n" + block_timings(show, now)
 }
 

@@ -20,6 +20,19 @@ test "the running order shows what's locked, the backtimes and each block's timi
     """
 }
 
+test "floated stories are listed below the end, and are neither timed nor cut" {
+  show = show_of("story b 0:15 intro 0:05 optional floated\nstory a 1:00\nend at 0:50")
+  expect running_order(show, at_second(0)) == """
+    STATE    SLUG  LENGTH  BACKTIME  NOTES
+    open     a       1:00     -0:10
+    open     end     0:00      0:50  == fixed ==
+    floated  b       0:20            with 0:05 intro, optional
+
+    to end: 0:10 over; no optional story can be cut
+
+    """
+}
+
 fn timings(plan: Str) -> Text { block_timings(show_of(plan), at_second(0)) }
 
 test "the advice says when cuts aren't enough" {
