@@ -2,7 +2,7 @@
 part proofs/cuts
 
 import ./items { Item, Slug }
-import ./shows { Show }
+import ./shows { Show, named }
 import ./timing { Block }
 
 // The block's optional stories that a producer could still drop.
@@ -16,10 +16,6 @@ spec fn can_cut(show: Show, item: Item) -> Bool {
 }
 
 spec fn time_saved(cuts: [Item]) -> Int { cuts.sum(cut => cut.length()) }
-
-spec fn named(stories: [Item], slugs: [Slug]) -> [Item] {
-  stories.filter(story => slugs.has(story.slug))
-}
 
 // Returns the cuts that make the block fit and lose the least time. If no cuts are enough, it
 // returns all that there are.

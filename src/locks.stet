@@ -18,7 +18,7 @@ spec fn touches_gap(order: [Item], change: Change, gap: Int) -> Bool {
   match change {
     :insert(_, _, place) => shows.is_gap(order, gap, place)
     :move(slug, place) => shows.is_gap(order, gap, place) or is_beside(order, gap, slug)
-    :drop(slugs) => any slug in slugs { is_beside(order, gap, slug) }
+    :drop(slugs) | :float(slugs) => any slug in slugs { is_beside(order, gap, slug) }
   }
 }
 
@@ -50,7 +50,7 @@ pub fn touched_by(show: Show, change: Change) -> Neighbors {
       touched.add_story(show, show.open_story(slug))
       touched.add_gap(show, show.open_gap(place))
     }
-    :drop(slugs) => for index, slug in slugs {
+    :drop(slugs) | :float(slugs) => for index, slug in slugs {
       invariant every i, item in show.items {
         touched.exclusive.has(item.slug)
           == any done in slugs[..index] { is_beside(show.items, i, done) }

@@ -26,12 +26,14 @@ fn locked_by(change: Change) -> Text {
 test "a change locks only its story and the neighbors on each side" {
   expect locked_by(:insert("otter", Story { length: 10 }, :after("fire"))) == "(fire) council"
   expect locked_by(:drop(["council"])) == "(fire) council panda"
+  expect locked_by(:float(["council"])) == "(fire) council panda"
   expect locked_by(:move("headlines", :before("end"))) == "headlines fire (weather) end"
 }
 
 fn possible_changes(show: Show) -> List<Change> {
   stories = show.items.filter(item => not item.is_break()).map(item => item.slug)
   var changes = stories.map(story => Change.drop([story]))
+  changes += stories.map(story => Change.float([story]))
   changes += stories.map(story => Change.move(story, :after("fire")))
   for item in show.items {
     changes.push(:insert("otter", Story { length: 10 }, :before(item.slug)))

@@ -34,8 +34,8 @@ data Rundown {
   confirm: Bool,     // hold a change's locks, print its timing and ask before making it
   command: Command,
 }
-  where not confirm or command is :insert(_, _, _) | :move(_, _) | :drop(_),
-    "--confirm is only for insert, move and drop"
+  where not confirm or command is not :new(_) | :show | :play(_) | :log,
+    "--confirm is only for insert, move, drop and float"
 
 type Command =
   | new(plan: cli.File)                         // create the show from a plan
@@ -43,6 +43,7 @@ type Command =
   | insert(slug: Slug, length: Length, Insert)  // add a story
   | move(slug: Slug, Move)                      // move a story, with its introduction
   | drop(slugs: Slugs)                          // take out all of these stories, or none
+  | float(slugs: Slugs)                         // set all of these stories aside, or none
   | play(Play)                                  // put the show on air
   | log                                         // print what has aired
 
@@ -78,9 +79,7 @@ const exit_trouble: u8 = 3
 
 fn run(folder: Path, command: Command, asks_first: Bool) {
   // A change only succeeds once the editor has saved it.
-  claim if succeeds and command is :insert(_, _, _) | :move(_, _) | :drop(_) {
-    editor.run returned _
-  }
+  claim if succeeds and command is not :new(_) | :show | :play(_) | :log { editor.run returned _ }
 
   match command {
     :new(file) => print_order(journal.create(folder, plan.parse(io.read(file.path()))).show)
@@ -97,6 +96,7 @@ fn run(folder: Path, command: Command, asks_first: Bool) {
     :move(slug, options) =>
       editor.run(folder, :move(slug, place(options.before, options.after)), asks_first)
     :drop(slugs) => editor.run(folder, :drop(slugs), asks_first)
+    :float(slugs) => editor.run(folder, :float(slugs), asks_first)
     :log => io.write_stdout(views.as_run(journal.open(folder).show))
     :play(options) => playout.run(folder, if options.manual { :manual } else { :timed })
   }

@@ -7,7 +7,7 @@ import server/scenarios {
   run_command, start_command, move_clock, set_disk_fault, wait, write_file,
 }
 import ./probes
-import ./samples { DrawnShow, evening }
+import ./samples { DrawnShow, evening, with_spares }
 
 // Runs a scene in which the folder `six` has the sample show.
 fn with_show(scene: fn()) { with_plan(evening, scene) }
@@ -52,11 +52,17 @@ test "a show is created whole or not at all" with scenarios {
   with_show(() => check_all_or_nothing("ten new plan", reads: ["ten show"]))
 }
 
-// The slugs that `show` prints, in order.
-fn order() -> Text {
+// The slugs that `show` prints, in the running order or in the floated list.
+fn listed(is_floated: Bool) -> Text {
   rows = run_command("six show").stdout.cut_text("\n\n").0.replace("ON AIR", "on")
-  rows.lines()[1..].filter_map(row => row.words().get(1)).join(" ")
+  rows.lines()[1..]
+    .filter(row => row.starts_with("floated") == is_floated)
+    .filter_map(row => row.words().get(1))
+    .join(" ")
 }
+
+fn order() -> Text { listed(is_floated: false) }
+fn floated() -> Text { listed(is_floated: true) }
 
 test "each change prints the new timing" with scenarios {
   with_show(() => {
@@ -101,6 +107,7 @@ table Concurrent | arguments: Str {
   same_slug      | "six insert otter 0:30 --before end"
   move           | "six move panda --after sport"
   drop           | "six drop panda weather"
+  float          | "six float panda fire"
   read           | "six show"
 }
 
@@ -114,7 +121,7 @@ test "two commands at once act as if one ran after the other" (
 }
 
 test "whatever fails, a change is made whole or not at all" with scenarios {
-  command = each("six move fire --after sport", "six drop panda weather")
+  command = each("six move fire --after sport", "six drop panda weather", "six float fire sport")
   with_show(() => check_all_or_nothing(command, reads: ["six show"]))
 }
 
@@ -268,7 +275,9 @@ test "playout airs each part on time, holds for a break and reports each change"
 test "playout doesn't wait for a producer, whose change is refused whole" with scenarios {
   with_show(() => {
     playout = start_command("six play")
-    producer = propose(each("drop council weather", "move weather --before council"))
+    producer = propose(
+      each("drop council weather", "float council weather", "move weather --before council")
+    )
     wait(31s)
     expect takes(playout) == "0:00 headlines, 0:30 fire/intro"
 
@@ -781,6 +790,7 @@ fn marked_next() -> Text? {
 // Each of these changes what comes first.
 table LeadChange | arguments: Str                    | first_cue: Str | new_order: Str {
   drop           | "drop lead"                       | "fire"         | "fire end"
+  float          | "float lead"                      | "fire"         | "fire end"
   move_away      | "move lead --after fire"          | "fire"         | "fire lead end"
   move_ahead     | "move fire --before lead"         | "fire"         | "fire lead end"
   insert_ahead   | "insert otter 0:10 --before lead" | "otter"        | "otter lead fire end"
@@ -1112,5 +1122,35 @@ test "a late cue makes up as much as half a second, and a later one gets its who
     }
 
     expect times[3..] == [times[2] + 1s, times[2] + 2s, times[2] + 3s]
+  })
+}
+
+test "a floated story leaves the timing, and playout sees that and passes it by" with scenarios {
+  with_plan("story a 0:10\nstory b 0:10\nstory c 0:40 optional\nstory d 0:10\nend at 0:30", () => {
+    playout = start_command("six play")
+    wait(1s)
+    expect run_command("six float c") == CommandResult { stdout: "to end: on time\n" }
+    expect becomes_true(50ms, () => playout.stdout().contains("to end: on time"))
+    expect playout.wait_for_exit(1m) == 0
+    expect takes(playout) == "0:00 a, 0:10 b, 0:20 d, 0:30 end"
+    expect order() == "a b d end" and floated() == "c"
+  })
+}
+
+test "a command that takes a floated story for one in the order is refused" with scenarios {
+  with_plan(with_spares, () => {
+    fresh = run_command("six show")
+    for command in [
+      "float weather cats",
+      "move cats --after fire",
+      "move fire --before cats",
+      "insert moose 0:10 --after cats",
+      "insert cats 0:10 --after fire",
+    ] {
+      expect run_command("six {command}") == failure(1, `refused: "cats" is floated`)
+    }
+
+    expect run_command("six float").exit_code == 2
+    expect run_command("six show") == fresh
   })
 }

@@ -21,7 +21,11 @@ spec fn Airing.carries_on(self, earlier: Airing) -> Bool {
 // A place is named by a neighbor, since positions shift while a producer types.
 pub type Place = before(Slug) | after(Slug)
 
-pub type Change = insert(Slug, Story, Place) | move(Slug, Place) | drop(List<Slug>)
+pub type Change =
+  | insert(Slug, Story, Place)
+  | move(Slug, Place)
+  | drop(List<Slug>)
+  | float(List<Slug>)
 
 pub type Refusal =
   | unknown(Slug)
@@ -234,7 +238,7 @@ fn Show.position(self, slug: Slug) -> Size {
     else fail if @is_floated(slug) { Refusal.is_floated(slug) } else { Refusal.unknown(slug) }
 }
 
-// Returns the position of a story that may still be moved or dropped.
+// Returns the position of a story that may still be moved, dropped or floated.
 pub fn Show.open_story(self, slug: Slug) -> Size {
   claim succeeds == @can_remove(slug)
 
@@ -285,7 +289,7 @@ spec fn Show.allows(self, change: Change) -> Bool {
     :insert(slug, _, place) =>
       @can_fill(place) and not has_slug(@items, slug) and not has_slug(@floated, slug)
     :move(slug, place) => @can_fill(place) and @can_remove(slug)
-    :drop(slugs) => every slug in slugs { @can_remove(slug) }
+    :drop(slugs) | :float(slugs) => every slug in slugs { @can_remove(slug) }
   }
 }
 
@@ -310,7 +314,6 @@ pub fn Show.change(edit self, change: Change) {
   claim succeeds == (old self).allows(change)
   claim if fails { identical(self, old self) }
   claim @aired == old @aired and @is_standing_by == old @is_standing_by
-  claim @floated == old @floated
 
   // What has aired, what's on air and what's next all stay as they are.
   claim if @is_live() {
@@ -320,13 +323,22 @@ pub fn Show.change(edit self, change: Change) {
   // The operator's next Enter takes the cue that it would have.
   claim if @is_live() { @next_cue() == (old self).next_cue() }
 
-  // Only a drop takes anything out, and no story is copied or parted from its introduction.
+  // Only a drop or a float takes anything out, and no story is copied or parted from its
+  // introduction.
   claim if succeeds {
     match change {
       :insert(slug, story, _) =>
         is_permutation(@items, old @items + [Item { slug, kind: :story(story) }])
       :move(_, _) => is_permutation(@items, old @items)
-      :drop(slugs) => @items == without(old @items, slugs)
+      :drop(slugs) | :float(slugs) => @items == without(old @items, slugs)
+    }
+  }
+
+  // A story that's floated joins the end of the list, and the others there keep their order.
+  claim if succeeds {
+    @floated == match change {
+      :insert(_, _, _) | :move(_, _) | :drop(_) => old @floated
+      :float(slugs) => old @floated + named(old @items, slugs)
     }
   }
 
@@ -338,6 +350,7 @@ pub fn Show.change(edit self, change: Change) {
     :insert(slug, story, place) => @insert(Item { slug, kind: :story(story) }, place)
     :move(slug, place) => @move(slug, place)
     :drop(slugs) => @drop(slugs)
+    :float(slugs) => @float(slugs)
   }
 }
 
@@ -375,6 +388,16 @@ fn Show.drop(edit self, slugs: [Slug]) {
   proof keeps_top(@items, slugs, @locked_count())
   proof keeps_breaks(@items, slugs)
   @items.retain(item => not slugs.has(item.slug))
+}
+
+fn Show.float(edit self, slugs: [Slug]) {
+  stories = @items.filter(item => slugs.has(item.slug))
+  @drop(slugs)
+  @floated.append(stories)
+}
+
+pub spec fn named(stories: [Item], slugs: [Slug]) -> [Item] {
+  stories.filter(story => slugs.has(story.slug))
 }
 
 pub spec fn without(order: [Item], slugs: [Slug]) -> [Item] {

@@ -65,8 +65,36 @@ test "a drop of several stories is refused whole" {
   expect show.items == show_of(evening).items
 }
 
-type Name = a | b | c | d | e | ads | end
-type Step = advance | standby(Bool) | insert(Name, Spot) | move(Name, Spot) | drop(Name, Name)
+test "floated stories join the list in running order, just as they were" {
+  earlier = show_of(with_spares)
+  var show = copy earlier
+  show.change(:float(["panda", "fire", "panda"]))
+  expect show.slugs().join(" ") == "lead ads weather end"
+  expect show.floated == earlier.floated + earlier.items[1..3]
+}
+
+test "a float of several stories is refused whole" {
+  var show = show_of(with_spares)
+  air_at(edit show, [0])
+  earlier = copy show
+  expect show.change(:float(["panda", "fire"])) fails :too_late("fire")
+  expect show.change(:float(["panda", "lead"])) fails :too_late("lead")
+  expect show.change(:float(["panda", "ads"])) fails :is_break("ads")
+  expect show.change(:float(["panda", "moose"])) fails :unknown("moose")
+  expect show.change(:float(["panda", "cats"])) fails :is_floated("cats")
+  expect show == earlier
+}
+
+type Name = a | b | c | d | e | f | g | ads | end
+
+type Step =
+  | advance
+  | standby(Bool)
+  | insert(Name, Spot)
+  | move(Name, Spot)
+  | drop(Name, Name)
+  | float(Name, Name)
+
 data Spot { neighbor: Name, is_after: Bool }
 
 fn Name.slug(self) -> Slug { Slug.of(@name) else panic("each name is a slug") }
@@ -76,7 +104,12 @@ fn Spot.place(self) -> Place {
 }
 
 // The model keeps what playout has reached apart from what producers may still change.
-data Model { reached: List<Text> = [], open: List<Text>, has_aired: Bool = false }
+data Model {
+  reached: List<Text> = [],
+  open: List<Text>,
+  floated: List<Text>,
+  has_aired: Bool = false,
+}
 
 fn Model.can_remove(self, story: Name) -> Bool {
   story is not :ads | :end and @open.has(story.name)
@@ -117,11 +150,17 @@ fn Model.accepts(edit self, step: Step) -> Bool {
 
       true
     }
-    :insert(story, spot) => not (@reached + @open).has(story.name) and @put(story, spot)
+    :insert(story, spot) => not (@reached + @open + @floated).has(story.name) and @put(story, spot)
     :move(story, spot) => @can_remove(story) and @put(story, spot)
     :drop(first, second) => {
       if not (@can_remove(first) and @can_remove(second)) { return false }
       @open.retain(name => name != first.name and name != second.name)
+      true
+    }
+    :float(first, second) => {
+      if not (@can_remove(first) and @can_remove(second)) { return false }
+      @floated += @open.filter(name => name == first.name or name == second.name)
+      @open.retain(name => not @floated.has(name))
       true
     }
   }
@@ -134,18 +173,20 @@ fn Show.take_step(edit self, step: Step) {
     :insert(story, spot) => @change(:insert(story.slug(), Story { length: 10 }, spot.place()))
     :move(story, spot) => @change(:move(story.slug(), spot.place()))
     :drop(first, second) => @change(:drop([first.slug(), second.slug()]))
+    :float(first, second) => @change(:float([first.slug(), second.slug()]))
   }
 }
 
 test "changes and takes agree with a plain model" (steps: List<Step>) {
-  var show = show_of(
-    "story a 0:10\nstory b 0:10\nstory c 0:10\nbreak ads 0:10 at 1:00\nstory d 0:10\nend at 2:00"
-  )
-  var model = Model { open: ["a", "b", "c", "ads", "d", "end"] }
+  spares = "story f 0:10 floated\nstory g 0:10 floated\n"
+  first_block = "story a 0:10\nstory b 0:10\nstory c 0:10\nbreak ads 0:10 at 1:00\n"
+  var show = show_of("{spares}{first_block}story d 0:10\nend at 2:00")
+  var model = Model { open: ["a", "b", "c", "ads", "d", "end"], floated: ["f", "g"] }
   for step in steps {
     var is_accepted = true
     show.take_step(step) catch _ { is_accepted = false }
     expect is_accepted == model.accepts(step)
     expect show.slugs() == model.reached + model.open
+    expect show.floated.map(story => "{story.slug}") == model.floated
   }
 }
