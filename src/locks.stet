@@ -26,6 +26,14 @@ spec fn is_beside(order: [Item], gap: Int, slug: Slug) -> Bool {
   order.get(gap)?.slug == slug or order.get(gap - 1)?.slug == slug
 }
 
+// Whether a change takes this story off the floated list, if that's where it is.
+spec fn takes_floated(change: Change, slug: Slug) -> Bool {
+  match change {
+    :insert(_, _, _) | :move(_, _) | :float(_) => false
+    :drop(slugs) => slugs.has(slug)
+  }
+}
+
 // Returns what a change has to lock. Fails with a Refusal if the story or the place isn't open.
 pub fn touched_by(show: Show, change: Change) -> Neighbors {
   // It locks both sides of each gap that it touches, and no other item.
@@ -33,6 +41,14 @@ pub fn touched_by(show: Show, change: Change) -> Neighbors {
     every i, item in show.items {
       result.exclusive.has(item.slug) == touches_gap(show.items, change, i)
         and result.shared.has(item.slug) == touches_gap(show.items, change, i + 1)
+    }
+  }
+
+  // It has sole use of each floated story that it takes, and leaves the others free.
+  claim if succeeds {
+    every story in show.floated {
+      result.exclusive.has(story.slug) == takes_floated(change, story.slug)
+        and not result.shared.has(story.slug)
     }
   }
 
@@ -62,7 +78,13 @@ pub fn touched_by(show: Show, change: Change) -> Neighbors {
           == any done in slugs[..index] { is_beside(show.items, i + 1, done) }
       }
 
-      touched.add_story(show, show.open_story(slug))
+      if change is :float(_) {
+        touched.add_story(show, show.open_story(slug))
+      } else if show.story_to_drop(slug) is some(position) {
+        touched.add_story(show, position)
+      } else {
+        touched.exclusive.push(slug)
+      }
     }
   }
 

@@ -1,18 +1,18 @@
 import system { FakeDisk }
 import ./items { Story }
 import ./probes { held_items }
-import ./samples { air_at, evening, show_of }
+import ./samples { air_at, evening, show_of, with_spares }
 
 with Fs, Disk, FileInfo, FileControl = FakeDisk.new()
 
 fn here() -> io.Folder { io.Folder.open_to_edit(".") }
 
 // The items that a change to the sample locks, with the shared ones in parentheses.
-fn locked_by(change: Change) -> Text {
-  show = show_of(evening)
+fn locked_by(change: Change, plan: Str = evening) -> Text {
+  show = show_of(plan)
   touched = touched_by(show, change)
   var found = List<Text>()
-  for item in show.items {
+  for item in show.items + show.floated {
     if touched.exclusive.has(item.slug) {
       found.push(item.slug)
     } else if touched.shared.has(item.slug) {
@@ -28,6 +28,13 @@ test "a change locks only its story and the neighbors on each side" {
   expect locked_by(:drop(["council"])) == "(fire) council panda"
   expect locked_by(:float(["council"])) == "(fire) council panda"
   expect locked_by(:move("headlines", :before("end"))) == "headlines fire (weather) end"
+}
+
+test "a change locks the floated stories that it takes, and no others" {
+  expect locked_by(:drop(["cats"]), with_spares) == "cats"
+  expect locked_by(:drop(["chess", "fire", "otter"]), with_spares)
+    == "(lead) fire panda otter chess"
+  expect locked_by(:float(["fire"]), with_spares) == "(lead) fire panda"
 }
 
 fn possible_changes(show: Show) -> List<Change> {

@@ -148,7 +148,10 @@ test "a producer who is deciding holds up only changes to the same neighbors" wi
 
 // The items that any process has locked, with the shared ones in parentheses.
 fn held() -> Text {
-  main_host().run_function(() => probes.held_items("six", journal.open("six").show.items))
+  main_host().run_function(() => {
+    saved = journal.open("six")
+    probes.held_items("six", saved.show.items + saved.show.floated)
+  })
 }
 
 test "a change waits 2 s for a busy neighbor, and holds nothing between its tries" with scenarios {
@@ -1152,5 +1155,20 @@ test "a command that takes a floated story for one in the order is refused" with
 
     expect run_command("six float").exit_code == 2
     expect run_command("six show") == fresh
+  })
+}
+
+test "a drop holds its floated story, and is too late if the show ends meanwhile" with scenarios {
+  with_plan(with_spares, () => {
+    producer = propose("drop cats")
+    expect held() == "cats"
+    expect run_command("six drop cats") == failure(1, "refused: another producer has locked cats")
+    expect run_command("six drop otter").exit_code == 0
+
+    expect start_command("six play").wait_for_exit(10m) == 0
+    producer.type_text("y\n")
+    expect producer.wait_for_exit(1s) == 1
+    expect producer.stderr() == "rundown: refused: too late: the show is over\n"
+    expect floated() == "cats chess"
   })
 }

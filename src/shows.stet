@@ -34,6 +34,7 @@ pub type Refusal =
   | is_floated(Slug)
   | too_late(Slug)
   | too_late_for(Place)
+  | show_is_over
   | no_end
   | out_of_turn(Slug)
 
@@ -47,6 +48,7 @@ pub Refusal is Shown {
       :too_late(slug) => "too late: {slug} is next, on air or aired"
       :too_late_for(:before(slug)) => "too late: playout has locked the place before {slug}"
       :too_late_for(:after(slug)) => "too late: playout has locked the place after {slug}"
+      :show_is_over => "too late: the show is over"
       :no_end => "nothing can follow the end of the show"
       :out_of_turn(slug) => "{slug} isn't next to air"
     }
@@ -248,6 +250,15 @@ pub fn Show.open_story(self, slug: Slug) -> Size {
   position
 }
 
+// Like `open_story`, but a floated story may be dropped too, and has no position.
+pub fn Show.story_to_drop(self, slug: Slug) -> Size? {
+  claim succeeds == @can_drop(slug)
+
+  if not @is_floated(slug) { return @open_story(slug) }
+  if @is_over() { fail Refusal.show_is_over }
+  none
+}
+
 // Returns the position of the item that follows a place where a story may still be put.
 pub fn Show.open_gap(self, place: Place) -> Size {
   claim succeeds == @can_fill(place)
@@ -277,6 +288,10 @@ pub spec fn Show.can_remove(self, slug: Slug) -> Bool {
   }
 }
 
+spec fn Show.can_drop(self, slug: Slug) -> Bool {
+  @can_remove(slug) or (has_slug(@floated, slug) and @aired.size < @items.size)
+}
+
 // Whether this place is behind the next item and ahead of the show's end.
 spec fn Show.can_fill(self, place: Place) -> Bool {
   any i in 0..@items.size {
@@ -289,7 +304,8 @@ spec fn Show.allows(self, change: Change) -> Bool {
     :insert(slug, _, place) =>
       @can_fill(place) and not has_slug(@items, slug) and not has_slug(@floated, slug)
     :move(slug, place) => @can_fill(place) and @can_remove(slug)
-    :drop(slugs) | :float(slugs) => every slug in slugs { @can_remove(slug) }
+    :drop(slugs) => every slug in slugs { @can_drop(slug) }
+    :float(slugs) => every slug in slugs { @can_remove(slug) }
   }
 }
 
@@ -337,7 +353,8 @@ pub fn Show.change(edit self, change: Change) {
   // A story that's floated joins the end of the list, and the others there keep their order.
   claim if succeeds {
     @floated == match change {
-      :insert(_, _, _) | :move(_, _) | :drop(_) => old @floated
+      :insert(_, _, _) | :move(_, _) => old @floated
+      :drop(slugs) => without(old @floated, slugs)
       :float(slugs) => old @floated + named(old @items, slugs)
     }
   }
@@ -379,21 +396,31 @@ fn Show.move(edit self, slug: Slug, place: Place) {
 }
 
 fn Show.drop(edit self, slugs: [Slug]) {
-  claim succeeds == every slug in slugs { (old self).can_remove(slug) }
+  claim succeeds == every slug in slugs { (old self).can_drop(slug) }
   claim if fails { identical(self, old self) }
   claim if succeeds { @items == without(old @items, slugs) }
 
+  for slug in slugs { _ = @story_to_drop(slug) }
+  @take_out(slugs)
+  @floated.retain(story => not slugs.has(story.slug))
+}
+
+fn Show.float(edit self, slugs: [Slug]) {
   for slug in slugs { _ = @open_story(slug) }
+  stories = @items.filter(item => slugs.has(item.slug))
+  @take_out(slugs)
+  @floated.append(stories)
+}
+
+// Takes these stories out of the running order, if that's where they are.
+fn Show.take_out(edit self, slugs: [Slug]) {
+  proved require every slug in slugs { @can_drop(slug) }
+  claim @items == without(old @items, slugs)
+
   prove not slugs.has(@items[@items.size - 1].slug)
   proof keeps_top(@items, slugs, @locked_count())
   proof keeps_breaks(@items, slugs)
   @items.retain(item => not slugs.has(item.slug))
-}
-
-fn Show.float(edit self, slugs: [Slug]) {
-  stories = @items.filter(item => slugs.has(item.slug))
-  @drop(slugs)
-  @floated.append(stories)
 }
 
 pub spec fn named(stories: [Item], slugs: [Slug]) -> [Item] {

@@ -85,6 +85,25 @@ test "a float of several stories is refused whole" {
   expect show == earlier
 }
 
+test "a drop takes floated stories too, and frees their slugs" {
+  var show = show_of(with_spares)
+  expect show.change(:drop(["cats", "ads"])) fails :is_break("ads")
+  expect show == show_of(with_spares)
+
+  show.change(:drop(["cats", "weather"]))
+  show.change(:insert("cats", Story { length: 10 }, :after("lead")))
+  expect show.slugs().join(" ") == "lead cats fire panda ads end"
+  expect show.floated.map(story => story.slug) == ["otter", "chess"]
+}
+
+test "a floated story can be dropped until the show is over" {
+  var show = show_of("story a 0:10\nstory b 0:10 floated\nstory c 0:10 floated\nend at 0:10")
+  air_at(edit show, [0])
+  show.change(:drop(["b"]))
+  air_at(edit show, [10])
+  expect show.change(:drop(["c"])) fails :show_is_over
+}
+
 type Name = a | b | c | d | e | f | g | ads | end
 
 type Step =
@@ -109,10 +128,15 @@ data Model {
   open: List<Text>,
   floated: List<Text>,
   has_aired: Bool = false,
+  is_over: Bool = false,
 }
 
 fn Model.can_remove(self, story: Name) -> Bool {
   story is not :ads | :end and @open.has(story.name)
+}
+
+fn Model.can_drop(self, story: Name) -> Bool {
+  @can_remove(story) or (@floated.has(story.name) and not @is_over)
 }
 
 // Puts a story at a spot, and takes it out of wherever it was.
@@ -135,6 +159,7 @@ fn Model.put(edit self, story: Name, spot: Spot) -> Bool {
 fn Model.accepts(edit self, step: Step) -> Bool {
   match step {
     :advance => {
+      @is_over = @open.is_empty()
       for _ in 0..min(if @reached.is_empty() { 2 } else { 1 }, @open.size) {
         @reached.push(@open.remove(0))
       }
@@ -153,7 +178,8 @@ fn Model.accepts(edit self, step: Step) -> Bool {
     :insert(story, spot) => not (@reached + @open + @floated).has(story.name) and @put(story, spot)
     :move(story, spot) => @can_remove(story) and @put(story, spot)
     :drop(first, second) => {
-      if not (@can_remove(first) and @can_remove(second)) { return false }
+      if not (@can_drop(first) and @can_drop(second)) { return false }
+      @floated.retain(name => name != first.name and name != second.name)
       @open.retain(name => name != first.name and name != second.name)
       true
     }
