@@ -16,7 +16,7 @@ pub data Neighbors { shared: List<Slug> = [], exclusive: List<Slug> = [] }
 // it.
 spec fn touches_gap(order: [Item], change: Change, gap: Int) -> Bool {
   match change {
-    :insert(_, _, place) => shows.is_gap(order, gap, place)
+    :insert(_, _, place) | :unfloat(_, place) => shows.is_gap(order, gap, place)
     :move(slug, place) => shows.is_gap(order, gap, place) or is_beside(order, gap, slug)
     :drop(slugs) | :float(slugs) => any slug in slugs { is_beside(order, gap, slug) }
   }
@@ -31,6 +31,7 @@ spec fn takes_floated(change: Change, slug: Slug) -> Bool {
   match change {
     :insert(_, _, _) | :move(_, _) | :float(_) => false
     :drop(slugs) => slugs.has(slug)
+    :unfloat(returning, _) => returning == slug
   }
 }
 
@@ -66,6 +67,10 @@ pub fn touched_by(show: Show, change: Change) -> Neighbors {
       touched.add_story(show, show.open_story(slug))
       touched.add_gap(show, show.open_gap(place))
     }
+    :unfloat(slug, place) => {
+      touched.add_floated(show, show.floated_story(slug))
+      touched.add_gap(show, show.open_gap(place))
+    }
     :drop(slugs) | :float(slugs) => for index, slug in slugs {
       invariant every i, item in show.items {
         touched.exclusive.has(item.slug)
@@ -83,7 +88,7 @@ pub fn touched_by(show: Show, change: Change) -> Neighbors {
       } else if show.story_to_drop(slug) is some(position) {
         touched.add_story(show, position)
       } else {
-        touched.exclusive.push(slug)
+        touched.add_floated(show, show.floated_story(slug))
       }
     }
   }
@@ -94,6 +99,11 @@ pub fn touched_by(show: Show, change: Change) -> Neighbors {
 fn Neighbors.add_story(edit self, show: Show, position: Int) {
   @add_gap(show, position)
   @add_gap(show, position + 1)
+}
+
+// The floated list has no places, so a story there has no neighbors.
+fn Neighbors.add_floated(edit self, show: Show, index: Int) {
+  @exclusive.push(show.floated[index].slug)
 }
 
 // The item above is only shared, so that a story can go right behind the one that playout has next.

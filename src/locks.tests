@@ -34,6 +34,7 @@ test "a change locks the floated stories that it takes, and no others" {
   expect locked_by(:drop(["cats"]), with_spares) == "cats"
   expect locked_by(:drop(["chess", "fire", "otter"]), with_spares)
     == "(lead) fire panda otter chess"
+  expect locked_by(:unfloat("cats", :after("fire")), with_spares) == "(fire) panda cats"
   expect locked_by(:float(["fire"]), with_spares) == "(lead) fire panda"
 }
 
@@ -42,8 +43,10 @@ fn possible_changes(show: Show) -> List<Change> {
   var changes = stories.map(story => Change.drop([story]))
   changes += stories.map(story => Change.float([story]))
   changes += stories.map(story => Change.move(story, :after("fire")))
+  changes += show.floated.map(spare => Change.drop([spare.slug]))
   for item in show.items {
-    changes.push(:insert("otter", Story { length: 10 }, :before(item.slug)))
+    changes.push(:insert("moose", Story { length: 10 }, :before(item.slug)))
+    for spare in show.floated { changes.push(:unfloat(spare.slug, :before(item.slug))) }
     for story in stories { changes.push(:move(story, :before(item.slug))) }
   }
 
@@ -51,7 +54,7 @@ fn possible_changes(show: Show) -> List<Change> {
 }
 
 test "no change that can get its locks disturbs the neighbors of one that holds them" {
-  show = show_of(evening)
+  show = show_of(each(evening, with_spares))
   for first in possible_changes(show) {
     wanted = touched_by(show, first)
     holder = open(here())

@@ -35,7 +35,7 @@ data Rundown {
   command: Command,
 }
   where not confirm or command is not :new(_) | :show | :play(_) | :log,
-    "--confirm is only for insert, move, drop and float"
+    "--confirm is only for insert, move, drop, float and unfloat"
 
 type Command =
   | new(plan: cli.File)                         // create the show from a plan
@@ -44,6 +44,7 @@ type Command =
   | move(slug: Slug, Move)                      // move a story, with its introduction
   | drop(slugs: Slugs)                          // take out all of these stories, or none
   | float(slugs: Slugs)                         // set all of these stories aside, or none
+  | unfloat(slug: Slug, Unfloat)                // bring a floated story back
   | play(Play)                                  // put the show on air
   | log                                         // print what has aired
 
@@ -55,6 +56,11 @@ data Insert {
 } where (before is none) != (after is none), "give either --before or --after"
 
 data Move {
+  before: Slug?,  // put it before this item
+  after: Slug?,   // put it after this item
+} where (before is none) != (after is none), "give either --before or --after"
+
+data Unfloat {
   before: Slug?,  // put it before this item
   after: Slug?,   // put it after this item
 } where (before is none) != (after is none), "give either --before or --after"
@@ -72,6 +78,7 @@ Insert is cli.Cli {
 }
 
 Move is cli.Cli { before as "--before SLUG", after as "--after SLUG" }
+Unfloat is cli.Cli { before as "--before SLUG", after as "--after SLUG" }
 
 const exit_refused: u8 = 1
 const exit_bad_input: u8 = 2
@@ -97,6 +104,8 @@ fn run(folder: Path, command: Command, asks_first: Bool) {
       editor.run(folder, :move(slug, place(options.before, options.after)), asks_first)
     :drop(slugs) => editor.run(folder, :drop(slugs), asks_first)
     :float(slugs) => editor.run(folder, :float(slugs), asks_first)
+    :unfloat(slug, options) =>
+      editor.run(folder, :unfloat(slug, place(options.before, options.after)), asks_first)
     :log => io.write_stdout(views.as_run(journal.open(folder).show))
     :play(options) => playout.run(folder, if options.manual { :manual } else { :timed })
   }

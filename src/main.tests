@@ -1149,6 +1149,7 @@ test "a command that takes a floated story for one in the order is refused" with
       "move fire --before cats",
       "insert moose 0:10 --after cats",
       "insert cats 0:10 --after fire",
+      "unfloat otter --before cats",
     ] {
       expect run_command("six {command}") == failure(1, `refused: "cats" is floated`)
     }
@@ -1170,5 +1171,25 @@ test "a drop holds its floated story, and is too late if the show ends meanwhile
     expect producer.wait_for_exit(1s) == 1
     expect producer.stderr() == "rundown: refused: too late: the show is over\n"
     expect floated() == "cats chess"
+  })
+}
+
+test "a second producer waits for a story that's being brought back, and others stay free"
+    with scenarios {
+  with_plan(with_spares, () => {
+    producer = propose("unfloat cats --after weather")
+    expect held() == "(weather) end cats"
+    waiter = start_command(each("six unfloat cats --after lead", "six drop cats"))
+    expect waiter.wait_for_exit(1.9s) is none
+    expect waiter.wait_for_exit(1s) == 1
+    expect waiter.stderr() == "rundown: refused: another producer has locked cats\n"
+    expect run_command("six unfloat otter --after lead").exit_code == 0
+
+    late = start_command("six unfloat cats --before lead")
+    wait(1s)
+    producer.type_text("y\n")
+    expect producer.wait_for_exit(1s) == 0 and late.wait_for_exit(1s) == 1
+    expect late.stderr() == "rundown: refused: \"cats\" isn't floated\n"
+    expect order() == "lead otter fire panda ads weather cats end" and floated() == "chess"
   })
 }

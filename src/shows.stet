@@ -26,12 +26,14 @@ pub type Change =
   | move(Slug, Place)
   | drop(List<Slug>)
   | float(List<Slug>)
+  | unfloat(Slug, Place)
 
 pub type Refusal =
   | unknown(Slug)
   | in_use(Slug)
   | is_break(Slug)
   | is_floated(Slug)
+  | not_floated(Slug)
   | too_late(Slug)
   | too_late_for(Place)
   | show_is_over
@@ -45,6 +47,7 @@ pub Refusal is Shown {
       :unknown(slug) => "{slug} isn't in the running order"
       :is_break(slug) => "{slug} is a fixed break"
       :is_floated(slug) => "{slug} is floated"
+      :not_floated(slug) => "{slug} isn't floated"
       :too_late(slug) => "too late: {slug} is next, on air or aired"
       :too_late_for(:before(slug)) => "too late: playout has locked the place before {slug}"
       :too_late_for(:after(slug)) => "too late: playout has locked the place after {slug}"
@@ -240,6 +243,13 @@ fn Show.position(self, slug: Slug) -> Size {
     else fail if @is_floated(slug) { Refusal.is_floated(slug) } else { Refusal.unknown(slug) }
 }
 
+// Returns where a story is in the floated list.
+pub fn Show.floated_story(self, slug: Slug) -> Size {
+  claim succeeds == has_slug(@floated, slug)
+
+  @floated.find_where(story => story.slug == slug) else fail Refusal.not_floated(slug)
+}
+
 // Returns the position of a story that may still be moved, dropped or floated.
 pub fn Show.open_story(self, slug: Slug) -> Size {
   claim succeeds == @can_remove(slug)
@@ -306,6 +316,7 @@ spec fn Show.allows(self, change: Change) -> Bool {
     :move(slug, place) => @can_fill(place) and @can_remove(slug)
     :drop(slugs) => every slug in slugs { @can_drop(slug) }
     :float(slugs) => every slug in slugs { @can_remove(slug) }
+    :unfloat(slug, place) => @can_fill(place) and has_slug(@floated, slug)
   }
 }
 
@@ -347,6 +358,7 @@ pub fn Show.change(edit self, change: Change) {
         is_permutation(@items, old @items + [Item { slug, kind: :story(story) }])
       :move(_, _) => is_permutation(@items, old @items)
       :drop(slugs) | :float(slugs) => @items == without(old @items, slugs)
+      :unfloat(slug, _) => is_permutation(@items, old @items + named(old @floated, [slug]))
     }
   }
 
@@ -356,10 +368,12 @@ pub fn Show.change(edit self, change: Change) {
       :insert(_, _, _) | :move(_, _) => old @floated
       :drop(slugs) => without(old @floated, slugs)
       :float(slugs) => old @floated + named(old @items, slugs)
+      :unfloat(slug, _) => without(old @floated, [slug])
     }
   }
 
-  claim if succeeds and change is :insert(slug, _, place) | :move(slug, place) {
+  claim if succeeds
+      and change is :insert(slug, _, place) | :move(slug, place) | :unfloat(slug, place) {
     was_placed(old @items, @items, slug, place)
   }
 
@@ -368,6 +382,7 @@ pub fn Show.change(edit self, change: Change) {
     :move(slug, place) => @move(slug, place)
     :drop(slugs) => @drop(slugs)
     :float(slugs) => @float(slugs)
+    :unfloat(slug, place) => @unfloat(slug, place)
   }
 }
 
@@ -410,6 +425,13 @@ fn Show.float(edit self, slugs: [Slug]) {
   stories = @items.filter(item => slugs.has(item.slug))
   @take_out(slugs)
   @floated.append(stories)
+}
+
+fn Show.unfloat(edit self, slug: Slug, place: Place) {
+  from = @floated_story(slug)
+  gap = @open_gap(place)
+  story = @floated.remove(from)
+  @items.insert(gap, story)
 }
 
 // Takes these stories out of the running order, if that's where they are.

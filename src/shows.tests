@@ -38,6 +38,8 @@ test "a floated story can't be moved or be a neighbor, and keeps its slug" {
   change: Change = each(
     :move("otter", :after("fire")),
     :move("fire", :after("otter")),
+    :unfloat("cats", :after("otter")),
+    :unfloat("otter", :before("otter")),
     :insert("moose", Story { length: 10 }, :before("otter")),
     :insert("otter", Story { length: 10 }, :after("fire")),
   )
@@ -104,6 +106,19 @@ test "a floated story can be dropped until the show is over" {
   expect show.change(:drop(["c"])) fails :show_is_over
 }
 
+test "a story comes back unchanged, wherever an insert could go" {
+  var show = show_of(with_spares)
+  air_at(edit show, [0])
+  expect show.change(:unfloat("cats", :before("fire"))) fails :too_late_for(_)
+  expect show.change(:unfloat("cats", :after("end"))) fails :no_end
+  expect show.change(:unfloat(each("panda", "ads", "moose"), :after("fire"))) fails :not_floated(_)
+
+  show.change(:unfloat("cats", :after("fire")))
+  expect show.slugs().join(" ") == "lead fire cats panda ads weather end"
+  expect show.items[2] == show_of(with_spares).floated[1]
+  expect show.floated.map(story => story.slug) == ["otter", "chess"]
+}
+
 type Name = a | b | c | d | e | f | g | ads | end
 
 type Step =
@@ -113,6 +128,7 @@ type Step =
   | move(Name, Spot)
   | drop(Name, Name)
   | float(Name, Name)
+  | unfloat(Name, Spot)
 
 data Spot { neighbor: Name, is_after: Bool }
 
@@ -189,6 +205,11 @@ fn Model.accepts(edit self, step: Step) -> Bool {
       @open.retain(name => not @floated.has(name))
       true
     }
+    :unfloat(story, spot) => {
+      if not (@floated.has(story.name) and @put(story, spot)) { return false }
+      @floated.retain(name => name != story.name)
+      true
+    }
   }
 }
 
@@ -200,6 +221,7 @@ fn Show.take_step(edit self, step: Step) {
     :move(story, spot) => @change(:move(story.slug(), spot.place()))
     :drop(first, second) => @change(:drop([first.slug(), second.slug()]))
     :float(first, second) => @change(:float([first.slug(), second.slug()]))
+    :unfloat(story, spot) => @change(:unfloat(story.slug(), spot.place()))
   }
 }
 
