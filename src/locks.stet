@@ -19,6 +19,7 @@ spec fn touches_gap(order: [Item], change: Change, gap: Int) -> Bool {
     :insert(_, _, place) | :unfloat(_, place) => shows.is_gap(order, gap, place)
     :move(slug, place) => shows.is_gap(order, gap, place) or is_beside(order, gap, slug)
     :drop(slugs) | :float(slugs) => any slug in slugs { is_beside(order, gap, slug) }
+    :swap(_, other) => is_beside(order, gap, other)
   }
 }
 
@@ -31,7 +32,7 @@ spec fn takes_floated(change: Change, slug: Slug) -> Bool {
   match change {
     :insert(_, _, _) | :move(_, _) | :float(_) => false
     :drop(slugs) => slugs.has(slug)
-    :unfloat(returning, _) => returning == slug
+    :unfloat(returning, _) | :swap(returning, _) => returning == slug
   }
 }
 
@@ -70,6 +71,10 @@ pub fn touched_by(show: Show, change: Change) -> Neighbors {
     :unfloat(slug, place) => {
       touched.add_floated(show, show.floated_story(slug))
       touched.add_gap(show, show.open_gap(place))
+    }
+    :swap(slug, other) => {
+      touched.add_floated(show, show.floated_story(slug))
+      touched.add_story(show, show.open_story(other))
     }
     :drop(slugs) | :float(slugs) => for index, slug in slugs {
       invariant every i, item in show.items {

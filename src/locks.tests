@@ -35,6 +35,7 @@ test "a change locks the floated stories that it takes, and no others" {
   expect locked_by(:drop(["chess", "fire", "otter"]), with_spares)
     == "(lead) fire panda otter chess"
   expect locked_by(:unfloat("cats", :after("fire")), with_spares) == "(fire) panda cats"
+  expect locked_by(:swap("cats", "fire"), with_spares) == "(lead) fire panda cats"
   expect locked_by(:float(["fire"]), with_spares) == "(lead) fire panda"
 }
 
@@ -43,7 +44,11 @@ fn possible_changes(show: Show) -> List<Change> {
   var changes = stories.map(story => Change.drop([story]))
   changes += stories.map(story => Change.float([story]))
   changes += stories.map(story => Change.move(story, :after("fire")))
-  changes += show.floated.map(spare => Change.drop([spare.slug]))
+  for spare in show.floated {
+    changes.push(:drop([spare.slug]))
+    changes += stories.map(story => Change.swap(spare.slug, story))
+  }
+
   for item in show.items {
     changes.push(:insert("moose", Story { length: 10 }, :before(item.slug)))
     for spare in show.floated { changes.push(:unfloat(spare.slug, :before(item.slug))) }

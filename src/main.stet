@@ -63,7 +63,10 @@ data Move {
 data Unfloat {
   before: Slug?,  // put it before this item
   after: Slug?,   // put it after this item
-} where (before is none) != (after is none), "give either --before or --after"
+  other: Slug?,   // put it in this story's place, and float that story
+}
+  where [before, after, other].count(slug => slug is not none) == 1,
+    "give one of --before, --after and --for"
 
 data Play {
   manual: Bool,  // take each cue when Enter is pressed, and not by the clock
@@ -78,7 +81,10 @@ Insert is cli.Cli {
 }
 
 Move is cli.Cli { before as "--before SLUG", after as "--after SLUG" }
-Unfloat is cli.Cli { before as "--before SLUG", after as "--after SLUG" }
+
+Unfloat is cli.Cli {
+  before as "--before SLUG", after as "--after SLUG", other as "--for OTHER"
+}
 
 const exit_refused: u8 = 1
 const exit_bad_input: u8 = 2
@@ -104,6 +110,8 @@ fn run(folder: Path, command: Command, asks_first: Bool) {
       editor.run(folder, :move(slug, place(options.before, options.after)), asks_first)
     :drop(slugs) => editor.run(folder, :drop(slugs), asks_first)
     :float(slugs) => editor.run(folder, :float(slugs), asks_first)
+    :unfloat(slug, Unfloat { other: some(other), .. }) =>
+      editor.run(folder, :swap(slug, other), asks_first)
     :unfloat(slug, options) =>
       editor.run(folder, :unfloat(slug, place(options.before, options.after)), asks_first)
     :log => io.write_stdout(views.as_run(journal.open(folder).show))

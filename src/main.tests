@@ -1150,6 +1150,7 @@ test "a command that takes a floated story for one in the order is refused" with
       "insert moose 0:10 --after cats",
       "insert cats 0:10 --after fire",
       "unfloat otter --before cats",
+      "unfloat otter --for cats",
     ] {
       expect run_command("six {command}") == failure(1, `refused: "cats" is floated`)
     }
@@ -1191,5 +1192,30 @@ test "a second producer waits for a story that's being brought back, and others 
     expect producer.wait_for_exit(1s) == 0 and late.wait_for_exit(1s) == 1
     expect late.stderr() == "rundown: refused: \"cats\" isn't floated\n"
     expect order() == "lead otter fire panda ads weather cats end" and floated() == "chess"
+  })
+}
+
+test "unfloat takes just one of --before, --after and --for" with scenarios {
+  with_plan(with_spares, () => {
+    options = [each("", "--before fire"), each("", "--after lead"), each("", "--for panda")]
+    is_valid = options.count(option => option != "") == 1
+    outcome = run_command("six unfloat cats {options.join(" ")}")
+    expect outcome.exit_code == if is_valid { 0 } else { 2 }
+    expect order().contains("cats") == is_valid
+  })
+}
+
+test "a story that's brought back for another holds both, and then they trade places"
+    with scenarios {
+  with_plan(with_spares, () => {
+    producer = propose("unfloat cats --for fire")
+    expect held() == "(lead) fire panda cats"
+    producer.type_text("y\n")
+    expect producer.wait_for_exit(1s) == 0
+    expect order() == "lead cats panda ads weather end" and floated() == "otter chess fire"
+
+    playout = start_command("six play")
+    wait(40s)
+    expect takes(playout) == "0:00 lead, 0:30 cats/intro, 0:35 cats"
   })
 }

@@ -27,6 +27,7 @@ pub type Change =
   | drop(List<Slug>)
   | float(List<Slug>)
   | unfloat(Slug, Place)
+  | swap(Slug, Slug)  // The first is floated now, and trades places with the second.
 
 pub type Refusal =
   | unknown(Slug)
@@ -317,6 +318,7 @@ spec fn Show.allows(self, change: Change) -> Bool {
     :drop(slugs) => every slug in slugs { @can_drop(slug) }
     :float(slugs) => every slug in slugs { @can_remove(slug) }
     :unfloat(slug, place) => @can_fill(place) and has_slug(@floated, slug)
+    :swap(slug, other) => @can_remove(other) and has_slug(@floated, slug)
   }
 }
 
@@ -337,6 +339,17 @@ spec fn is_at(order: [Item], slug: Slug, place: Place) -> Bool {
   }
 }
 
+// The floated story is just where the other one was, and nothing else has moved.
+spec fn was_swapped(earlier: Show, order: [Item], slug: Slug, other: Slug) -> Bool {
+  order.size == earlier.items.size and every i, item in earlier.items {
+    if item.slug == other {
+      order[i].slug == slug and earlier.floated.has(order[i])
+    } else {
+      order[i] == item
+    }
+  }
+}
+
 pub fn Show.change(edit self, change: Change) {
   claim succeeds == (old self).allows(change)
   claim if fails { identical(self, old self) }
@@ -350,7 +363,7 @@ pub fn Show.change(edit self, change: Change) {
   // The operator's next Enter takes the cue that it would have.
   claim if @is_live() { @next_cue() == (old self).next_cue() }
 
-  // Only a drop or a float takes anything out, and no story is copied or parted from its
+  // Only a drop, a float or a swap takes anything out, and no story is copied or parted from its
   // introduction.
   claim if succeeds {
     match change {
@@ -359,6 +372,7 @@ pub fn Show.change(edit self, change: Change) {
       :move(_, _) => is_permutation(@items, old @items)
       :drop(slugs) | :float(slugs) => @items == without(old @items, slugs)
       :unfloat(slug, _) => is_permutation(@items, old @items + named(old @floated, [slug]))
+      :swap(slug, other) => was_swapped(old self, @items, slug, other)
     }
   }
 
@@ -369,6 +383,7 @@ pub fn Show.change(edit self, change: Change) {
       :drop(slugs) => without(old @floated, slugs)
       :float(slugs) => old @floated + named(old @items, slugs)
       :unfloat(slug, _) => without(old @floated, [slug])
+      :swap(slug, other) => without(old @floated, [slug]) + named(old @items, [other])
     }
   }
 
@@ -383,6 +398,7 @@ pub fn Show.change(edit self, change: Change) {
     :drop(slugs) => @drop(slugs)
     :float(slugs) => @float(slugs)
     :unfloat(slug, place) => @unfloat(slug, place)
+    :swap(slug, other) => @swap(slug, other)
   }
 }
 
@@ -432,6 +448,13 @@ fn Show.unfloat(edit self, slug: Slug, place: Place) {
   gap = @open_gap(place)
   story = @floated.remove(from)
   @items.insert(gap, story)
+}
+
+fn Show.swap(edit self, slug: Slug, other: Slug) {
+  from = @floated_story(slug)
+  position = @open_story(other)
+  story = @floated.remove(from)
+  @floated.push(replace(edit @items[position], story))
 }
 
 // Takes these stories out of the running order, if that's where they are.

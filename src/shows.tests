@@ -39,6 +39,8 @@ test "a floated story can't be moved or be a neighbor, and keeps its slug" {
     :move("otter", :after("fire")),
     :move("fire", :after("otter")),
     :unfloat("cats", :after("otter")),
+    :swap("cats", "otter"),
+    :swap("otter", "otter"),
     :unfloat("otter", :before("otter")),
     :insert("moose", Story { length: 10 }, :before("otter")),
     :insert("otter", Story { length: 10 }, :after("fire")),
@@ -119,6 +121,22 @@ test "a story comes back unchanged, wherever an insert could go" {
   expect show.floated.map(story => story.slug) == ["otter", "chess"]
 }
 
+test "a story takes another's place only if that one could be floated" {
+  var show = show_of(with_spares)
+  air_at(edit show, [0])
+  earlier = copy show
+  expect show.change(:swap("cats", "fire")) fails :too_late("fire")
+  expect show.change(:swap("cats", "ads")) fails :is_break("ads")
+  expect show.change(:swap("cats", "moose")) fails :unknown("moose")
+  expect show.change(:swap("weather", "panda")) fails :not_floated("weather")
+  expect show == earlier
+
+  show.change(:swap("cats", "panda"))
+  expect show.slugs().join(" ") == "lead fire cats ads weather end"
+  expect show.items[2] == earlier.floated[1]
+  expect show.floated == [earlier.floated[0], earlier.floated[2], earlier.items[2]]
+}
+
 type Name = a | b | c | d | e | f | g | ads | end
 
 type Step =
@@ -129,6 +147,7 @@ type Step =
   | drop(Name, Name)
   | float(Name, Name)
   | unfloat(Name, Spot)
+  | swap(Name, Name)
 
 data Spot { neighbor: Name, is_after: Bool }
 
@@ -210,6 +229,13 @@ fn Model.accepts(edit self, step: Step) -> Bool {
       @floated.retain(name => name != story.name)
       true
     }
+    :swap(story, other) => {
+      if not (@floated.has(story.name) and @can_remove(other)) { return false }
+      @open = @open.map(name => if name == other.name { "{story.name}" } else { name })
+      @floated.retain(name => name != story.name)
+      @floated.push(other.name)
+      true
+    }
   }
 }
 
@@ -222,6 +248,7 @@ fn Show.take_step(edit self, step: Step) {
     :drop(first, second) => @change(:drop([first.slug(), second.slug()]))
     :float(first, second) => @change(:float([first.slug(), second.slug()]))
     :unfloat(story, spot) => @change(:unfloat(story.slug(), spot.place()))
+    :swap(story, other) => @change(:swap(story.slug(), other.slug()))
   }
 }
 
