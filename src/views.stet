@@ -53,15 +53,23 @@ fn notes(item: Item) -> Text {
 
 pub const show_is_over = "the show is over\n"
 
-// A line for each block that's still to finish, with what to cut if it's over.
+// A line for each block that's still to finish, with what to cut if it's over. The required
+// stories that are floated come last, so that they aren't forgotten.
 pub fn block_timings(show: Show, now: Moment) -> Text {
   if show.is_over() { return show_is_over }
-  timing.blocks(show, now)
-    .map(
-      block => "to {show.items[block.closing].slug}: {over_or_under(block.over)}{advice(show, block)}\n"
-    )
-    .join("")
+  lines = timing.blocks(show, now).map(
+    block => "to {show.items[block.closing].slug}: {over_or_under(block.over)}{advice(show, block)}\n"
+  )
+
+  required = show.floated.filter(story => not story.is_optional())
+  lines.join("") + reminder("required but floated", required)
 }
+
+fn reminder(label: Str, stories: [Item]) -> Text {
+  if stories.is_empty() { "" } else { "{label}: {slugs(stories)}\n" }
+}
+
+fn slugs(stories: [Item]) -> Text { stories.map(story => "{story.slug}").join(" ") }
 
 fn advice(show: Show, block: Block) -> Text {
   proved require timing.is_block(show, block)
@@ -70,9 +78,8 @@ fn advice(show: Show, block: Block) -> Text {
   suggested = cuts.suggest(show, block)
   if suggested.is_empty() { return "; no optional story can be cut" }
 
-  slugs = suggested.map(cut => "{cut.slug}").join(" ")
   left = block.over - suggested.sum(cut => cut.length())
-  "; cut {slugs} {if left > 0 { "and it's still" } else { "to be" }} {over_or_under(left)}"
+  "; cut {slugs(suggested)} {if left > 0 { "and it's still" } else { "to be" }} {over_or_under(left)}"
 }
 
 fn over_or_under(over: Int) -> Text {
@@ -107,7 +114,8 @@ pub fn as_run(show: Show) -> Text {
     }
   }
 
-  unicode.format_table(rows, [:left, :right, :left, :right, :right])
+  log = unicode.format_table(rows, [:left, :right, :left, :right, :right])
+  if show.is_over() { log + reminder("never aired", show.floated) } else { log }
 }
 
 fn as_run_row(show: Show, position: Int, part: Part, start: Moment, end: Moment?) -> List<Text> {

@@ -71,3 +71,30 @@ test "the log tells an early break from a late one" {
   air_at(edit show, [0, second])
   expect as_run(show).ends_with("  {remark}\n")
 }
+
+const three_floated = """
+  story fire 0:10 floated
+  story otter 0:10 optional floated
+  story court 0:10 floated
+  story a 1:00
+  end at 1:00
+  """
+
+test "the timing ends with the required stories that are floated, until the show is over" {
+  var show = show_of(three_floated)
+  expected = "to end: on time\nrequired but floated: fire court\n"
+  expect running_order(show, at_second(0)).ends_with("\n\n{expected}")
+  air_at(edit show, [0])
+  expect block_timings(show, at_second(0)) == expected
+  air_at(edit show, [60])
+  expect block_timings(show, at_second(60)) == "the show is over\n"
+  expect running_order(show, at_second(60)).count("\nfloated  ") == 3
+}
+
+test "once the show is over, the log ends with all that's floated" {
+  var show = show_of(three_floated)
+  air_at(edit show, [0])
+  expect not as_run(show).contains("never aired")
+  air_at(edit show, [60])
+  expect as_run(show).ends_with("  on time\nnever aired: fire otter court\n")
+}
