@@ -2,6 +2,7 @@
 part proofs/cuts
 
 import ./items { Item, Slug }
+import ./packing { chosen_total, entry, fullest_fit }
 import ./shows { Show, named }
 import ./timing { Block }
 
@@ -84,51 +85,4 @@ pub fn suggest(show: Show, block: Block) -> List<Item> {
   }
 
   cuts
-}
-
-// Chooses the lengths that come closest to filling `room` without exceeding it. Of equal choices it
-// takes the one that ends soonest, since a running order puts its stronger stories first.
-fn fullest_fit(lengths: [Int], room: Int) -> List<Bool> {
-  proved require room >= 0 and every length in lengths { length >= 0 }
-  claim result.size == lengths.size
-
-  // The choice fits, and the table has no larger total that does.
-  claim chosen_total(lengths, result, lengths.size) <= room
-  claim every total in chosen_total(lengths, result, lengths.size) + 1..=room {
-    entry(lengths, lengths.size, total) is none
-  }
-
-  // For each total, how many lengths from the top it takes before some of them add up to it.
-  var needed = List<Int?>.filled(room + 1, none)
-  needed[0] = 0
-  for index, length in lengths {
-    // The table is complete for the lengths before this one.
-    invariant every sum in 0..=room { needed[sum] == entry(lengths, index, sum) }
-
-    for total in reverse length..room + 1 {
-      // Going downward, the smaller totals don't have this length yet, so it can't count twice.
-      invariant every sum in 0..=room {
-        needed[sum] == entry(lengths, if sum < total { index } else { index + 1 }, sum)
-      }
-
-      if needed[total] is none and needed[total - length] is not none { needed[total] = index + 1 }
-    }
-  }
-
-  var is_kept = List.filled(lengths.size, false)
-  var left = needed.find_last_where(count => count is not none) else panic("0 can always be made")
-  spec fullest = left
-  while needed[left] is some(count) and count > 0 {
-    invariant needed[left] is some(most)
-      and most <= lengths.size
-      and every i in 0..most { not is_kept[i] }
-    invariant chosen_total(lengths, is_kept, lengths.size) + left == fullest
-
-    proof leads_back(lengths, lengths.size, left)
-    proof choose_one_more(lengths, is_kept, count - 1, lengths.size)
-    is_kept[count - 1] = true
-    left -= lengths[count - 1]
-  }
-
-  is_kept
 }
