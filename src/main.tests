@@ -1219,3 +1219,74 @@ test "a story that's brought back for another holds both, and then they trade pl
     expect takes(playout) == "0:00 lead, 0:30 cats/intro, 0:35 cats"
   })
 }
+
+test "stories are floated, traded and brought back through a show, with advice at each step"
+    with scenarios {
+  scenarios.run(main, autostart: false, files: [("plan", with_spares)], () => {
+    expect run_command("six new plan") == CommandResult {
+      stdout: """
+        STATE    SLUG     LENGTH  BACKTIME  NOTES
+        open     lead       0:30     -0:20
+        open     fire       1:10      0:10  with 0:10 intro
+        open     panda      0:40      1:20  optional
+        open     ads        1:00      2:00  == fixed ==
+        open     weather    1:00      3:45
+        open     end        0:00      4:45  == fixed ==
+        floated  otter      0:25            optional
+        floated  cats       0:20            with 0:05 intro, optional
+        floated  chess      0:45            optional
+
+        to ads: 0:20 over; cut panda to be 0:20 under
+        to end: 0:45 under; unfloat otter cats to be on time
+
+        """,
+    }
+
+    expect run_command("six float panda") == CommandResult {
+      stdout: """
+        to ads: 0:20 under; unfloat cats to be on time
+        to end: 0:45 under; unfloat chess to be on time
+
+        """,
+    }
+
+    expect run_command("six float weather cats") == failure(1, `refused: "cats" is floated`)
+    expect run_command("six unfloat chess --for fire") == CommandResult {
+      stdout: """
+        to ads: 0:45 under; unfloat otter cats to be on time
+        to end: 0:45 under; unfloat panda to be 0:05 under
+        required but floated: fire
+
+        """,
+    }
+
+    expect run_command("six play --manual", input: "\n\n") == CommandResult {
+      ..failure(3, "the input ended before the show did"),
+      stdout: """
+             standing by with lead next
+             to ads: 0:45 under; unfloat otter cats to be on time
+             to end: 0:45 under; unfloat panda to be 0:05 under
+             required but floated: fire
+        0:00 TAKE lead
+        0:00 TAKE chess
+             to ads: 1:15 under
+             to end: 0:45 under; unfloat otter cats to be on time
+             required but floated: fire
+
+        """,
+    }
+
+    expect run_command("six unfloat otter --before ads")
+      == failure(1, "refused: too late: playout has locked the place before ads")
+
+    timings = "to ads: 1:15 under\nto end: 0:25 over; no optional story can be cut\n"
+    expect run_command("six unfloat fire --after ads --confirm", input: "y\n")
+      == CommandResult { stdout: "{timings}Make this change? [y/N] {timings}" }
+    expect run_command("six drop cats weather") == CommandResult {
+      stdout: "to ads: 1:15 under\nto end: 0:35 under; unfloat otter to be 0:10 under\n",
+    }
+
+    expect run_command("six play").exit_code == 0
+    expect run_command("six log").stdout.ends_with("\nnever aired: otter panda\n")
+  })
+}

@@ -2,6 +2,7 @@
 import time
 import unicode
 import ./cuts
+import ./fills
 import ./items { Item, Part }
 import ./shows { Cue, Show }
 import ./times
@@ -53,16 +54,19 @@ fn notes(item: Item) -> Text {
 
 pub const show_is_over = "the show is over\n"
 
-// A line for each block that's still to finish, with what to cut if it's over. The required
-// stories that are floated come last, so that they aren't forgotten.
+// A line for each block that's still to finish, with what to cut if it's over or bring back if it's
+// under. The required stories that are floated come last, so that they aren't forgotten.
 pub fn block_timings(show: Show, now: Moment) -> Text {
   if show.is_over() { return show_is_over }
-  lines = timing.blocks(show, now).map(
-    block => "to {show.items[block.closing].slug}: {over_or_under(block.over)}{advice(show, block)}\n"
-  )
+  blocks = timing.blocks(show, now)
+  suggested = fills.suggest(show, blocks)
+  var lines = ""
+  for index, block in blocks {
+    advice = cut_advice(show, block) + fill_advice(block, suggested[index])
+    lines.add("to {show.items[block.closing].slug}: {over_or_under(block.over)}{advice}\n")
+  }
 
-  required = show.floated.filter(story => not story.is_optional())
-  lines.join("") + reminder("required but floated", required)
+  lines + reminder("required but floated", show.floated.filter(story => not story.is_optional()))
 }
 
 fn reminder(label: Str, stories: [Item]) -> Text {
@@ -71,7 +75,7 @@ fn reminder(label: Str, stories: [Item]) -> Text {
 
 fn slugs(stories: [Item]) -> Text { stories.map(story => "{story.slug}").join(" ") }
 
-fn advice(show: Show, block: Block) -> Text {
+fn cut_advice(show: Show, block: Block) -> Text {
   proved require timing.is_block(show, block)
 
   if block.over <= 0 { return "" }
@@ -80,6 +84,12 @@ fn advice(show: Show, block: Block) -> Text {
 
   left = block.over - suggested.sum(cut => cut.length())
   "; cut {slugs(suggested)} {if left > 0 { "and it's still" } else { "to be" }} {over_or_under(left)}"
+}
+
+fn fill_advice(block: Block, fill: [Item]) -> Text {
+  if fill.is_empty() { return "" }
+  left = block.over + fill.sum(story => story.length())
+  "; unfloat {slugs(fill)} to be {over_or_under(left)}"
 }
 
 fn over_or_under(over: Int) -> Text {

@@ -98,3 +98,11 @@ test "once the show is over, the log ends with all that's floated" {
   air_at(edit show, [60])
   expect as_run(show).ends_with("  on time\nnever aired: fire otter court\n")
 }
+
+test "a block that's under is offered a fill, if any fits" {
+  spares = "story otter 0:25 optional floated\nstory cats 0:15 intro 0:05 optional floated\n"
+  expect timings("{spares}end at 1:00")
+    == "to end: 1:00 under; unfloat otter cats to be 0:15 under\n"
+  expect timings("{spares}end at 0:20") == "to end: 0:20 under; unfloat cats to be on time\n"
+  expect timings("{spares}end at 0:19") == "to end: 0:19 under\n"
+}
