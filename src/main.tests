@@ -1290,3 +1290,98 @@ test "stories are floated, traded and brought back through a show, with advice a
     expect run_command("six log").stdout.ends_with("\nnever aired: otter panda\n")
   })
 }
+
+table OnSpares | arguments: Str {
+  float        | "six float panda weather"
+  unfloat      | "six unfloat cats --after lead"
+  unfloat_too  | "six unfloat cats --before end"
+  trade        | "six unfloat cats --for panda"
+  trade_too    | "six unfloat chess --for weather"
+  drop         | "six drop cats panda"
+}
+
+test "two commands on floated stories at once act as if one ran after the other" (
+  first: OnSpares,
+  second: OnSpares,
+) with scenarios {
+  with_plan(with_spares, () => {
+    check_concurrent(first.arguments, second.arguments, reads: ["six show"], busy: [
+      "another producer has locked",
+    ])
+  })
+}
+
+test "whatever fails, a floated story comes back or is dropped whole, or not at all"
+    with scenarios {
+  command = each(OnSpares.unfloat, OnSpares.trade, OnSpares.drop)
+  with_plan(with_spares, () => check_all_or_nothing(command.arguments, reads: ["six show"]))
+}
+
+test "a drop whose story comes back before it's locked locks its new neighbors" with scenarios {
+  with_plan(with_spares, () => {
+    operation = each(1..=30)
+    (_, rival) = sim.pause_at_file_operation(
+      operation,
+      1m,
+      () => {
+        producer = start_command("six drop cats --confirm")
+        expect becomes_true(10s, () => producer.stdout().contains("Make this change?"))
+      },
+      _ => run_command("six unfloat cats --after fire").exit_code,
+    )
+
+    if operation == 1 { expect rival == 0 }
+    if operation == 30 { expect rival is none }  // So no operation was left out.
+    expect held() == if rival == 0 { "(fire) cats panda" } else { "cats" }
+  })
+}
+
+test "a story that loses the race to air stays floated" with scenarios {
+  with_plan(with_spares, () => {
+    playout = start_command(each("six play", "six play --manual"))
+    change = each("unfloat cats --for panda", "unfloat cats --before panda")
+    producer = propose(change)
+    playout.type_text("\n\n")
+    wait(31s)
+    expect takes(playout).ends_with("fire/intro")
+
+    producer.type_text("y\n")
+    expect producer.wait_for_exit(1s) == 1 and producer.stderr().contains("too late")
+    expect order() == "lead fire panda ads weather end" and floated() == "otter cats chess"
+  })
+}
+
+test "no floated story can get ahead of the lead during standby" with scenarios {
+  with_plan(with_spares, () => {
+    producer = propose(each("unfloat cats --for lead", "unfloat cats --before lead"))
+    playout = start_command("six play --manual")
+    expect becomes_true(200ms, () => standby_cue(playout) == "lead")
+    producer.type_text("y\n")
+    expect producer.wait_for_exit(1s) == 1 and producer.stderr().contains("too late")
+    playout.type_text("\n")
+    wait(1s)
+    expect takes(playout) == "0:00 lead" and floated() == "otter cats chess"
+  })
+}
+
+test "whatever races or fails, each story either airs whole or stays floated" with scenarios {
+  with_plan("story f 0:01 intro 0:01 floated\n{brief}", () => {
+    commands = ["play", "float b e", "unfloat f --for c", "unfloat b --after d"]
+    _ = simulate(() => tasks.map(commands, command => run_command("six {command}")))
+    expect run_command("six play").exit_code == 0
+
+    (aired, spare) = (order(), floated())
+    expect "{aired} {spare}".words().list().sorted().join(" ") == "a b c d e end f"
+
+    var expected = List<Text>()
+    for slug in aired.words() {
+      if slug is "b" | "c" | "f" { expected.push("{slug}/intro") }
+      expected.push(slug)
+    }
+
+    log = run_command("six log").stdout
+    (table, never_aired) = log.cut_text("never aired: ")
+    expect table.lines()[1..].filter_map(row => row.words().get(2)).join(" ") == expected.join(" ")
+    expect never_aired == "{spare}\n"
+  })
+}

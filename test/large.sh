@@ -1,5 +1,5 @@
 #!/bin/sh
-# Runs each command on the worst case for choosing cuts: one 24-hour block of optional stories.
+# Runs each command on the worst case for choosing cuts and fills: one 24-hour block of optional stories.
 set -eu
 
 seq 2000 | sed 's/.*/story s& 0:45 optional/' > plan
@@ -16,3 +16,16 @@ grep -q '^to end: 22:45:00 under$' out
 
 seq 101 | "$PROGRAM" day play --manual > out
 [ "$("$PROGRAM" day log | wc -l)" = 102 ]
+
+seq 2000 | sed 's/.*/story s& 0:45 optional floated/' > plan
+echo 'end at 24:00:00' >> plan
+"$PROGRAM" spare new plan > out
+grep -q '^to end: 24:00:00 under; unfloat s1 .* s1920 to be on time$' out
+
+"$PROGRAM" spare unfloat s1 --before end > out
+"$PROGRAM" spare unfloat s2 --for s1 > out
+"$PROGRAM" spare float s2 > out
+grep -q '^to end: 24:00:00 under; unfloat s3 .* s1922 to be on time$' out
+"$PROGRAM" spare drop $(seq -f 's%g' 3 1000) > out
+echo | "$PROGRAM" spare play --manual > out
+"$PROGRAM" spare log | grep -q '^never aired: s1001 .* s2000 s1 s2$'

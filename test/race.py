@@ -1,5 +1,5 @@
 #!/usr/bin/env python3
-"""Six producers move stories just ahead of air, while playout advances and is killed at random."""
+"""Producers move and float stories just ahead of air, while playout advances and is killed at random."""
 import os
 import random
 import subprocess
@@ -8,6 +8,7 @@ from concurrent.futures import ThreadPoolExecutor
 
 RUNDOWN = [os.environ["PROGRAM"], "six"]
 STORIES = [f"s{number}" for number in range(60)]
+SPARES = [f"f{number}" for number in range(5)]
 DEADLINE = time.monotonic() + 120
 
 
@@ -22,7 +23,7 @@ def slugs(*states):
     assert time.monotonic() < DEADLINE, "the show never ended"
     table = run("show").stdout.split("\n\n")[0].replace("ON AIR", "ON-AIR")
     rows = [line.split() for line in table.splitlines()[1:]]
-    assert sorted(row[1] for row in rows) == sorted(STORIES + ["end"])
+    assert sorted(row[1] for row in rows) == sorted(STORIES + SPARES + ["end"])
     return [row[1] for row in rows if row[0] in states]
 
 
@@ -32,6 +33,18 @@ def produce():
         story, neighbor = random.sample(near_air, 2)
         side = random.choice(["--before", "--after"])
         exit_codes.append(run("move", story, side, neighbor).returncode)
+    return exit_codes
+
+
+def float_and_unfloat():
+    exit_codes = []
+    while near_air := slugs("open")[:-1][:6]:
+        story, floated = random.choice(near_air), slugs("floated")
+        if len(floated) < len(SPARES):
+            change = ["float", story]
+        else:
+            change = ["unfloat", random.choice(floated), random.choice(["--after", "--for"]), story]
+        exit_codes.append(run(*change).returncode)
     return exit_codes
 
 
@@ -54,21 +67,25 @@ def play_until_killed():
 
 with open("plan", "w") as plan:
     plan.writelines(f"story {slug} 0:20 intro 0:05\n" for slug in STORIES)
+    plan.writelines(f"story {slug} 0:20 intro 0:05 floated\n" for slug in SPARES)
     plan.write("end at 25:00\n")
 run("new", "plan")
 
 taken = []
-with ThreadPoolExecutor(6) as pool:
+with ThreadPoolExecutor(8) as pool:
     producers = [pool.submit(produce) for _ in range(6)]
+    producers += [pool.submit(float_and_unfloat) for _ in range(2)]
     while "end" not in slugs("aired"):
         taken += play_until_killed()
     exit_codes = [code for producer in producers for code in producer.result()]
 
-logged = [line.split()[2] for line in run("log").stdout.splitlines()[1:]]
+table, _, never_aired = run("log").stdout.partition("never aired:")
+assert never_aired.split() == slugs("floated")
+logged = [line.split()[2] for line in table.splitlines()[1:]]
 assert logged == [cue for slug in slugs("aired")[:-1] for cue in (f"{slug}/intro", slug)] + ["end"]
 # A kill can come between saving a cue and printing it, but no cue is printed twice or out of order.
 assert taken == [cue for cue in logged if cue in taken]
 
 changes = sum('"changed"' in open(entry).read() for entry in os.scandir("six/journal"))
 assert changes == exit_codes.count(0) > 0
-print(f"{changes} moves were made and {exit_codes.count(1)} refused")
+print(f"{changes} changes were made and {exit_codes.count(1)} refused")
