@@ -1,13 +1,75 @@
 // Proposes which floated stories to bring back into the blocks that are under.
 import ./items { Item, Slug }
-import ./packing { fullest_fit }
-import ./shows { Show }
+import ./packing { chosen_total, entry, fullest_fit }
+import ./shows { Show, has_slug, has_unique_slugs, named }
 import ./timing { Block }
+
+spec fn time_filled(fill: [Item]) -> Int { fill.sum(story => story.length()) }
+
+// The optional floated stories that none of these earlier fills has.
+spec fn candidates(show: Show, earlier: [List<Item>]) -> [Item] {
+  show.floated.filter(story => is_free(story, earlier))
+}
+
+spec fn is_free(story: Item, earlier: [List<Item>]) -> Bool {
+  story.kind is :story(details)
+    and details.is_optional
+    and every fill in earlier { not fill.has(story) }
+}
+
+// Whether the block is under, and a producer could put a story just before its break.
+spec fn has_room(show: Show, block: Block) -> Bool {
+  block.over < 0
+    and show.items.get(block.closing) is some(closing)
+    and show.can_fill(:before(closing.slug))
+}
+
+// Whether these are some of the spares, and fit, and no other choice that fits fills more.
+spec fn is_fullest(fill: [Item], spares: [Item], room: Int) -> Bool {
+  has_unique_slugs(fill)
+    and (every story in fill { spares.has(story) })
+    and time_filled(fill) <= room
+    and every slugs: List<Slug> {
+      if time_filled(named(spares, slugs)) <= room {
+        time_filled(named(spares, slugs)) <= time_filled(fill)
+      }
+    }
+}
 
 // Returns the fill for each of these blocks, which may be empty. Earlier blocks choose first.
 pub fn suggest(show: Show, blocks: [Block]) -> List<List<Item>> {
+  proved require every block in blocks { timing.is_block(show, block) }
+  claim result.size == blocks.size
+  claim every i, block in blocks {
+    if has_room(show, block) {
+      is_fullest(result[i], candidates(show, result[..i]), -block.over)
+    } else {
+      result[i].is_empty()
+    }
+  }
+
+  // Each story is floated and optional, and is only suggested once, so they can all come back.
+  claim every fill in result {
+    every story in fill {
+      show.floated.has(story) and story.kind is :story(details) and details.is_optional
+    }
+  }
+
+  claim every j in 0..result.size {
+    every i in 0..j {
+      every story in result[i] { not has_slug(result[j], story.slug) }
+    }
+  }
+
+  // No fill puts its block over.
+  claim every i, block in blocks {
+    result[i].is_empty() or block.over + time_filled(result[i]) <= 0
+  }
+
   var spares = show.floated.filter(story => story.is_optional()), fills = List<List<Item>>()
-  for block in blocks {
+  for index, block in blocks {
+    invariant fills.size == index and spares == candidates(show, fills)
+
     // The place before the break is the last in its block to be locked.
     if block.over >= 0 or block.closing < show.locked_count() {
       fills.push([])
@@ -15,6 +77,7 @@ pub fn suggest(show: Show, blocks: [Block]) -> List<List<Item>> {
     }
 
     fill = fullest_fill(spares, -block.over)
+    proof leaves_the_rest(show.floated, fills, fill)
     spares.retain(story => not fill.has(story))
     fills.push(fill)
   }
@@ -24,16 +87,49 @@ pub fn suggest(show: Show, blocks: [Block]) -> List<List<Item>> {
 
 // Returns the stories that fill the most of `room`, in the order that they came in.
 fn fullest_fill(spares: [Item], room: Int) -> List<Item> {
-  proved require room >= 0
+  proved require room >= 0 and has_unique_slugs(spares)
+  claim is_fullest(result, spares, room)
 
   lengths = spares.map(story => story.length())
+  prove lengths.sum() == time_filled(spares)
+  prove every slugs: List<Slug> {
+    0 <= time_filled(named(spares, slugs)) <= time_filled(spares)
+  }
+
   if lengths.sum() <= room { return spares }
 
   is_chosen = fullest_fit(lengths, room)
   var fill = List<Item>()
   for index, story in spares {
+    invariant time_filled(fill) == chosen_total(lengths, is_chosen, index)
+    invariant every chosen in fill { spares[..index].has(chosen) }
+    invariant has_unique_slugs(fill)
+
     if is_chosen[index] { fill.push(story) }
   }
 
+  prove every slugs: List<Slug> {
+    entry(lengths, lengths.size, time_filled(named(spares, slugs))) is not none
+  } by {
+    has_every_choice(spares, lengths, slugs, lengths.size)
+  }
+
   fill
+}
+
+// Whichever stories are chosen, the table has their total.
+proof fn has_every_choice(stories: [Item], lengths: [Int], slugs: [Slug], count: Int) {
+  require 0 <= count <= stories.size and lengths == stories.map(story => story.length())
+  claim entry(lengths, count, time_filled(named(stories[..count], slugs))) is not none
+
+  if count > 0 { has_every_choice(stories, lengths, slugs, count - 1) }
+}
+
+proof fn leaves_the_rest(stories: [Item], earlier: [List<Item>], fill: List<Item>) {
+  claim stories.filter(story => is_free(story, earlier + [fill]))
+    == stories.filter(story => is_free(story, earlier)).filter(story => not fill.has(story))
+
+  prove every story in stories {
+    is_free(story, earlier + [fill]) == (is_free(story, earlier) and not fill.has(story))
+  }
 }

@@ -88,6 +88,11 @@ pub fn touched_by(show: Show, change: Change) -> Neighbors {
           == any done in slugs[..index] { is_beside(show.items, i + 1, done) }
       }
 
+      invariant every story in show.floated {
+        touched.exclusive.has(story.slug) == (change is :drop(_) and slugs[..index].has(story.slug))
+          and not touched.shared.has(story.slug)
+      }
+
       if change is :float(_) {
         touched.add_story(show, show.open_story(slug))
       } else if show.story_to_drop(slug) is some(position) {

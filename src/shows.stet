@@ -141,7 +141,12 @@ pub fn Show.new(planned: [Item], floated: [Item] = []) -> Show {
     if not slugs.add(item.slug) { fail Refusal.in_use(item.slug) }
   }
 
-  for story in floated {
+  for index, story in floated {
+    invariant every item in planned { slugs.has(item.slug) }
+    invariant every done in floated[..index] {
+      slugs.has(done.slug) and not has_slug(planned, done.slug)
+    }
+
     if story.is_break() { fail Refusal.is_break(story.slug) }
     if not slugs.add(story.slug) { fail Refusal.in_use(story.slug) }
   }
@@ -304,7 +309,7 @@ spec fn Show.can_drop(self, slug: Slug) -> Bool {
 }
 
 // Whether this place is behind the next item and ahead of the show's end.
-spec fn Show.can_fill(self, place: Place) -> Bool {
+pub spec fn Show.can_fill(self, place: Place) -> Bool {
   any i in 0..@items.size {
     is_gap(@items, i, place) and (not @is_live() or i > @aired.size)
   }
@@ -376,6 +381,11 @@ pub fn Show.change(edit self, change: Change) {
     }
   }
 
+  // Between them, the order and the list keep every story that isn't dropped, just as it was.
+  claim if change is not :insert(_, _, _) | :drop(_) {
+    is_permutation(@items + @floated, old @items + old @floated)
+  }
+
   // A story that's floated joins the end of the list, and the others there keep their order.
   claim if succeeds {
     @floated == match change {
@@ -437,6 +447,8 @@ fn Show.drop(edit self, slugs: [Slug]) {
 }
 
 fn Show.float(edit self, slugs: [Slug]) {
+  claim is_permutation(@items + @floated, old @items + old @floated)
+
   for slug in slugs { _ = @open_story(slug) }
   stories = @items.filter(item => slugs.has(item.slug))
   @take_out(slugs)
@@ -444,15 +456,33 @@ fn Show.float(edit self, slugs: [Slug]) {
 }
 
 fn Show.unfloat(edit self, slug: Slug, place: Place) {
+  claim is_permutation(@items + @floated, old @items + old @floated)
+  claim if succeeds {
+    is_permutation(@items, old @items + named(old @floated, [slug]))
+  }
+
+  claim if succeeds { was_placed(old @items, @items, slug, place) }
+  claim if succeeds { @floated == without(old @floated, [slug]) }
+
   from = @floated_story(slug)
   gap = @open_gap(place)
+  proof names_one(@floated, from)
   story = @floated.remove(from)
   @items.insert(gap, story)
+  proof one_story_apart(@items, gap, old @items)
 }
 
 fn Show.swap(edit self, slug: Slug, other: Slug) {
+  claim is_permutation(@items + @floated, old @items + old @floated)
+  claim if succeeds { was_swapped(old self, @items, slug, other) }
+  claim if succeeds {
+    @floated == without(old @floated, [slug]) + named(old @items, [other])
+  }
+
   from = @floated_story(slug)
   position = @open_story(other)
+  proof names_one(@floated, from)
+  proof names_one(@items, position)
   story = @floated.remove(from)
   @floated.push(replace(edit @items[position], story))
 }
@@ -492,4 +522,10 @@ proof fn one_story_apart(order: [Item], position: Int, others: [Item]) {
   require others == order.without(position)
   claim breaks(order) == breaks(others)
   claim without(order, [order[position].slug]) == without(others, [order[position].slug])
+}
+
+proof fn names_one(stories: [Item], position: Int) {
+  require 0 <= position < stories.size and has_unique_slugs(stories)
+  claim named(stories, [stories[position].slug]) == [stories[position]]
+  claim without(stories, [stories[position].slug]) == stories.without(position)
 }
