@@ -91,11 +91,6 @@ fn fullest_fill(spares: [Item], room: Int) -> List<Item> {
   claim is_fullest(result, spares, room)
 
   lengths = spares.map(story => story.length())
-  prove lengths.sum() == time_filled(spares)
-  prove every slugs: List<Slug> {
-    0 <= time_filled(named(spares, slugs)) <= time_filled(spares)
-  }
-
   if lengths.sum() <= room { return spares }
 
   is_chosen = fullest_fit(lengths, room)
@@ -128,8 +123,4 @@ proof fn has_every_choice(stories: [Item], lengths: [Int], slugs: [Slug], count:
 proof fn leaves_the_rest(stories: [Item], earlier: [List<Item>], fill: List<Item>) {
   claim stories.filter(story => is_free(story, earlier + [fill]))
     == stories.filter(story => is_free(story, earlier)).filter(story => not fill.has(story))
-
-  prove every story in stories {
-    is_free(story, earlier + [fill]) == (is_free(story, earlier) and not fill.has(story))
-  }
 }

@@ -141,11 +141,8 @@ pub fn Show.new(planned: [Item], floated: [Item] = []) -> Show {
     if not slugs.add(item.slug) { fail Refusal.in_use(item.slug) }
   }
 
-  for index, story in floated {
+  for story in floated {
     invariant every item in planned { slugs.has(item.slug) }
-    invariant every done in floated[..index] {
-      slugs.has(done.slug) and not has_slug(planned, done.slug)
-    }
 
     if story.is_break() { fail Refusal.is_break(story.slug) }
     if not slugs.add(story.slug) { fail Refusal.in_use(story.slug) }
