@@ -13,6 +13,7 @@ story council   0:05
 story panda     0:04 optional
 break ads       0:03 at 0:17
 story weather   0:04
+story chess     0:01 optional floated   # a spare, with no place in the order
 end at 0:26
 END
 
@@ -20,33 +21,40 @@ rundown six new plan                    # to ads: 0:03 over; cut panda to be 0:0
 rundown six play &                      # 0:00 TAKE headlines
 sleep 1
 rundown six move fire --after council   # refused, since fire is next
-rundown six drop panda                  # to ads: 0:01 under
+rundown six drop panda                  # to ads: 0:01 under; unfloat chess to be on time
+rundown six unfloat chess --before ads  # to ads: on time
 rundown six insert otter 0:02 --optional --after weather
 rundown six show
 wait
 rundown six log
 ```
-A plan is UTF-8, and has the three kinds of line above. Times are M:SS or H:MM:SS, from 0:01 to 24:00:00, and `at` counts from the top of the show. A slug has ASCII letters, digits, `-` and `_`.
+A plan is UTF-8, and has the three kinds of line above. Any story's line may end with `floated`. Times are M:SS or H:MM:SS, from 0:01 to 24:00:00, and `at` counts from the top of the show. A slug has ASCII letters, digits, `-` and `_`.
 
 | `rundown SHOW …` | What it does |
 |-|-|
 | `new PLAN` | Creates the show in the folder SHOW. It's refused if there's one already, even a damaged one |
-| `show` | Prints the order, what's locked, and each story's backtime: when it has to start for its break to be on time |
+| `show` | Prints the order, what's locked, and each story's backtime: when it has to start for its break to be on time. The floated stories come below the end |
 | `insert SLUG LENGTH PLACE` | Adds a story. PLACE is `--before SLUG` or `--after SLUG`. It also takes `--intro LENGTH` and `--optional` |
 | `move SLUG PLACE` | Moves a story, with its introduction |
-| `drop SLUG…` | Takes out all of these stories, or none |
+| `drop SLUG…` | Takes out all of these stories, or none. They may be floated ones, until the show is over |
+| `float SLUG…` | Takes all of these stories out of the order, or none, and keeps them at the end of the floated list |
+| `unfloat SLUG PLACE` | Brings a floated story back, unchanged. With `--for OTHER` instead of a PLACE, it takes OTHER's place, and OTHER is floated |
 | `play` | Prints a TAKE line as each part goes to air: by the clock, or with `--manual` at each Enter. Run it again to carry on after a crash. If the show is over, it only says so |
-| `log` | Prints what really aired, how long it ran, and how late each break was |
+| `log` | Prints what really aired, how long it ran, and how late each break was. Once the show is over, it names the floated stories as never aired |
 
 While `--manual` waits for its first Enter, the first item is next, and playout says which cue it's standing by with. If playout stops before any take, that item is open again.
 
-After a change, both the producer and playout see how far over or under each block is, and which optional stories would make it fit with the least time lost. Nothing is cut until a producer drops it. With `--confirm`, a change holds its locks, shows its effect and asks first.
+After a change, both the producer and playout see how far over or under each block is, and which optional stories would make it fit with the least time lost. Nothing is cut until a producer drops it.
+
+A block that's under, and still open, is offered the optional floated stories that fill the most time without putting it over. Earlier blocks choose first, and a tie goes against the last story in the list that only one choice has. Nothing comes back until a producer unfloats it. A required story is never suggested, but the timing ends by naming any that are floated.
+
+With `--confirm`, a change holds its locks, shows its effect and asks first.
 
 The exit code is 1 if a command was refused and changed nothing, 2 for a mistake in the command line or the plan, and 3 for trouble with files, input or output. After a 3, use `show` to see whether the change was made.
 
 ## How the processes cooperate
 There's no server. They share the show's folder, which should be on a local disk. Producers with different accounts need a common group and a umask of 002.
-- **Locks** are the kernel's, on one byte of SHOW/locks for each item, so a dead process leaves none. Playout holds the item on air and the next. A change holds its story and the neighbors of its old and new places, and gives up after waiting 2 s for another producer.
+- **Locks** are the kernel's, on one byte of SHOW/locks for each item, so a dead process leaves none. Playout holds the item on air and the next. A change holds its story and the neighbors of its old and new places, and gives up after waiting 2 s for another producer. A floated story has no neighbors, and is only locked by a change that brings it back or drops it.
 - **The journal** has a numbered file for each change and take. An atomic rename picks one winner for each number, and the loser is judged again. So playout never waits for a producer, even a suspended one, whose change is refused if air gets there first. Playout hears of changes through inotify.
 - **A standby** is a journal entry together with a lock that playout holds. The entry settles its race with a change to the first item, and the lock ends it when playout does.
 - **A cue is saved before it's printed,** so no crash repeats it. A crash between the two loses that cue's TAKE line. The restart then says that the show is over, or else says what's on air, and the log marks that story as interrupted.
@@ -54,6 +62,7 @@ There's no server. They share the show's folder, which should be on a local disk
 ## Limits
 - **Setting the machine's clock during a show misleads the producers' timing,** though a playout that's running ignores it. Set forward, the other commands think that the part on air is running long, and may suggest needless cuts. Set back, they miss a part that is.
 - **A stalled cue is logged from when its save began,** and not from when it went out. If the disk or the output stalls, the timing also leaves that out until the next take.
+- **Builds from before `float` can't share a show with this one.** They overlook a plan's floated stories, and take a float or an unfloat for damage to the journal.
 
 ## What's proved
 These hold for every call that returns. It isn't proved that the program never panics or hangs.
@@ -62,8 +71,10 @@ Of the running order, for any sequence of changes and takes:
 - No story, introduction or report airs twice, and what has aired is the top of the order with nothing skipped.
 - No other item airs between an introduction and its report.
 - The record of what aired is only added to. A take records just its own time, and nothing rewrites an earlier one.
-- A change is accepted exactly when its stories and its place are in the order, behind the next item and ahead of the end, and a new story's slug is free. One that's refused alters nothing.
-- A move or an insert puts its story right beside the neighbor that it names, and the rest keep their order. A move loses no story, copies none and parts none from its introduction. An insert adds just its story, and a drop takes out just those that it names.
+- A change is accepted exactly when its stories and its place are in the order, behind the next item and ahead of the end, and a new story's slug is in neither the order nor the floated list. But a story that's brought back has to be floated, and one that's dropped may be, until the show is over. A change that's refused alters nothing.
+- A move, an insert or an unfloat puts its story right beside the neighbor that it names, or with `--for` just where the other story was, and the rest keep their order. An insert adds just its story, and a drop or a float takes out just those that it names.
+- A story is never both in the order and floated, or in either twice. Only a drop loses one, and no change parts one from its introduction or alters it. No story that has aired is floated.
+- Stories that are floated join the end of the list in running order, and the others there keep their order.
 - No change alters what has aired, what's on air, what's next or any break. During standby, none alters the cue that Enter will take.
 
 Of the timing, for a given order and time:
@@ -72,9 +83,10 @@ Of the timing, for a given order and time:
 - The next take is due a part's planned length after its cue was due, or after it went out if that was over half a second late, or at a break's time if that's later. It's never due more than half a second before the part's length is up. The show's clock rounds to the nearest second.
 - A suggested cut is an optional story in its own block, which a producer can still drop.
 - The suggested cuts make the block fit, and no others that do would lose less time. If none are enough, all are suggested, and a block that fits gets none.
+- A fill is only suggested for a block that's under and that a story can still go into. Its stories are floated and optional, none is suggested twice, and they add up to no more than the block is under by. No other choice that fits, of those that earlier blocks left, fills more.
 
 Of the steps that one process takes:
-- A change asks to lock the items on both sides of its old and new places and no others, and never for sole use of what's on air or next. It's only saved once the kernel has granted every one of those locks, and it has read the order again to see that they're still the right ones, and with `--confirm`, once it has asked.
+- A change asks to lock the items on both sides of its old and new places, each floated story that it brings back or drops, and no others, and never for sole use of what's on air or next. It's only saved once the kernel has granted every one of those locks, and it has read the order again to see that they're still the right ones, and with `--confirm`, once it has asked.
 - A change only exits with 0 once its entry has been renamed into the journal, however many races it loses, and it's never saved twice.
 - A journal entry is renamed into place after the earlier ones are synced, by a rename that can't replace a file.
 - When playout takes a cue, it prints that cue's line once, and only after the journal has said that the cue is saved.
@@ -90,7 +102,8 @@ Of the steps that one process takes:
 - That the journal holds just what the rules accepted, and that processes agree on one journal despite races, kills, power cuts and a failing disk. These are simulated, and the scripts in test/ also race, suspend and kill real processes.
 - That other commands see a standby from when it's saved until its playout ends, so that the first Enter takes the cue that was named, and a playout that took none leaves nothing locked. Playout and a change are each suspended at every file operation while the other runs.
 - That a command stays with its own show when the folder is renamed or replaced.
-- Which of two equally good sets of cuts is suggested, and which reason a refusal gives.
+- That really bringing back all the fills, one after another, is accepted and leaves no block over that wasn't.
+- Which of two equally good sets of cuts or fills is suggested, the order that a fill is named in, and which reason a refusal gives.
 - Reading plans, the command line and the answer to `--confirm`, and all that's printed, including the log and the timing.
 
 Each command checks the whole journal against the rules as it reads it, and stops at an entry that breaks them or at a gap in the numbers. That check leaves out standbys, since no entry says when one ended.
