@@ -35,6 +35,7 @@ There are none.
 - Of cuts that lose the same time, those later in the block are suggested.
 - A block is offered no fill once its break is next, and the stories that would have fitted are left for later blocks.
 - Unfloating a slug that the show doesn't have is refused with `isn't floated`, and inserting a floated one with `is floated`.
+- If the same option is given twice, the last one counts. So for `unfloat`, `--after a --after b` is one option and not several.
 - A floated story's line in a plan comes before the `end` line, like any other.
 - A show that opens with a break starts its clock at that break's time.
 - The show's clock keeps running while playout is down. A restart waits out what's left of the part that was on air, and then takes the next.
