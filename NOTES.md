@@ -1,7 +1,7 @@
 # Notes
 
 ## Open questions
-There are none.
+- Should the story that's next be open to a retime? The ticket says that a new length often comes "at the last minute", and names no limit for a story in the order. Rule 4 says that nobody can change what's next, so a retime of a story that's next, on air or aired is refused with `too late`. As for a move, that holds even if it would change nothing.
 
 ## Rules that must always hold
 1. No story airs twice.
@@ -10,7 +10,7 @@ There are none.
 4. Nobody can change what has aired, what's on air or what's next.
 5. A change happens whole or not at all. One that loses the race to air is refused.
 6. A suggested cut is never a required story, or one that it's too late to drop.
-7. A producer holds up only those who are changing the same neighbors or want the same floated story, and never playout.
+7. A producer holds up only those who are changing the same neighbors or want the same story, and never playout.
 8. The cue that playout says it's standing by with is the one that its first Enter takes, whatever producers do meanwhile.
 9. A playout that never took a cue leaves nothing locked.
 10. A change that exits with 0 has been saved.
@@ -18,6 +18,8 @@ There are none.
 12. A story never airs while it's floated, and one that has aired is never floated.
 13. All the fills suggested at one time can be brought back together, and they put no block over.
 14. A suggested fill is never a required story.
+15. A retime changes just the lengths that it gives, both or neither, and no other story.
+16. Once a retime has exited with 0, the timing, playout and the log all go by it, even after a restart.
 
 ## Other rules
 - A break is fixed to the show's clock, which reads 0:00 when the first story airs, and not to the time of day.
@@ -28,8 +30,10 @@ There are none.
 - A restart never repeats a cue that was saved, even one that was never printed. The log has that cue as aired, and the restart waits out its length. The log marks it only once playout restarts, and never if it's the end of the show.
 - A story can be put right behind the one that's next.
 - A standby is saved in the journal, so `--manual` stops with 3 before its first Enter if it can't save that.
-- Breaks can't be inserted, moved or dropped. A dropped story's slug can be used again, and an aired or floated one's can't.
+- Breaks can't be inserted, moved, retimed or dropped. A dropped story's slug can be used again, and an aired or floated one's can't.
 - Moving a story to where it already is, or next to itself, succeeds and changes nothing.
+- A retime locks only its own story. That also holds up a change that needs the story as a neighbor, but not a retime of the story beside it.
+- A retime can't take an introduction away, since `--intro 0:00` isn't a length.
 - Each block is timed as if the break before it were on time, until that break has really started. Fills go by that timing, so a block may be offered one while the block before it is over.
 - A part that's running long is timed as if it ended now. Times are rounded to the nearest second.
 - Of cuts that lose the same time, those later in the block are suggested.
