@@ -95,7 +95,7 @@ pub fn touched_by(show: Show, change: Change) -> Neighbors {
 
       if change is :float(_) {
         touched.add_story(show, show.open_story(slug))
-      } else if show.story_to_drop(slug) is some(position) {
+      } else if show.story_to_edit(slug) is some(position) {
         touched.add_story(show, position)
       } else {
         touched.add_floated(show, show.floated_story(slug))

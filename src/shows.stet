@@ -263,9 +263,9 @@ pub fn Show.open_story(self, slug: Slug) -> Size {
   position
 }
 
-// Like `open_story`, but a floated story may be dropped too, and has no position.
-pub fn Show.story_to_drop(self, slug: Slug) -> Size? {
-  claim succeeds == @can_drop(slug)
+// Like `open_story`, but it also accepts a floated story, which has no position.
+pub fn Show.story_to_edit(self, slug: Slug) -> Size? {
+  claim succeeds == @can_edit(slug)
 
   if not @is_floated(slug) { return @open_story(slug) }
   if @is_over() { fail Refusal.show_is_over }
@@ -301,7 +301,7 @@ pub spec fn Show.can_remove(self, slug: Slug) -> Bool {
   }
 }
 
-spec fn Show.can_drop(self, slug: Slug) -> Bool {
+spec fn Show.can_edit(self, slug: Slug) -> Bool {
   @can_remove(slug) or (has_slug(@floated, slug) and @aired.size < @items.size)
 }
 
@@ -317,7 +317,7 @@ spec fn Show.allows(self, change: Change) -> Bool {
     :insert(slug, _, place) =>
       @can_fill(place) and not has_slug(@items, slug) and not has_slug(@floated, slug)
     :move(slug, place) => @can_fill(place) and @can_remove(slug)
-    :drop(slugs) => every slug in slugs { @can_drop(slug) }
+    :drop(slugs) => every slug in slugs { @can_edit(slug) }
     :float(slugs) => every slug in slugs { @can_remove(slug) }
     :unfloat(slug, place) => @can_fill(place) and has_slug(@floated, slug)
     :swap(slug, other) => @can_remove(other) and has_slug(@floated, slug)
@@ -434,11 +434,11 @@ fn Show.move(edit self, slug: Slug, place: Place) {
 }
 
 fn Show.drop(edit self, slugs: [Slug]) {
-  claim succeeds == every slug in slugs { (old self).can_drop(slug) }
+  claim succeeds == every slug in slugs { (old self).can_edit(slug) }
   claim if fails { identical(self, old self) }
   claim if succeeds { @items == without(old @items, slugs) }
 
-  for slug in slugs { _ = @story_to_drop(slug) }
+  for slug in slugs { _ = @story_to_edit(slug) }
   @take_out(slugs)
   @floated.retain(story => not slugs.has(story.slug))
 }
@@ -486,7 +486,7 @@ fn Show.swap(edit self, slug: Slug, other: Slug) {
 
 // Takes these stories out of the running order, if that's where they are.
 fn Show.take_out(edit self, slugs: [Slug]) {
-  proved require every slug in slugs { @can_drop(slug) }
+  proved require every slug in slugs { @can_edit(slug) }
   claim @items == without(old @items, slugs)
 
   prove not slugs.has(@items[@items.size - 1].slug)
