@@ -16,6 +16,9 @@ pub data Story { intro: Seconds? = none, length: Seconds, is_optional: Bool = fa
 // `at` is on the show's clock. The end of the show is a break with no length.
 pub data Break { at: Seconds, length: Seconds }
 
+// A story's new lengths. With no `intro`, its introduction stays as it is.
+pub data Lengths { intro: Seconds? = none, report: Seconds }
+
 pub type Kind = story(Story) | fixed(Break)
 pub data Item { slug: Slug, kind: Kind }
 
@@ -32,6 +35,11 @@ pub fn Item.length(self) -> Int {
     :story(story) => (story.intro else 0) + story.length
     :fixed(fixed) => fixed.length
   }
+}
+
+pub fn Item.retime(edit self, lengths: Lengths) {
+  :story(story) = @kind else panic("only stories are retimed")
+  @kind = :story(Story { ..story, intro: lengths.intro else story.intro, length: lengths.report })
 }
 
 // A story's `main` part is its report. A break has only that part.

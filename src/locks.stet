@@ -20,6 +20,7 @@ spec fn touches_gap(order: [Item], change: Change, gap: Int) -> Bool {
     :move(slug, place) => shows.is_gap(order, gap, place) or is_beside(order, gap, slug)
     :drop(slugs) | :float(slugs) => any slug in slugs { is_beside(order, gap, slug) }
     :swap(_, other) => is_beside(order, gap, other)
+    :retime(_, _) => false
   }
 }
 
@@ -30,26 +31,33 @@ spec fn is_beside(order: [Item], gap: Int, slug: Slug) -> Bool {
 // Whether a change takes this story off the floated list, if that's where it is.
 spec fn takes_floated(change: Change, slug: Slug) -> Bool {
   match change {
-    :insert(_, _, _) | :move(_, _) | :float(_) => false
+    :insert(_, _, _) | :move(_, _) | :float(_) | :retime(_, _) => false
     :drop(slugs) => slugs.has(slug)
     :unfloat(returning, _) | :swap(returning, _) => returning == slug
   }
 }
 
+spec fn retimes(change: Change, slug: Slug) -> Bool {
+  change is :retime(story, _) and story == slug
+}
+
 // Returns what a change has to lock. Fails with a Refusal if the story or the place isn't open.
 pub fn touched_by(show: Show, change: Change) -> Neighbors {
-  // It locks both sides of each gap that it touches, and no other item.
+  // It locks both sides of each gap that it touches, or the story that it retimes, and no other
+  // item.
   claim if succeeds {
     every i, item in show.items {
-      result.exclusive.has(item.slug) == touches_gap(show.items, change, i)
+      result.exclusive.has(item.slug)
+          == (touches_gap(show.items, change, i) or retimes(change, item.slug))
         and result.shared.has(item.slug) == touches_gap(show.items, change, i + 1)
     }
   }
 
-  // It has sole use of each floated story that it takes, and leaves the others free.
+  // It has sole use of each floated story that it takes or retimes, and leaves the others free.
   claim if succeeds {
     every story in show.floated {
-      result.exclusive.has(story.slug) == takes_floated(change, story.slug)
+      result.exclusive.has(story.slug)
+          == (takes_floated(change, story.slug) or retimes(change, story.slug))
         and not result.shared.has(story.slug)
     }
   }
@@ -75,6 +83,10 @@ pub fn touched_by(show: Show, change: Change) -> Neighbors {
     :swap(slug, other) => {
       touched.add_floated(show, show.floated_story(slug))
       touched.add_story(show, show.open_story(other))
+    }
+    :retime(slug, _) => {
+      _ = show.story_to_edit(slug)
+      touched.exclusive.push(slug)  // It stays where it is, so its neighbors are left free.
     }
     :drop(slugs) | :float(slugs) => for index, slug in slugs {
       invariant every i, item in show.items {

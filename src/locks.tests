@@ -1,5 +1,5 @@
 import system { FakeDisk }
-import ./items { Story }
+import ./items { Lengths, Story }
 import ./probes { held_items }
 import ./samples { air_at, evening, show_of, with_spares }
 
@@ -39,13 +39,20 @@ test "a change locks the floated stories that it takes, and no others" {
   expect locked_by(:float(["fire"]), with_spares) == "(lead) fire panda"
 }
 
+test "a retime locks only its own story" {
+  slug: Slug = each("lead", "fire", "cats")
+  expect locked_by(:retime(slug, Lengths { report: 10 }), with_spares) == slug
+}
+
 fn possible_changes(show: Show) -> List<Change> {
   stories = show.items.filter(item => not item.is_break()).map(item => item.slug)
   var changes = stories.map(story => Change.drop([story]))
   changes += stories.map(story => Change.float([story]))
   changes += stories.map(story => Change.move(story, :after("fire")))
+  changes += stories.map(story => Change.retime(story, Lengths { report: 10 }))
   for spare in show.floated {
     changes.push(:drop([spare.slug]))
+    changes.push(:retime(spare.slug, Lengths { report: 10 }))
     changes += stories.map(story => Change.swap(spare.slug, story))
   }
 

@@ -1,6 +1,6 @@
 // A running order, and how far playout has got through it. It knows nothing of files or processes,
 // so its rules can be proved.
-import ./items { Item, Part, Slug, Story }
+import ./items { Item, Lengths, Part, Slug, Story }
 
 // What playout puts on air in one step, which is called a take.
 pub data Cue { slug: Slug, part: Part }
@@ -28,6 +28,7 @@ pub type Change =
   | float(List<Slug>)
   | unfloat(Slug, Place)
   | swap(Slug, Slug)  // The first is floated now, and trades places with the second.
+  | retime(Slug, Lengths)
 
 pub type Refusal =
   | unknown(Slug)
@@ -321,6 +322,7 @@ spec fn Show.allows(self, change: Change) -> Bool {
     :float(slugs) => every slug in slugs { @can_remove(slug) }
     :unfloat(slug, place) => @can_fill(place) and has_slug(@floated, slug)
     :swap(slug, other) => @can_remove(other) and has_slug(@floated, slug)
+    :retime(slug, _) => @can_edit(slug)
   }
 }
 
@@ -352,6 +354,21 @@ spec fn was_swapped(earlier: Show, order: [Item], slug: Slug, other: Slug) -> Bo
   }
 }
 
+// If the story is in this list, it has the lengths that were given. Nothing else is different.
+spec fn was_retimed(earlier: [Item], list: [Item], slug: Slug, lengths: Lengths) -> Bool {
+  list.size == earlier.size and every i, item in earlier {
+    if item.slug == slug { is_retimed(item, list[i], lengths) } else { list[i] == item }
+  }
+}
+
+spec fn is_retimed(earlier: Item, item: Item, lengths: Lengths) -> Bool {
+  (:story(was), :story(story)) = (earlier.kind, item.kind) else return false
+  item.slug == earlier.slug
+    and story.is_optional == was.is_optional
+    and story.length == lengths.report
+    and story.intro == if lengths.intro is none { was.intro } else { lengths.intro }
+}
+
 pub fn Show.change(edit self, change: Change) {
   claim succeeds == (old self).allows(change)
   claim if fails { identical(self, old self) }
@@ -375,22 +392,25 @@ pub fn Show.change(edit self, change: Change) {
       :drop(slugs) | :float(slugs) => @items == without(old @items, slugs)
       :unfloat(slug, _) => is_permutation(@items, old @items + named(old @floated, [slug]))
       :swap(slug, other) => was_swapped(old self, @items, slug, other)
+      :retime(slug, lengths) => was_retimed(old @items, @items, slug, lengths)
     }
   }
 
-  // Between them, the order and the list keep every story that isn't dropped, just as it was.
-  claim if change is not :insert(_, _, _) | :drop(_) {
+  // Between them, the order and the list keep every story that isn't dropped or retimed, just as it
+  // was.
+  claim if change is not :insert(_, _, _) | :drop(_) | :retime(_, _) {
     is_permutation(@items + @floated, old @items + old @floated)
   }
 
   // A story that's floated joins the end of the list, and the others there keep their order.
   claim if succeeds {
-    @floated == match change {
-      :insert(_, _, _) | :move(_, _) => old @floated
-      :drop(slugs) => without(old @floated, slugs)
-      :float(slugs) => old @floated + named(old @items, slugs)
-      :unfloat(slug, _) => without(old @floated, [slug])
-      :swap(slug, other) => without(old @floated, [slug]) + named(old @items, [other])
+    match change {
+      :insert(_, _, _) | :move(_, _) => @floated == old @floated
+      :drop(slugs) => @floated == without(old @floated, slugs)
+      :float(slugs) => @floated == old @floated + named(old @items, slugs)
+      :unfloat(slug, _) => @floated == without(old @floated, [slug])
+      :swap(slug, other) => @floated == without(old @floated, [slug]) + named(old @items, [other])
+      :retime(slug, lengths) => was_retimed(old @floated, @floated, slug, lengths)
     }
   }
 
@@ -406,6 +426,7 @@ pub fn Show.change(edit self, change: Change) {
     :float(slugs) => @float(slugs)
     :unfloat(slug, place) => @unfloat(slug, place)
     :swap(slug, other) => @swap(slug, other)
+    :retime(slug, lengths) => @retime(slug, lengths)
   }
 }
 
@@ -482,6 +503,13 @@ fn Show.swap(edit self, slug: Slug, other: Slug) {
   proof names_one(@items, position)
   story = @floated.remove(from)
   @floated.push(replace(edit @items[position], story))
+}
+
+fn Show.retime(edit self, slug: Slug, lengths: Lengths) {
+  match @story_to_edit(slug) {
+    some(position) => @items[position].retime(lengths)
+    none => @floated[@floated_story(slug)].retime(lengths)
+  }
 }
 
 // Takes these stories out of the running order, if that's where they are.

@@ -1,4 +1,4 @@
-import ./samples { air_at, at_second, evening, show_of, with_spares }
+import ./samples { Short, air_at, at_second, evening, show_of, with_spares }
 
 test "every part airs in order, with each introduction just before its report" {
   var show = show_of(evening), cues = List<Text>()
@@ -137,6 +137,45 @@ test "a story takes another's place only if that one could be floated" {
   expect show.floated == [earlier.floated[0], earlier.floated[2], earlier.items[2]]
 }
 
+test "a retime changes just the lengths that it gives, in the order or in the floated list" {
+  var show = show_of(with_spares)
+  show.change(:retime("fire", Lengths { report: 75 }))
+  show.change(:retime("panda", Lengths { intro: 8, report: 40 }))
+  show.change(:retime("cats", Lengths { intro: 2, report: 9 }))
+  expect show == show_of(
+    with_spares
+      .replace("fire 1:00", "fire 1:15")
+      .replace("panda 0:40", "panda 0:40 intro 0:08")
+      .replace("cats 0:15 intro 0:05", "cats 0:09 intro 0:02")
+  )
+}
+
+test "a retime to the lengths that a story has changes nothing" {
+  var show = show_of(with_spares)
+  show.change(:retime("fire", Lengths { intro: each(none, 10), report: 60 }))
+  expect show == show_of(with_spares)
+}
+
+test "only a story that playout hasn't reached can be retimed" {
+  var show = show_of(with_spares)
+  air_at(edit show, [0, 30])
+  earlier = copy show
+  lengths = Lengths { intro: each(none, 5), report: 40 }
+  expect show.change(:retime(each("lead", "fire", "panda"), lengths)) fails :too_late(_)
+  expect show.change(:retime(each("ads", "end"), lengths)) fails :is_break(_)
+  expect show.change(:retime("moose", lengths)) fails :unknown("moose")
+  expect show == earlier
+}
+
+test "a floated story can be retimed until the show is over" {
+  var show = show_of("story a 0:10\nstory b 0:10 floated\nend at 0:10")
+  air_at(edit show, [0])
+  show.change(:retime("b", Lengths { report: 20 }))
+  air_at(edit show, [10])
+  expect show.change(:retime("b", Lengths { report: 30 })) fails :show_is_over
+  expect show.floated[0].length() == 20
+}
+
 type Name = a | b | c | d | e | f | g | ads | end
 
 type Step =
@@ -148,6 +187,7 @@ type Step =
   | float(Name, Name)
   | unfloat(Name, Spot)
   | swap(Name, Name)
+  | retime(Name, intro: Short?, report: Short)
 
 data Spot { neighbor: Name, is_after: Bool }
 
@@ -162,6 +202,7 @@ data Model {
   reached: List<Text> = [],
   open: List<Text>,
   floated: List<Text>,
+  retimed: Map<Text, Story> = Map(),
   has_aired: Bool = false,
   is_over: Bool = false,
 }
@@ -173,6 +214,9 @@ fn Model.can_remove(self, story: Name) -> Bool {
 fn Model.can_drop(self, story: Name) -> Bool {
   @can_remove(story) or (@floated.has(story.name) and not @is_over)
 }
+
+// Each story has the same length until it's retimed.
+fn Model.story(self, name: Str) -> Story { @retimed.get(name) else Story { length: 10 } }
 
 // Puts a story at a spot, and takes it out of wherever it was.
 fn Model.put(edit self, story: Name, spot: Spot) -> Bool {
@@ -214,6 +258,7 @@ fn Model.accepts(edit self, step: Step) -> Bool {
     :move(story, spot) => @can_remove(story) and @put(story, spot)
     :drop(first, second) => {
       if not (@can_drop(first) and @can_drop(second)) { return false }
+      @retimed.retain((name, _) => name != first.name and name != second.name)
       @floated.retain(name => name != first.name and name != second.name)
       @open.retain(name => name != first.name and name != second.name)
       true
@@ -236,12 +281,23 @@ fn Model.accepts(edit self, step: Step) -> Bool {
       @floated.push(other.name)
       true
     }
+    :retime(story, intro, report) => {
+      if not @can_drop(story) { return false }
+      var retimed = @story(story.name)
+      retimed.length = report
+      if intro is some(length) { retimed.intro = length }
+      @retimed[story.name] = retimed
+      true
+    }
   }
 }
 
 fn Show.take_step(edit self, step: Step) {
   match step {
-    :advance => if not @is_over() { air_at(edit self, [0]) }
+    :advance => {
+      if not @is_over() { air_at(edit self, [0]) }
+      if @is_in_intro() { air_at(edit self, [0]) }  // The model advances by whole items.
+    }
     :standby(is_on) => @set_standby(is_on)
     :insert(story, spot) => @change(:insert(story.slug(), Story { length: 10 }, spot.place()))
     :move(story, spot) => @change(:move(story.slug(), spot.place()))
@@ -249,6 +305,7 @@ fn Show.take_step(edit self, step: Step) {
     :float(first, second) => @change(:float([first.slug(), second.slug()]))
     :unfloat(story, spot) => @change(:unfloat(story.slug(), spot.place()))
     :swap(story, other) => @change(:swap(story.slug(), other.slug()))
+    :retime(story, intro, report) => @change(:retime(story.slug(), Lengths { intro, report }))
   }
 }
 
@@ -263,5 +320,8 @@ test "changes and takes agree with a plain model" (steps: List<Step>) {
     expect is_accepted == model.accepts(step)
     expect show.slugs() == model.reached + model.open
     expect show.floated.map(story => "{story.slug}") == model.floated
+    for item in show.items + show.floated {
+      if item.kind is :story(story) { expect story == model.story(item.slug) }
+    }
   }
 }
