@@ -39,6 +39,7 @@ A plan is UTF-8, and has the three kinds of line above. Any story's line may end
 | `drop SLUG…` | Takes out all of these stories, or none. They may be floated ones, until the show is over |
 | `float SLUG…` | Takes all of these stories out of the order, or none, and keeps them at the end of the floated list |
 | `unfloat SLUG PLACE` | Brings a floated story back, unchanged. With `--for OTHER` instead of a PLACE, it takes OTHER's place, and OTHER is floated |
+| `retime SLUG LENGTH` | Gives a story's report a new length, and leaves it where it is. `--intro LENGTH` also sets its introduction's, or gives it one. It's too late once the story is next, or for a floated one, once the show is over |
 | `play` | Prints a TAKE line as each part goes to air: by the clock, or with `--manual` at each Enter. Run it again to carry on after a crash. If the show is over, it only says so |
 | `log` | Prints what really aired, how long it ran, and how late each break was. Once the show is over, it names the floated stories as never aired |
 
@@ -54,7 +55,7 @@ The exit code is 1 if a command was refused and changed nothing, 2 for a mistake
 
 ## How the processes cooperate
 There's no server. They share the show's folder, which should be on a local disk. Producers with different accounts need a common group and a umask of 002.
-- **Locks** are the kernel's, on one byte of SHOW/locks for each item, so a dead process leaves none. Playout holds the item on air and the next. A change holds its story and the neighbors of its old and new places, and gives up after waiting 2 s for another producer. A floated story has no neighbors, and is only locked by a change that brings it back or drops it.
+- **Locks** are the kernel's, on one byte of SHOW/locks for each item, so a dead process leaves none. Playout holds the item on air and the next. A change holds its story and the neighbors of its old and new places, and gives up after waiting 2 s for another producer. A retime holds just its story. A floated story has no neighbors, and is only locked by a change that brings it back, retimes it or drops it.
 - **The journal** has a numbered file for each change and take. An atomic rename picks one winner for each number, and the loser is judged again. So playout never waits for a producer, even a suspended one, whose change is refused if air gets there first. Playout hears of changes through inotify.
 - **A standby** is a journal entry together with a lock that playout holds. The entry settles its race with a change to the first item, and the lock ends it when playout does.
 - **A cue is saved before it's printed,** so no crash repeats it. A crash between the two loses that cue's TAKE line. The restart then says that the show is over, or else says what's on air, and the log marks that story as interrupted.
@@ -62,6 +63,7 @@ There's no server. They share the show's folder, which should be on a local disk
 ## Limits
 - **Setting the machine's clock during a show misleads the producers' timing,** though a playout that's running ignores it. Set forward, the other commands think that the part on air is running long, and may suggest needless cuts. Set back, they miss a part that is.
 - **A stalled cue is logged from when its save began,** and not from when it went out. If the disk or the output stalls, the timing also leaves that out until the next take.
+- **Builds from before `retime` take one for damage to the journal,** so upgrade playout and all the producers together.
 - **Builds from before `float` can't share a show with this one.** They overlook a plan's floated stories, and take a float or an unfloat for damage to the journal.
 
 ## What's proved

@@ -4,7 +4,7 @@
 import cli
 import io
 import ./editor
-import ./items { Slug, Story }
+import ./items { Lengths, Slug, Story }
 import ./journal
 import ./locks
 import ./plan
@@ -35,7 +35,7 @@ data Rundown {
   command: Command,
 }
   where not confirm or command is not :new(_) | :show | :play(_) | :log,
-    "--confirm is only for insert, move, drop, float and unfloat"
+    "--confirm is only for insert, move, drop, float, unfloat and retime"
 
 type Command =
   | new(plan: cli.File)                         // create the show from a plan
@@ -45,6 +45,7 @@ type Command =
   | drop(slugs: Slugs)                          // take out all of these stories, or none
   | float(slugs: Slugs)                         // set all of these stories aside, or none
   | unfloat(slug: Slug, Unfloat)                // bring a floated story back
+  | retime(slug: Slug, length: Length, Retime)  // give a story's report a new length
   | play(Play)                                  // put the show on air
   | log                                         // print what has aired
 
@@ -68,6 +69,10 @@ data Unfloat {
   where [before, after, other].count(slug => slug is not none) == 1,
     "give one of --before, --after and --for"
 
+data Retime {
+  intro: Length?,  // also give it an introduction of this length, in place of any that it has
+}
+
 data Play {
   manual: Bool,  // take each cue when Enter is pressed, and not by the clock
 }
@@ -85,6 +90,8 @@ Move is cli.Cli { before as "--before SLUG", after as "--after SLUG" }
 Unfloat is cli.Cli {
   before as "--before SLUG", after as "--after SLUG", other as "--for OTHER"
 }
+
+Retime is cli.Cli { intro as "--intro LENGTH" }
 
 const exit_refused: u8 = 1
 const exit_bad_input: u8 = 2
@@ -114,6 +121,10 @@ fn run(folder: Path, command: Command, asks_first: Bool) {
       editor.run(folder, :swap(slug, other), asks_first)
     :unfloat(slug, options) =>
       editor.run(folder, :unfloat(slug, place(options.before, options.after)), asks_first)
+    :retime(slug, length, options) => {
+      lengths = Lengths { intro: options.intro?.seconds, report: length.seconds }
+      editor.run(folder, :retime(slug, lengths), asks_first)
+    }
     :log => io.write_stdout(views.as_run(journal.open(folder).show))
     :play(options) => playout.run(folder, if options.manual { :manual } else { :timed })
   }

@@ -1385,3 +1385,157 @@ test "whatever races or fails, each story either airs whole or stays floated" wi
     expect never_aired == "{spare}\n"
   })
 }
+
+const three_blocks = """
+  story lead 0:30
+  story fire 1:00 intro 0:10
+  story panda 0:20 optional
+  break ads 1:00 at 2:00
+  story weather 1:00
+  break promo 0:30 at 4:30
+  story sport 0:45
+  story otter 0:30 optional floated
+  story cats 0:40 optional floated
+  story court 1:00 floated
+  end at 6:00
+  """
+
+test "stories are retimed before and during a show, with advice at each step" with scenarios {
+  scenarios.run(main, autostart: false, files: [("plan", three_blocks)], () => {
+    expect run_command("six new plan") == CommandResult {
+      stdout: """
+        STATE    SLUG     LENGTH  BACKTIME  NOTES
+        open     lead       0:30      0:00
+        open     fire       1:10      0:30  with 0:10 intro
+        open     panda      0:20      1:40  optional
+        open     ads        1:00      2:00  == fixed ==
+        open     weather    1:00      3:30
+        open     promo      0:30      4:30  == fixed ==
+        open     sport      0:45      5:15
+        open     end        0:00      6:00  == fixed ==
+        floated  otter      0:30            optional
+        floated  cats       0:40            optional
+        floated  court      1:00
+
+        to ads: on time
+        to promo: 0:30 under; unfloat otter to be on time
+        to end: 0:15 under
+        required but floated: court
+
+        """,
+    }
+
+    expect run_command("six retime fire 1:15") == CommandResult {
+      stdout: """
+        to ads: 0:15 over; cut panda to be 0:05 under
+        to promo: 0:30 under; unfloat otter to be on time
+        to end: 0:15 under
+        required but floated: court
+
+        """,
+    }
+
+    expect run_command("six retime cats 0:10 --intro 0:05") == CommandResult {
+      stdout: """
+        to ads: 0:15 over; cut panda to be 0:05 under
+        to promo: 0:30 under; unfloat otter to be on time
+        to end: 0:15 under; unfloat cats to be on time
+        required but floated: court
+
+        """,
+    }
+
+    expect run_command("six retime ads 0:30") == failure(1, `refused: "ads" is a fixed break`)
+
+    timings = """
+      to ads: on time
+      to promo: 0:30 under; unfloat otter to be on time
+      to end: 0:15 under; unfloat cats to be on time
+      required but floated: court
+
+      """
+
+    expect run_command("six retime fire 0:50 --intro 0:20 --confirm", input: "y\n")
+      == CommandResult { stdout: "{timings}Make this change? [y/N] {timings}" }
+    expect run_command("six play --manual", input: "\n") == CommandResult {
+      ..failure(3, "the input ended before the show did"),
+      stdout: "     standing by with lead next\n{views.indent(timings)}0:00 TAKE lead\n",
+    }
+
+    later = """
+      to ads: on time
+      to promo: 0:15 under; unfloat cats to be on time
+      to end: 0:15 under
+      required but floated: court
+
+      """
+
+    expect run_command("six retime weather 1:15") == CommandResult { stdout: later }
+    expect run_command("six show") == CommandResult {
+      stdout: """
+        STATE    SLUG     LENGTH  BACKTIME  NOTES
+        ON AIR   lead       0:30
+        NEXT     fire       1:10      0:30  with 0:20 intro
+        open     panda      0:20      1:40  optional
+        open     ads        1:00      2:00  == fixed ==
+        open     weather    1:15      3:15
+        open     promo      0:30      4:30  == fixed ==
+        open     sport      0:45      5:15
+        open     end        0:00      6:00  == fixed ==
+        floated  otter      0:30            optional
+        floated  cats       0:15            with 0:05 intro, optional
+        floated  court      1:00
+
+        {later}
+        """,
+    }
+  })
+}
+
+test "a retime that's refused, mistyped or not needed changes nothing" with scenarios {
+  with_plan(with_spares, () => {
+    fresh = run_command("six show")
+    expect run_command("six retime end 0:10") == failure(1, `refused: "end" is a fixed break`)
+    expect run_command("six retime moose 0:10")
+      == failure(1, `refused: "moose" isn't in the running order`)
+    expect run_command("six retime fire 0:20 --intro 0:20 --confirm", input: "n\n").exit_code == 1
+    for wrong in ["", "90", "0:00", "0:60", "24:00:01"] {
+      expect run_command("six retime fire {wrong} --intro 0:20").exit_code == 2
+      expect run_command("six retime fire 0:20 --intro {wrong}").exit_code == 2
+    }
+
+    for same in ["fire 1:00", "fire 1:00 --intro 0:10", "cats 0:15"] {
+      expect run_command("six retime {same}")
+        == CommandResult { stdout: fresh.stdout.cut_text("\n\n").1 else "" }
+    }
+
+    expect run_command("six show") == fresh
+  })
+}
+
+// The cues in the log, each with its planned length.
+fn logged_lengths() -> Text {
+  run_command("six log").stdout
+    .lines()[1..]
+    .map(row => row.words().list()[2..4].join(" "))
+    .join(", ")
+}
+
+test "playout and the log go by the new lengths, even after a restart" with scenarios {
+  with_plan("story a 0:10\nstory b 0:10\nstory c 0:10\nstory d 0:10 floated\nend at 0:30", () => {
+    var playout = start_command("six play")
+    wait(1s)
+    expect run_command("six retime c 0:22 --intro 0:03").exit_code == 0
+    expect becomes_true(50ms, () => playout.stdout().contains("to end: 0:15 over"))
+    expect run_command("six retime d 0:07").exit_code == 0
+    expect run_command("six unfloat d --after c").exit_code == 0
+    if each(false, true) {
+      if each(false, true) { main_host().kill() } else { main_host().power_loss() }
+      playout = start_command("six play")
+    }
+
+    expect playout.wait_for_exit(1m) == 0
+    expect logged() == "0:00 a, 0:10 b, 0:20 c/intro, 0:23 c, 0:45 d, 0:52 end"
+    expect logged_lengths() == "a 0:10, b 0:10, c/intro 0:03, c 0:22, d 0:07, end 0:00"
+  })
+}

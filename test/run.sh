@@ -28,6 +28,7 @@ expect_text err 'no show'
 
 expect_exit 0 "$PROGRAM" --help
 expect_text out usage
+expect_text out 'retime SLUG LENGTH'
 
 # By the real clock, a show that's under is held until its end.
 printf 'story a 0:01 intro 0:01\nend at 0:03\n' > short
