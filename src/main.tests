@@ -1539,3 +1539,104 @@ test "playout and the log go by the new lengths, even after a restart" with scen
     expect logged_lengths() == "a 0:10, b 0:10, c/intro 0:03, c 0:22, d 0:07, end 0:00"
   })
 }
+
+test "a second producer waits for a story that's being retimed, and others stay free"
+    with scenarios {
+  with_plan(with_spares, () => {
+    (slug, relocation) =
+      each(("fire", "move fire --after ads"), ("cats", "unfloat cats --for lead"))
+    producer = propose("retime {slug} 0:20")
+    expect held() == slug
+    waiter = start_command("six {each("retime {slug} 0:30", "drop {slug}", relocation)}")
+    expect waiter.wait_for_exit(1.9s) is none
+    expect waiter.wait_for_exit(1s) == 1
+    expect waiter.stderr() == "rundown: refused: another producer has locked {slug}\n"
+    for other in ["lead", "panda", "otter"] {
+      expect start_command("six retime {other} 0:05").wait_for_exit(200ms) == 0
+    }
+
+    producer.type_text("y\n")
+    expect producer.wait_for_exit(1s) == 0 and held() == ""
+  })
+}
+
+test "a retime that has waited keeps the introduction that it waited for" with scenarios {
+  with_plan(with_spares, () => {
+    first = propose("retime fire 0:20 --intro 0:07")
+    second = start_command("six retime fire 0:40")
+    wait(1s)
+    first.type_text("y\n")
+    expect first.wait_for_exit(1s) == 0 and second.wait_for_exit(1s) == 0
+    expect run_command("six show").stdout.contains("fire       0:47      0:33  with 0:07 intro\n")
+  })
+}
+
+test "a retime is too late once its story is next, or the show is over" with scenarios {
+  with_plan(with_spares, () => {
+    in_order = propose("retime panda 0:05 --intro 0:05")
+    spare = propose("retime cats 0:50")
+    playout = start_command("six play")
+    wait(31s)
+    in_order.type_text("y\n")
+    expect in_order.wait_for_exit(1s) == 1
+    expect in_order.stderr() == "rundown: refused: too late: panda is next, on air or aired\n"
+
+    expect playout.wait_for_exit(10m) == 0
+    expect logged_lengths().contains("fire 1:00, panda 0:40, ads")
+    spare.type_text("y\n")
+    expect spare.wait_for_exit(1s) == 1
+    expect spare.stderr() == "rundown: refused: too late: the show is over\n"
+  })
+}
+
+test "wherever a retime of the lead is suspended, the lead airs as it did when playout reached it"
+    with scenarios {
+  with_plan("story lead 0:30\nend at 0:10", () => {
+    manual = each("", "--manual")
+    operation = each(1..=50)
+    (outcome, started) = sim.pause_at_file_operation(
+      operation,
+      1m,
+      () => run_command("six retime lead 0:20 --intro 0:05"),
+      _ => {
+        playout = start_command("six play {manual}")
+        wait(1s)
+        playout
+      },
+    )
+
+    if operation == 1 { expect outcome.exit_code == 1 }
+    if operation == 50 { expect started is none }  // So no operation was left out.
+    playout = started else return
+    was_made = outcome.exit_code == 0
+    expect was_made or (outcome.exit_code == 1 and outcome.stderr.contains("too late"))
+    if manual != "" {
+      expect standby_cue(playout) == if was_made { "lead/intro" } else { "lead" }
+    }
+
+    playout.type_text("\n\n\n")
+    expect playout.wait_for_exit(1m) == 0
+    expect logged_lengths()
+      == if was_made { "lead/intro 0:05, lead 0:20, end 0:00" } else { "lead 0:30, end 0:00" }
+  })
+}
+
+test "a retime and another command at once act as if one ran after the other" with scenarios {
+  (first, second) = each(
+    ("retime panda 0:20", "retime panda 0:30 --intro 0:05"),
+    ("retime panda 0:20", "retime fire 0:30"),
+    ("retime panda 0:20", "unfloat cats --for panda"),
+    ("retime cats 0:20", "unfloat cats --after lead"),
+    ("retime cats 0:20", "drop cats"),
+  )
+  with_plan(with_spares, () => {
+    check_concurrent("six {first}", "six {second}", reads: ["six show"], busy: [
+      "another producer has locked",
+    ])
+  })
+}
+
+test "whatever fails, a retime sets both lengths or neither" with scenarios {
+  command = "six retime {each("fire", "otter")} 0:20 --intro 0:03"
+  with_plan(with_spares, () => check_all_or_nothing(command, reads: ["six show"]))
+}

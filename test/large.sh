@@ -7,6 +7,8 @@ echo 'end at 24:00:00' >> plan
 "$PROGRAM" day new plan > out
 grep -q '^to end: 1:00:00 over; cut s1921 .* s2000 to be on time$' out
 
+"$PROGRAM" day retime s2000 24:00:00 --intro 24:00:00 > out
+grep -q '^to end: 48:59:15 over; cut s1921 .* s2000 to be on time$' out
 "$PROGRAM" day move s1 --before end > out
 "$PROGRAM" day insert late 24:00:00 --intro 24:00:00 --after s2 > out
 grep -q "and it's still 24:00:00 over" out
@@ -26,6 +28,8 @@ grep -q '^to end: 24:00:00 under; unfloat s1 .* s1920 to be on time$' out
 "$PROGRAM" spare unfloat s2 --for s1 > out
 "$PROGRAM" spare float s2 > out
 grep -q '^to end: 24:00:00 under; unfloat s3 .* s1922 to be on time$' out
+"$PROGRAM" spare retime s3 1:00 --intro 0:30 > out
+grep -q '^to end: 24:00:00 under; unfloat s3 .* s1921 to be on time$' out
 "$PROGRAM" spare drop $(seq -f 's%g' 3 1000) > out
 echo | "$PROGRAM" spare play --manual > out
 "$PROGRAM" spare log | grep -q '^never aired: s1001 .* s2000 s1 s2$'

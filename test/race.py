@@ -1,5 +1,5 @@
 #!/usr/bin/env python3
-"""Producers move and float stories just ahead of air, while playout advances and is killed at random."""
+"""Producers move, float and retime stories just ahead of air, while playout advances and is killed at random."""
 import os
 import random
 import subprocess
@@ -48,6 +48,19 @@ def float_and_unfloat():
     return exit_codes
 
 
+def retime(stories, planned):
+    """Retimes only these stories, and records the lengths that each was last given."""
+    exit_codes = []
+    while near_air := slugs("open")[:-1][:6]:
+        own = [slug for slug in near_air + slugs("floated") if slug in stories]
+        story = random.choice(own or stories)
+        report, intro = (f"0:{random.randint(1, 59):02}" for _ in range(2))
+        exit_codes.append(run("retime", story, report, "--intro", intro).returncode)
+        if exit_codes[-1] == 0:
+            planned.update({story: report, f"{story}/intro": intro})
+    return exit_codes
+
+
 def play_until_killed():
     pipes = {"stdin": subprocess.PIPE, "stdout": subprocess.PIPE, "bufsize": 0}
     with subprocess.Popen(RUNDOWN + ["play", "--manual"], **pipes) as playout:
@@ -71,10 +84,15 @@ with open("plan", "w") as plan:
     plan.write("end at 25:00\n")
 run("new", "plan")
 
+planned = {"end": "0:00"}
+for slug in STORIES + SPARES:
+    planned.update({slug: "0:20", f"{slug}/intro": "0:05"})
+
 taken = []
-with ThreadPoolExecutor(8) as pool:
+with ThreadPoolExecutor(10) as pool:
     producers = [pool.submit(produce) for _ in range(6)]
     producers += [pool.submit(float_and_unfloat) for _ in range(2)]
+    producers += [pool.submit(retime, (STORIES + SPARES)[half::2], planned) for half in range(2)]
     while "end" not in slugs("aired"):
         taken += play_until_killed()
     exit_codes = [code for producer in producers for code in producer.result()]
@@ -83,6 +101,7 @@ table, _, never_aired = run("log").stdout.partition("never aired:")
 assert never_aired.split() == slugs("floated")
 logged = [line.split()[2] for line in table.splitlines()[1:]]
 assert logged == [cue for slug in slugs("aired")[:-1] for cue in (f"{slug}/intro", slug)] + ["end"]
+assert [line.split()[3] for line in table.splitlines()[1:]] == [planned[cue] for cue in logged]
 # A kill can come between saving a cue and printing it, but no cue is printed twice or out of order.
 assert taken == [cue for cue in logged if cue in taken]
 
