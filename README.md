@@ -73,9 +73,10 @@ Of the running order, for any sequence of changes and takes:
 - No story, introduction or report airs twice, and what has aired is the top of the order with nothing skipped.
 - No other item airs between an introduction and its report.
 - The record of what aired is only added to. A take records just its own time, and nothing rewrites an earlier one.
-- A change is accepted exactly when its stories and its place are in the order, behind the next item and ahead of the end, and a new story's slug is in neither the order nor the floated list. But a story that's brought back has to be floated, and one that's dropped may be, until the show is over. A change that's refused alters nothing.
+- A change is accepted exactly when its stories and its place are in the order, behind the next item and ahead of the end, and a new story's slug is in neither the order nor the floated list. But a story that's brought back has to be floated, and one that's dropped or retimed may be, until the show is over. A change that's refused alters nothing.
 - A move, an insert or an unfloat puts its story right beside the neighbor that it names, or with `--for` just where the other story was, and the rest keep their order. An insert adds just its story, and a drop or a float takes out just those that it names.
-- A story is never both in the order and floated, or in either twice. Only a drop loses one, and no change parts one from its introduction or alters it. No story that has aired is floated.
+- A story is never both in the order and floated, or in either twice. Only a drop loses one, only a retime alters one, and no change parts one from its introduction. No story that has aired is floated.
+- A retime gives its story just the lengths that it names, both or neither. The story keeps its slug, its optional mark and its place in the order or the floated list, and no other item changes.
 - Stories that are floated join the end of the list in running order, and the others there keep their order.
 - No change alters what has aired, what's on air, what's next or any break. During standby, none alters the cue that Enter will take.
 
@@ -88,7 +89,7 @@ Of the timing, for a given order and time:
 - A fill is only suggested for a block that's under and that a story can still go into. Its stories are floated and optional, none is suggested twice, and they add up to no more than the block is under by. No other choice that fits, of those that earlier blocks left, fills more.
 
 Of the steps that one process takes:
-- A change asks to lock the items on both sides of its old and new places, each floated story that it brings back or drops, and no others, and never for sole use of what's on air or next. It's only saved once the kernel has granted every one of those locks, and it has read the order again to see that they're still the right ones, and with `--confirm`, once it has asked.
+- A change asks to lock the items on both sides of its old and new places, each floated story that it brings back or drops, the story that it retimes, and no others, and never for sole use of what's on air or next. It's only saved once the kernel has granted every one of those locks, and it has read the order again to see that they're still the right ones, and with `--confirm`, once it has asked.
 - A change only exits with 0 once its entry has been renamed into the journal, however many races it loses, and it's never saved twice.
 - A journal entry is renamed into place after the earlier ones are synced, by a rename that can't replace a file.
 - When playout takes a cue, it prints that cue's line once, and only after the journal has said that the cue is saved.
@@ -103,6 +104,7 @@ Of the steps that one process takes:
 - Playout's own locks, that a change keeps its locks until it's saved and no longer, and how long it waits for others. A script also asks the real kernel what's locked.
 - That the journal holds just what the rules accepted, and that processes agree on one journal despite races, kills, power cuts and a failing disk. These are simulated, and the scripts in test/ also race, suspend and kill real processes.
 - That other commands see a standby from when it's saved until its playout ends, so that the first Enter takes the cue that was named, and a playout that took none leaves nothing locked. Playout and a change are each suspended at every file operation while the other runs.
+- That a retime's lengths get from the command line to the journal, and from there to the timing, playout and the log, even after a restart.
 - That a command stays with its own show when the folder is renamed or replaced.
 - That really bringing back all the fills, one after another, is accepted and leaves no block over that wasn't.
 - Which of two equally good sets of cuts or fills is suggested, the order that a fill is named in, and which reason a refusal gives.
