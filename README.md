@@ -67,47 +67,55 @@ There's no server. They share the show's folder, which should be on a local disk
 - **Builds from before `float` can't share a show with this one.** They overlook a plan's floated stories, and take a float or an unfloat for damage to the journal.
 
 ## What's proved
-These hold for every call that returns. It isn't proved that the program never panics or hangs.
+The proofs cover one process at a time, and the running order as that process has read it. "Aired" means recorded as aired, even if a crash lost the TAKE line. It isn't proved that the program never panics or hangs.
 
 Of the running order, for any sequence of changes and takes:
 - No story, introduction or report airs twice, and what has aired is the top of the order with nothing skipped.
 - No other item airs between an introduction and its report.
 - The record of what aired is only added to. A take records just its own time, and nothing rewrites an earlier one.
-- A change is accepted exactly when its stories and its place are in the order, behind the next item and ahead of the end, and a new story's slug is in neither the order nor the floated list. But a story that's brought back has to be floated, and one that's dropped or retimed may be, until the show is over. A change that's refused alters nothing.
+- The rules allow a change exactly when all of these hold. A change that they refuse alters nothing.
+  - Each story that it moves, drops, floats or retimes is in the order, and isn't aired, on air or next. But a floated story can be dropped or retimed until the show is over.
+  - Its place is before the end, and after anything that's aired, on air or next.
+  - A story that it brings back is floated, and a new story's slug is in neither the order nor the floated list.
 - A move, an insert or an unfloat puts its story right beside the neighbor that it names, or with `--for` just where the other story was, and the rest keep their order. An insert adds just its story, and a drop or a float takes out just those that it names.
 - A story is never both in the order and floated, or in either twice. Only a drop loses one, only a retime alters one, and no change parts one from its introduction. No story that has aired is floated.
-- A retime gives its story just the lengths that it names, both or neither. The story keeps its slug, its optional mark and its place in the order or the floated list, and no other item changes.
+- A retime gives its story just the lengths that it names, and never only one of two. The story keeps its slug, its optional mark and its place in the order or the floated list, and no other item changes.
 - Stories that are floated join the end of the list in running order, and the others there keep their order.
 - No change alters what has aired, what's on air, what's next or any break. During standby, none alters the cue that Enter will take.
 
 Of the timing, for a given order and time:
 - Each break that hasn't started has one block, with just the stories that are still to start between it and the break before.
-- Each backtime, and how far over each block is, are exact. They count introductions, the rest of what's on air and a part that's running long.
-- The next take is due a part's planned length after its cue was due, or after it went out if that was over half a second late, or at a break's time if that's later. It's never due more than half a second before the part's length is up. The show's clock rounds to the nearest second.
+- Each backtime is exact, and so is how far over or under each block is, counting introductions, the rest of what's on air and a part that's running long. A later block is timed as if the break before it will be on time, even if the block before is over.
+- The next take is due when the part on air has had its planned length, but a break is never due before its time. That length counts from when the part's cue was due, or from when it went out if that was over half a second late. So a part loses at most half a second.
+- The show's clock rounds to the nearest second.
 - A suggested cut is an optional story in its own block, which a producer can still drop.
-- The suggested cuts make the block fit, and no others that do would lose less time. If none are enough, all are suggested, and a block that fits gets none.
+- The suggested cuts make the block fit, and no others that do would lose less time. If no cuts are enough, all that can still be dropped are suggested. A block that fits gets none.
 - A fill is only suggested for a block that's under and that a story can still go into. Its stories are floated and optional, none is suggested twice, and they add up to no more than the block is under by. No other choice that fits, of those that earlier blocks left, fills more.
 
 Of the steps that one process takes:
-- A change asks to lock the items on both sides of its old and new places, each floated story that it brings back or drops, the story that it retimes, and no others, and never for sole use of what's on air or next. It's only saved once the kernel has granted every one of those locks, and it has read the order again to see that they're still the right ones, and with `--confirm`, once it has asked.
+- A change asks to lock just the items on both sides of its old and new places, and any story that it retimes or takes off the floated list. It never asks for sole use of what's already on air or next.
+- A change is only saved once the kernel has granted all of those locks, and they're still the right ones for the order as it's then read.
 - A change only exits with 0 once its entry has been renamed into the journal, however many races it loses, and it's never saved twice.
 - A journal entry is renamed into place after the earlier ones are synced, by a rename that can't replace a file.
-- When playout takes a cue, it prints that cue's line once, and only after the journal has said that the cue is saved.
-- Timed playout never takes a cue before it's due. By playout's own clock, the part on air has had at least its planned length less half a second, both since playout last printed a cue and since the take in the log. The first cue after a restart waits for that part's whole length.
-- Playout asks for a standby's lock before it saves the entry, and then reads the order again for the cue that it names.
+- Playout prints a cue's TAKE line at most once, and only after the cue is saved.
+- Timed playout never takes a cue before it's due. By playout's own clock, each part gets at least its planned length less half a second, counted both from its TAKE line and from its time in the log. After a restart, the part on air gets its whole length from its time in the log, which includes the time that playout was down.
+- Playout asks for a standby's lock, then saves the standby, and only then names the cue that it's standing by with.
 - Playout asks changes to give way before it saves anything. That they do is only tested.
 - A restarted playout's clock begins no earlier than the last take.
 
 ## What's only tested
+- That a command makes the change that was typed, with the lengths that were typed, and that `--confirm` asks first and only goes ahead on a yes.
+- That a change which the rules allow is only refused if another producer holds a lock, or it isn't confirmed.
+- That playout prints every cue that it saves, unless it crashes or can't print.
+- That each process keeps up with the journal, so that the timing, playout and the log go by every change, even after a restart.
 - That playout remembers when each cue was due, so that small delays don't add up.
 - That playout takes each cue as soon as it's due, that the log never runs backward, and what it does after a stall or a crash.
 - Playout's own locks, that a change keeps its locks until it's saved and no longer, and how long it waits for others. A script also asks the real kernel what's locked.
 - That the journal holds just what the rules accepted, and that processes agree on one journal despite races, kills, power cuts and a failing disk. These are simulated, and the scripts in test/ also race, suspend and kill real processes.
 - That other commands see a standby from when it's saved until its playout ends, so that the first Enter takes the cue that was named, and a playout that took none leaves nothing locked. Playout and a change are each suspended at every file operation while the other runs.
-- That a retime's lengths get from the command line to the journal, and from there to the timing, playout and the log, even after a restart.
 - That a command stays with its own show when the folder is renamed or replaced.
 - That really bringing back all the fills, one after another, is accepted and leaves no block over that wasn't.
 - Which of two equally good sets of cuts or fills is suggested, the order that a fill is named in, and which reason a refusal gives.
-- Reading plans, the command line and the answer to `--confirm`, and all that's printed, including the log and the timing.
+- Reading plans, and all that's printed, including the log and the timing.
 
-Each command checks the whole journal against the rules as it reads it, and stops at an entry that breaks them or at a gap in the numbers. That check leaves out standbys, since no entry says when one ended.
+Each command checks the whole journal against the rules as it reads it, and stops at an entry that breaks them or at a gap in the numbers. That check leaves out standbys, since no entry says when one ended. Nor can it tell if the last entries have been deleted, and playout would then air their cues again.
