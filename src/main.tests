@@ -1640,3 +1640,27 @@ test "whatever fails, a retime sets both lengths or neither" with scenarios {
   command = "six retime {each("fire", "otter")} 0:20 --intro 0:03"
   with_plan(with_spares, () => check_all_or_nothing(command, reads: ["six show"]))
 }
+
+// Four stories that just fit, and a floated one for each producer to retime.
+fn tight_plan(producers: Int) -> Text {
+  stories = List.filled_by(4, index => "story s{index + 1} 0:02\n")
+  spares = List.filled_by(producers, index => "story f{index} 0:02 floated\n")
+  "{(stories + spares).join("")}end at 0:08"
+}
+
+const on_time = "0:00 s1, 0:02 s2, 0:04 s3, 0:06 s4, 0:08 end"
+
+test "on a slow disk, six changes just before a take are saved, and don't make it late"
+    with scenarios {
+  sim.set_max_delay(0ms)
+  with_plan(tight_plan(6), () => {
+    set_disk_fault(:slow(50ms))
+    playout = start_command("six play")
+    wait(1.9s)
+    producers = List.filled_by(6, index => start_command("six retime f{index} 0:03"))
+    expect playout.wait_for_exit(1m) == 0
+    expect takes(playout) == on_time
+    expect producers.all(producer => producer.exit_code() == 0)
+    expect run_command("six show").stdout.count(" 0:03\n") == 6
+  })
+}
