@@ -1664,3 +1664,62 @@ test "on a slow disk, six changes just before a take are saved, and don't make i
     expect run_command("six show").stdout.count(" 0:03\n") == 6
   })
 }
+
+// When each producer starts, in milliseconds.
+type Start = Int where 0 <= it <= 2000
+type Starts = List<Start> where it.size <= 12
+
+// Each producer retimes its own story over and over. No change may fail until the show is over.
+fn keep_changing(starts: Starts) {
+  _ = tasks.map_index(starts.size, index => {
+    wait(starts[index] * 1ms)
+    loop {
+      outcome = run_command("six retime f{index} 0:03")
+      if outcome == failure(1, "refused: too late: the show is over") { break }
+      expect outcome.exit_code == 0
+    }
+  })
+}
+
+test "at 50 ms a sync, no producers change a TAKE line" (starts: Starts) with scenarios {
+  sim.set_max_delay(0ms)
+  with_plan(tight_plan(starts.size), () => {
+    set_disk_fault(:slow(50ms))
+    playout = start_command("six play")
+    keep_changing(starts)
+    expect playout.wait_for_exit(1m) == 0
+    expect takes(playout) == on_time
+  })
+}
+
+// Presses Enter, and returns how long it is until the cue goes out.
+fn time_to_take(playout: HostProcess) -> Duration {
+  (earlier, pressed) = (takes(playout), Clock.monotonic())
+  playout.type_text("\n")
+  while takes(playout) == earlier { wait(10ms) }
+  Clock.monotonic() - pressed
+}
+
+type SyncTime = Int where 50 <= it <= 2500
+
+test "however slow the disk and however many the producers, they cost a take two syncs at most" (
+  starts: Starts,
+  milliseconds: SyncTime,
+  pause: Start,
+) with scenarios {
+  sim.set_max_delay(0ms)
+  with_plan(tight_plan(starts.size), () => {
+    playout = start_command("six play --manual")
+    wait(1s)
+    sync = milliseconds * 1ms
+    set_disk_fault(:slow(sync))
+    alone = time_to_take(playout)
+    _ = tasks.all(
+      () => for _ in 0..4 {
+        wait(pause * 1ms)
+        expect time_to_take(playout) <= alone + 2 * sync + 20ms
+      },
+      () => keep_changing(starts),
+    )
+  })
+}
