@@ -10,7 +10,7 @@
 4. Nobody can change what has aired, what's on air or what's next.
 5. A change happens whole or not at all. One that loses the race to air is refused.
 6. A suggested cut is never a required story, or one that it's too late to drop.
-7. A producer holds up only those who are changing the same neighbors or want the same story, and never playout.
+7. A producer holds up only those who are changing the same neighbors or want the same story. Playout never waits for one, and however many there are, they cost a take two syncs at most.
 8. The cue that playout says it's standing by with is the one that its first Enter takes, whatever producers do meanwhile.
 9. A playout that never took a cue leaves nothing locked.
 10. A change that exits with 0 has been saved.
@@ -46,6 +46,6 @@
 - Playout stops if it can't save a take or print a cue, so nothing airs without a record.
 - A cue that goes out up to half a second late makes that time up, so that small delays don't add up. One that's later still gets its whole length.
 - The log never runs backward. If playout restarts with the machine's clock set back to before the last take, the show's clock carries on from that take.
-- If playout is suspended while it saves a take, a restart or a standby, each change waits 2 s for it and then goes ahead.
+- If playout is suspended while it saves a take, a restart or a standby, each change waits 2 s for it and then goes ahead. On a disk so slow that six syncs take longer, it waits for that long, since playout may only be slow too.
 - A running command stays with the show that it opened, even if its folder is renamed or another show takes its name. If its show is deleted, it stops with 3.
 - A command that's killed may leave a file in SHOW/drafts, which nothing reads. Nothing else in SHOW may be deleted: changes and takes need that folder, a second playout can start once SHOW/locks is gone, and the loss of the journal's last entries can't be noticed.

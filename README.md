@@ -56,11 +56,12 @@ The exit code is 1 if a command was refused and changed nothing, 2 for a mistake
 ## How the processes cooperate
 There's no server. They share the show's folder, which should be on a local disk. Producers with different accounts need a common group and a umask of 002.
 - **Locks** are the kernel's, on one byte of SHOW/locks for each item, so a dead process leaves none. Playout holds the item on air and the next. A change holds its story and the neighbors of its old and new places, and gives up after waiting 2 s for another producer. A retime holds just its story. A floated story has no neighbors, and is only locked by a change that brings it back, retimes it or drops it.
-- **The journal** has a numbered file for each change and take. An atomic rename picks one winner for each number, and the loser is judged again. So playout never waits for a producer, even a suspended one, whose change is refused if air gets there first. Playout hears of changes through inotify.
+- **The journal** has a numbered file for each change and take. An atomic rename picks one winner for each number, and the loser is judged again. So playout never waits for a producer, even a suspended one, whose change is refused if air gets there first. A change also holds back its rename while playout is saving, so a take loses one race at most. Playout hears of changes through inotify.
 - **A standby** is a journal entry together with a lock that playout holds. The entry settles its race with a change to the first item, and the lock ends it when playout does.
 - **A cue is saved before it's printed,** so no crash repeats it. A crash between the two loses that cue's TAKE line. The restart then says that the show is over, or else says what's on air, and the log marks that story as interrupted.
 
 ## Limits
+- **A slow disk delays each cue by three syncs, and producers can add two more,** however many they are. Playout makes up half a second, so with syncs of up to 90 ms, every TAKE line reads as it would without producers. On a slower disk, a cue that's over half a second late makes the rest of its block late too. If playout alone stalls for over 2 s in a save, changes stop giving way to it.
 - **Setting the machine's clock during a show misleads the producers' timing,** though a playout that's running ignores it. Set forward, the other commands think that the part on air is running long, and may suggest needless cuts. Set back, they miss a part that is.
 - **A stalled cue is logged from when its save began,** and not from when it went out. If the disk or the output stalls, the timing also leaves that out until the next take.
 - **Builds from before `retime` take one for damage to the journal,** so upgrade playout and all the producers together.
@@ -96,11 +97,11 @@ Of the steps that one process takes:
 - A change asks to lock just the items on both sides of its old and new places, and any story that it retimes or takes off the floated list. It never asks for sole use of what's already on air or next.
 - A change is only saved once the kernel has granted all of those locks, and they're still the right ones for the order as it's then read.
 - A change only exits with 0 once its entry has been renamed into the journal, however many races it loses, and it's never saved twice.
-- A journal entry is renamed into place after the earlier ones are synced, by a rename that can't replace a file.
+- A journal entry is renamed into place by a rename that can't replace a file, and its name is then synced. A change or a take is only renamed once it and the earlier entries are synced.
 - Playout prints a cue's TAKE line at most once, and only after the cue is saved.
 - Timed playout never takes a cue before it's due. By playout's own clock, each part gets at least its planned length less half a second, counted both from its TAKE line and from its time in the log. After a restart, the part on air gets its whole length from its time in the log, which includes the time that playout was down.
 - Playout asks for a standby's lock, then saves the standby, and only then names the cue that it's standing by with.
-- Playout asks changes to give way before it saves anything. That they do is only tested.
+- Playout asks changes to give way before it saves anything, and each try at saving a change stops to give way between its syncs and its rename. How long it waits there is only tested.
 - A restarted playout's clock begins no earlier than the last take.
 
 ## What's only tested
@@ -108,6 +109,7 @@ Of the steps that one process takes:
 - That a change which the rules allow is only refused if another producer holds a lock, or it isn't confirmed.
 - That playout prints every cue that it saves, unless it crashes or can't print.
 - That each process keeps up with the journal, so that the timing, playout and the log go by every change, even after a restart.
+- What producers cost a take on a slow disk, which is simulated with up to twelve of them and syncs of up to 2.5 s.
 - That playout remembers when each cue was due, so that small delays don't add up.
 - That playout takes each cue as soon as it's due, that the log never runs backward, and what it does after a stall or a crash.
 - Playout's own locks, that a change keeps its locks until it's saved and no longer, and how long it waits for others. A script also asks the real kernel what's locked.

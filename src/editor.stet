@@ -43,8 +43,6 @@ pub fn run(folder: Path, change: Change, asks_first: Bool) {
     saved.catch_up()  // A standby may have ended meanwhile, which changes the advice.
   }
 
-  give_way_to_playout(held)
-
   // Playout doesn't wait for these locks, so the change may still turn out to be too late.
   saved.add(:changed(change))
   _ = take held
@@ -78,15 +76,6 @@ fn lock_neighbors(edit saved: Journal, change: Change) -> Locks {
     _ = take held
     if clock.since(began) > patience { fail GaveUp.busy(slug) }
     _ = tasks.sleep(1ms + Random.below(20) * 1ms)
-  }
-}
-
-// Without this, a stream of changes could keep winning the journal's next number from a take. The
-// wait has a limit in case playout has been suspended.
-fn give_way_to_playout(held: Locks) {
-  began = Clock.monotonic()
-  while held.is_playout_taking() and clock.since(began) < patience {
-    if tasks.sleep(1ms) is not :woke { return }
   }
 }
 

@@ -5,13 +5,18 @@
 // can't replace a file. So the kernel picks one winner for each number, and a loser reads what won
 // and decides again. No lock covers the journal, so a writer that's suspended holds nobody up.
 //
+// Each race that playout loses costs it two syncs, so a change gives way to it just before its own
+// rename. Only those that have already passed that point can beat it, and only to one number.
+//
 // A standby has to end when its playout does, so it takes both an entry and a lock. Playout gets
 // the lock first. Any change then either wins an earlier number than the entry, or reads the entry
 // and finds the lock held.
+import clock
 import codec
 import file_watch
 import io { Folder }
 import json { Json }
+import tasks
 import ./locks
 import ./plan { Plan }
 import ./shows { Change, Cue, Show }
@@ -42,6 +47,7 @@ pub type Journal {
   pub readonly show: Show,
   entry_count: Int,
   pub readonly standby_count: Int = 0,
+  is_playout_stalled: Bool = false,  // A change has waited in vain since playout's latest entry.
 }
 
 const entries_name = "journal"
@@ -56,7 +62,8 @@ pub fn create(path: Path, planned: Plan) -> Journal {
   if not entry_numbers(entries).is_empty() { fail ShowExists {} }
 
   folder.make_folders("drafts")
-  if not publish(folder, entries, 0, json.encode(planned)) { fail ShowExists {} }
+  draft = write_draft(folder, json.encode(planned))
+  if not publish(folder, draft, entries, 0) { fail ShowExists {} }
 
   Journal { folder, entries, show, entry_count: 1 }
 }
@@ -112,6 +119,7 @@ pub fn Journal.catch_up(edit self) {
 fn Journal.count(edit self, event: Event) {
   @entry_count += 1
   if event is :stood_by { @standby_count += 1 }
+  if event is not :changed(_) { @is_playout_stalled = false }
 }
 
 // Makes the entries that have been read durable, in case their writer stopped before it could.
@@ -120,23 +128,54 @@ pub fn Journal.sync(self) { @entries.sync() }
 // Saves an event, or fails with a Refusal if the show doesn't allow it. Returns false, with nothing
 // saved, if another process has added an entry since this one caught up.
 pub fn Journal.try_add(edit self, event: Event) -> Bool {
-  claim before publish(_, _, number, _) { number == old @entry_count and apply returned _ }
-  claim before publish(_, entries, _, entry) {
+  claim before publish(_, _, _, number) { number == old @entry_count and apply returned _ }
+
+  // An entry gets its name after it and the earlier ones are durable.
+  claim before publish(_, draft, entries, _) {
     entries.handle == old @entries.handle
-      and entry == json.encode(event)
+      and Folder.sync(entries, "") returned _
+      and write_draft(_, json.encode(event)) returned draft
       and apply(event: event) returned _
   }
 
+  // A change gives way at each try, and after all that could keep it waiting for the disk.
+  claim before publish(_, _, _, _) {
+    if event is :changed(_) {
+      (after Folder.sync(_, _) returned _ { Journal.give_way_to_playout returned _ })
+        and after io.File.sync(_) returned _ { Journal.give_way_to_playout returned _ }
+    }
+  }
+
   claim publish.calls.size <= 1
-  claim if succeeds { publish returned result }
+  claim if succeeds { result == (publish returned true) }
   claim if fails or not result { @show == old @show and @entry_count == old @entry_count }
 
   var next = copy @show
   apply(edit next, event)
-  if not publish(@folder, @entries, @entry_count, json.encode(event)) { return false }
+
+  // A race that's already lost isn't worth any syncs.
+  if @entries.exists(entry_name(@entry_count)) { return false }
+
+  // The last writer may not have synced its entry's name yet, and a power cut mustn't keep this
+  // entry and lose that one.
+  began = Clock.monotonic()
+  @sync()
+  draft = write_draft(@folder, json.encode(event))
+  if event is :changed(_) { @give_way_to_playout(two_syncs: clock.since(began)) }
+  if not publish(@folder, draft, @entries, @entry_count) { return false }
   @show = next
   @count(event)
   true
+}
+
+// The wait has a limit in case playout has been suspended. On a very slow disk that's longer, since
+// playout may need four syncs to win its number.
+fn Journal.give_way_to_playout(edit self, two_syncs: Duration) {
+  began = Clock.monotonic()
+  while not @is_playout_stalled and locks.is_playout_taking(@folder) {
+    if tasks.sleep(1ms) is not :woke { return }
+    @is_playout_stalled = clock.since(began) >= max(2s, 3 * two_syncs)
+  }
 }
 
 // Like `try_add`, but each time that it loses a race, it judges the event again by what won.
@@ -167,32 +206,48 @@ fn read_entry(entries: Folder, number: Int) -> List<u8>? {
   entries.read(entry_name(number)) catch io.Error { reason: :missing, .. } { return none }
 }
 
+// Returns the path of a new file in the show's folder, which holds this entry durably.
+fn write_draft(folder: Folder, entry: Str) -> Text {
+  claim if succeeds {
+    Folder.create_new(_, result, _, _, _) returned _
+      and after io.File.add(file, _) returned _ { io.File.sync(file) returned _ }
+  }
+
+  draft = "drafts/{codec.hex(Random.bytes(16))}"
+  file = folder.create_new(draft, replacing: none)
+  {
+    file.add("{entry}\n")
+    file.sync()
+  } catch cause {
+    folder.remove(draft, durable: false)
+    fail cause
+  }
+
+  draft
+}
+
 // Returns false if that number is taken.
-fn publish(folder: Folder, entries: Folder, number: Int, entry: Str) -> Bool {
-  // An entry gets its name after the earlier ones are durable, by a rename that can't replace one.
-  claim before Folder.rename_new(source, draft, name, is_durable, target) {
-    is_durable
-      and name == entry_name(number)
-      and target?.handle == entries.handle
-      and Folder.sync(entries, "") returned _
-      and Folder.save(source, draft, _, _, _) returned _
+fn publish(folder: Folder, draft: Str, entries: Folder, number: Int) -> Bool {
+  // The draft gets its name by a rename that can't replace an entry, and that name is then synced.
+  claim before Folder.rename_new(_, source, name, _, target) {
+    source == draft and name == entry_name(number) and target?.handle == entries.handle
   }
 
   claim if succeeds { result == (Folder.rename_new returned _) }
-  claim never uses files except [Folder.sync, Folder.save, Folder.rename_new, Folder.remove]
+  claim if succeeds {
+    after Folder.rename_new(_, _, _, _, _) returned _ { Folder.sync(entries, "") returned _ }
+  }
 
-  // The last writer may not have synced its entry's name yet, and a power cut mustn't keep this
-  // entry and lose that one.
-  entries.sync()
+  claim never uses files except [Folder.sync, Folder.rename_new, Folder.remove]
 
-  draft = "drafts/{codec.hex(Random.bytes(16))}"
-  folder.save(draft, "{entry}\n", durable: false)  // The rename syncs it.
-  folder.rename_new(draft, entry_name(number), into: entries) catch cause {
+  // A durable rename would sync the draft again first, and a take could begin during that.
+  folder.rename_new(draft, entry_name(number), durable: false, into: entries) catch cause {
     if cause.reason is :other | :busy { fail Trouble.unconfirmed(cause) }
     folder.remove(draft, durable: false)
     if cause.reason is :exists { return false }
     fail cause
   }
 
+  entries.sync() catch cause { fail Trouble.unconfirmed(cause) }
   true
 }

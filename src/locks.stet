@@ -188,15 +188,15 @@ const taking_byte = playout_byte + 1
 // They're numbered from 1.
 fn standby_byte(number: Int) -> Int { taking_byte + number }
 
-pub fn Locks.is_playout_taking(self) -> Bool { is_held(@file, taking_byte) }
+pub fn is_playout_taking(folder: io.Folder) -> Bool { is_held(folder, taking_byte) }
 
 // Whether the playout that began this standby is still running.
 pub fn is_standby_held(folder: io.Folder, number: Int) -> Bool {
-  file = folder.open(file_name) catch io.Error { reason: :missing, .. } { return false }
-  is_held(file, standby_byte(number))
+  is_held(folder, standby_byte(number))
 }
 
-fn is_held(file: io.File, byte: Int) -> Bool {
+fn is_held(folder: io.Folder, byte: Int) -> Bool {
+  file = folder.open(file_name) catch io.Error { reason: :missing, .. } { return false }
   match Disk.is_locked(file.handle, byte, 1) {
     :locked => true
     :unlocked => false

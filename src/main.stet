@@ -21,6 +21,7 @@ claim never uses files except [
   files.read,
   io.Folder.open_to_edit,
   journal.create,
+  journal.write_draft,
   journal.publish,
   journal.Journal.sync,
   journal.watch,

@@ -1723,3 +1723,27 @@ test "however slow the disk and however many the producers, they cost a take two
     )
   })
 }
+
+test "wherever playout is suspended in a take, changes that race each other wait 2 s in all"
+    with scenarios {
+  with_plan(tight_plan(3), () => {
+    playout = start_command("six play --manual")
+    wait(1s)
+    operation = each(1..=40)
+    (_, was_paused) = sim.pause_at_file_operation(
+      operation,
+      1m,
+      () => {
+        playout.type_text("\n")
+        wait(5s)
+      },
+      _ => {
+        producers = List.filled_by(3, index => start_command("six retime f{index} 0:03"))
+        expect becomes_true(2.5s, () => producers.all(producer => producer.exit_code() == 0))
+      },
+    )
+
+    if operation == 40 { expect was_paused is none }  // So no operation was left out.
+    expect takes(playout) == "0:00 s1"
+  })
+}

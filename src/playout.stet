@@ -195,7 +195,7 @@ fn Playout.try_air(edit self, cue: Cue, now: Moment) -> Bool {
     last PlayoutLocks.set_taking(_, is_taking) returned _ and is_taking != result
   }
 
-  // After a lost race this stays set, so that playout only has to outlast the changes under way.
+  // After a lost race this stays set, so that no change can win the next number too.
   @held.set_taking(true)
   if not @saved.try_add(:aired(cue, now)) { return false }
   @held.set_taking(false)
