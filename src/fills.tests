@@ -1,5 +1,4 @@
-import ./items { Story }
-import ./samples { DrawnShow, Short, air_at, at_second, show_of, with_spares }
+import ./samples { DrawnShow, Spares, add_spares, air_at, at_second, show_of, with_spares }
 import ./timing
 
 // The slugs that are suggested for each block.
@@ -53,19 +52,6 @@ test "nothing is suggested ahead of an opening break that playout is standing by
   expect suggested(show) == ["a", ""]
   show.set_standby(true)
   expect suggested(show) == ["", "a"]
-}
-
-data Spare { intro: Short?, length: Short, is_optional: Bool }
-type Spares = List<Spare> where it.size <= 7
-
-// Floats these stories in a show, unless it's too late to add them.
-fn add_spares(edit show: Show, spares: [Spare]) {
-  for index, spare in spares {
-    slug = Slug.of("f{index}") else panic("that's a slug")
-    story = Story { intro: spare.intro, length: spare.length, is_optional: spare.is_optional }
-    show.change(:insert(slug, story, :before("end"))) catch _ { return }
-    show.change(:float([slug]))
-  }
 }
 
 // Really brings back each choice of optional stories, and returns the one that fills the most.

@@ -84,3 +84,16 @@ pub fn DrawnShow.build(self) -> (Show, Int) {
 
   (show, second)
 }
+
+pub data Spare { intro: Short?, length: Short, is_optional: Bool }
+pub type Spares = List<Spare> where it.size <= 7
+
+// Floats these stories in a show, unless it's too late to add them.
+pub fn add_spares(edit show: Show, spares: [Spare]) {
+  for index, spare in spares {
+    slug = Slug.of("f{index}") else panic("that's a slug")
+    story = Story { intro: spare.intro, length: spare.length, is_optional: spare.is_optional }
+    show.change(:insert(slug, story, :before("end"))) catch _ { return }
+    show.change(:float([slug]))
+  }
+}

@@ -1,4 +1,5 @@
-import ./samples { air_at, at_second, evening, show_of }
+import ./samples { DrawnShow, Spares, add_spares, air_at, at_second, evening, show_of }
+import ./items { Slug }
 
 test "the running order shows what's locked, the backtimes and each block's timing" {
   var show = show_of(evening)
@@ -105,4 +106,48 @@ test "a block that's under is offered a fill, if any fits" {
     == "to end: 1:00 under; unfloat otter cats to be 0:15 under\n"
   expect timings("{spares}end at 0:20") == "to end: 0:20 under; unfloat cats to be on time\n"
   expect timings("{spares}end at 0:19") == "to end: 0:19 under\n"
+}
+
+// Does what a line of the timing advises. Returns its break, and how late the line says that'll be.
+fn follow(edit show: Show, line: Str) -> (Slug, Int) {
+  words = line.words().list()
+  closing = Slug.of(words[1].trim_suffix(":")) else panic("each line names its break")
+  (figure, advice) = line.cut(';')
+  advised = (advice else "").words().list()
+  for word in advised {
+    story = (show.items + show.floated).first_where(item => item.slug == word) else continue
+    show.change(
+      if advised[0] == "cut" { :drop([story.slug]) } else { :unfloat(story.slug, :before(closing)) }
+    )
+  }
+
+  outcome = if advised.first() is some("cut" | "unfloat") { line } else { figure }
+  [.., time, "over"] = outcome.words().list() else return (closing, 0)
+  (closing, times.parse(time) else panic("that's a time"))
+}
+
+test "if all the advice is followed and the rest goes to plan, each break is as late as was said" (
+  drawn: DrawnShow,
+  spares: Spares,
+  is_standing_by: Bool,
+) {
+  var (show, second) = drawn.build()
+  add_spares(edit show, spares)
+  show.set_standby(is_standing_by and show.aired.is_empty())
+  var now = at_second(second), said = List<(Slug, Int)>()
+  timings = block_timings(show, now)
+  for line in timings.lines() {
+    if line.starts_with("to ") { said.push(follow(edit show, line)) }
+  }
+
+  var happened = List<(Slug, Int)>()
+  while show.next_cue() is some(cue) {
+    now = max(now, timing.next_take(show) else now)
+    show.air(cue, now)
+    if show.items[show.aired.size - 1].kind is :fixed(fixed) {
+      happened.push((cue.slug, timing.show_clock(show, now) - fixed.at))
+    }
+  }
+
+  expect happened == said
 }
