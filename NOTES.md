@@ -20,6 +20,7 @@
 14. A suggested fill is never a required story.
 15. A retime changes just the lengths that it gives, both or neither, and no other story.
 16. Once a retime has exited with 0, the timing, playout and the log all go by it, even after a restart.
+17. If all the advice shown at one time is followed, and every part runs to its length, no break is later than its line said.
 
 ## Other rules
 - A break is fixed to the show's clock, which reads 0:00 when the first story airs, and not to the time of day.
@@ -34,7 +35,6 @@
 - Moving a story to where it already is, or next to itself, succeeds and changes nothing.
 - A retime locks only its own story. That also holds up a change that needs the story as a neighbor, but not a retime of the story beside it.
 - A retime can't take an introduction away, since `--intro 0:00` isn't a length.
-- Each block is timed as if the break before it were on time, until that break has really started. Fills go by that timing, so a block may be offered one while the block before it is over.
 - A part that's running long is timed as if it ended now. Times are rounded to the nearest second.
 - Of cuts that lose the same time, those later in the block are suggested.
 - A block is offered no fill once its break is next, and the stories that would have fitted are left for later blocks.

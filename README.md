@@ -45,7 +45,7 @@ A plan is UTF-8, and has the three kinds of line above. Any story's line may end
 
 While `--manual` waits for its first Enter, the first item is next, and playout says which cue it's standing by with. If playout stops before any take, that item is open again.
 
-After a change, both the producer and playout see how far over or under each block is, and which optional stories would make it fit with the least time lost. Nothing is cut until a producer drops it.
+After a change, both the producer and playout see how far over or under each block is, and which optional stories would make it fit with the least time lost. Nothing is cut until a producer drops it. Whatever a block would still be over by after those cuts counts against the next block, and so on down the show. Being under isn't carried, and backtimes always count from the block's own break.
 
 A block that's under, and still open, is offered the optional floated stories that fill the most time without putting it over. Earlier blocks choose first, and a tie goes against the last story in the list that only one choice has. Nothing comes back until a producer unfloats it. A required story is never suggested, but the timing ends by naming any that are floated.
 
@@ -86,7 +86,8 @@ Of the running order, for any sequence of changes and takes:
 
 Of the timing, for a given order and time:
 - Each break that hasn't started has one block, with just the stories that are still to start between it and the break before.
-- Each backtime is exact, and so is how far over or under each block is, counting introductions, the rest of what's on air and a part that's running long. A later block is timed as if the break before it will be on time, even if the block before is over.
+- Each backtime is exact, and so is how far over or under each block is, counting introductions, the rest of what's on air and a part that's running long. A later block also counts what the one before is still over by after its suggested cuts, and its own cuts and fill go by that figure.
+- With all the suggested cuts taken out and all the fills put in, and every part at its length, each break comes just as late as its advice says, or else on time.
 - The next take is due when the part on air has had its planned length, but a break is never due before its time. That length counts from when the part's cue was due, or from when it went out if that was over half a second late. So a part loses at most half a second.
 - The show's clock rounds to the nearest second.
 - A suggested cut is an optional story in its own block, which a producer can still drop.
@@ -116,7 +117,7 @@ Of the steps that one process takes:
 - That the journal holds just what the rules accepted, and that processes agree on one journal despite races, kills, power cuts and a failing disk. These are simulated, and the scripts in test/ also race, suspend and kill real processes.
 - That other commands see a standby from when it's saved until its playout ends, so that the first Enter takes the cue that was named, and a playout that took none leaves nothing locked. Playout and a change are each suspended at every file operation while the other runs.
 - That a command stays with its own show when the folder is renamed or replaced.
-- That really bringing back all the fills, one after another, is accepted and leaves no block over that wasn't.
+- That really making all the cuts and fills that are printed, one after another, is accepted, and that the breaks then come when their lines said.
 - Which of two equally good sets of cuts or fills is suggested, the order that a fill is named in, and which reason a refusal gives.
 - Reading plans, and all that's printed, including the log and the timing.
 

@@ -51,6 +51,9 @@ pub fn blocks(show: Show, now: Moment) -> List<Block> {
     == range_list(show.aired.size, show.items.size).filter(i => show.items[i].kind is :fixed(_))
   claim every block in result { is_block(show, block) }
   claim every block in result { is_timed(show, block, next_start(show, now)) }
+  claim every i, block in result {
+    block.first == if i == 0 { show.aired.size } else { result[i - 1].closing + 1 }
+  }
 
   var found = List<Block>(), first = show.aired.size, start = next_start(show, now)
   for closing in show.aired.size..show.items.size {
@@ -61,7 +64,7 @@ pub fn blocks(show: Show, now: Moment) -> List<Block> {
     backtimes = count_back(show.items[first..closing], fixed.at)
     found.push(Block { first, closing, over: start - backtimes[0], backtimes })
 
-    // Each block answers for its own length, so a break is taken to be on time until it airs.
+    // Each block is timed by itself here. What one leaves over for the next depends on its cuts.
     (first, start) = (closing + 1, fixed.at + fixed.length)
   }
 
@@ -183,7 +186,7 @@ fn part_end(show: Show) -> Moment? {
 }
 
 // When the item after the one on air can start. A part that's running long is taken to end now.
-fn next_start(show: Show, now: Moment) -> Int {
+pub fn next_start(show: Show, now: Moment) -> Int {
   claim result == match part_end(show) {
     some(end) => max(show_clock(show, end), show_clock(show, now)) + (report_to_come(show) else 0)
     none => 0

@@ -1,12 +1,11 @@
 // The text that producers read.
 import time
 import unicode
-import ./cuts
-import ./fills
+import ./advice { Advice }
 import ./items { Item, Part }
 import ./shows { Cue, Show }
 import ./times
-import ./timing { Block }
+import ./timing
 
 pub fn running_order(show: Show, now: Moment) -> Text {
   backtimes = timing.blocks(show, now).flat_map(block => block.backtimes)
@@ -58,12 +57,11 @@ pub const show_is_over = "the show is over\n"
 // under. The required stories that are floated come last, so that they aren't forgotten.
 pub fn block_timings(show: Show, now: Moment) -> Text {
   if show.is_over() { return show_is_over }
-  blocks = timing.blocks(show, now)
-  suggested = fills.suggest(show, blocks)
   var lines = ""
-  for index, block in blocks {
-    advice = cut_advice(show, block) + fill_advice(block, suggested[index])
-    lines.add("to {show.items[block.closing].slug}: {over_or_under(block.over)}{advice}\n")
+  for advised in advice.suggest(show, now) {
+    block = advised.block
+    remedy = cut_advice(advised) + fill_advice(advised)
+    lines.add("to {show.items[block.closing].slug}: {over_or_under(block.over)}{remedy}\n")
   }
 
   lines + reminder("required but floated", show.floated.filter(story => not story.is_optional()))
@@ -75,21 +73,17 @@ fn reminder(label: Str, stories: [Item]) -> Text {
 
 fn slugs(stories: [Item]) -> Text { stories.map(story => "{story.slug}").join(" ") }
 
-fn cut_advice(show: Show, block: Block) -> Text {
-  proved require timing.is_block(show, block)
+fn cut_advice(advised: Advice) -> Text {
+  if advised.block.over <= 0 { return "" }
+  if advised.cuts.is_empty() { return "; no optional story can be cut" }
 
-  if block.over <= 0 { return "" }
-  suggested = cuts.suggest(show, block)
-  if suggested.is_empty() { return "; no optional story can be cut" }
-
-  left = block.over - suggested.sum(cut => cut.length())
-  "; cut {slugs(suggested)} {if left > 0 { "and it's still" } else { "to be" }} {over_or_under(left)}"
+  left = advised.outcome()
+  "; cut {slugs(advised.cuts)} {if left > 0 { "and it's still" } else { "to be" }} {over_or_under(left)}"
 }
 
-fn fill_advice(block: Block, fill: [Item]) -> Text {
-  if fill.is_empty() { return "" }
-  left = block.over + fill.sum(story => story.length())
-  "; unfloat {slugs(fill)} to be {over_or_under(left)}"
+fn fill_advice(advised: Advice) -> Text {
+  if advised.fill.is_empty() { return "" }
+  "; unfloat {slugs(advised.fill)} to be {over_or_under(advised.outcome())}"
 }
 
 fn over_or_under(over: Int) -> Text {

@@ -1,0 +1,92 @@
+// Works down the show, and gathers what to cut from each block or bring back into it.
+import ./cuts
+import ./fills
+import ./items { Item }
+import ./shows { Show }
+import ./timing { Block }
+
+// The block's `over` includes whatever the block before it is still over by after its cuts.
+pub data Advice { block: Block, cuts: List<Item>, fill: List<Item> }
+
+// How far over the block is once this advice has been followed.
+pub fn Advice.outcome(self) -> Int {
+  claim result == @block.over - total(@cuts) + total(@fill)
+
+  @block.over - @cuts.sum(cut => cut.length()) + @fill.sum(story => story.length())
+}
+
+spec fn total(stories: [Item]) -> Int { stories.sum(story => story.length()) }
+
+// When the break of the last of these blocks starts, if the first block begins at `start`, all the
+// advice is followed and every part runs to its length. It doesn't look at any block's `over`.
+spec fn break_start(show: Show, start: Int, followed: [Advice]) -> Int {
+  advice = followed.last() else return start
+  if not timing.is_block(show, advice.block) { return start }
+  earlier = followed[..followed.size - 1]
+  opening = if earlier.is_empty() { none } else { show.items.get(advice.block.first - 1) }
+  max(
+    break_start(show, start, earlier)
+      + (opening?.length() else 0)
+      + total(show.items[advice.block.first..advice.block.closing])
+      - total(advice.cuts)
+      + total(advice.fill),
+    break_time(show, advice.block),
+  )
+}
+
+spec fn break_time(show: Show, block: Block) -> Int {
+  if show.items.get(block.closing)?.kind is some(:fixed(fixed)) { fixed.at } else { 0 }
+}
+
+// What's left of the overrun of the block before this one, after its cuts.
+spec fn carried_into(blocks: [Block], suggested_cuts: [List<Item>], i: Int) -> Int {
+  (some(previous), some(chosen)) = (blocks.get(i - 1), suggested_cuts.get(i - 1)) else return 0
+  max(previous.over - total(chosen), 0)
+}
+
+// Returns the advice for each break that hasn't started.
+pub fn suggest(show: Show, now: Moment) -> List<Advice> {
+  // Only what the cuts leave over is carried, and nothing else about a block changes.
+  spec own = timing.blocks(show, now)
+  claim result.size == own.size
+  claim every i, advice in result {
+    advice.block.over
+        == own[i].over
+          + if i == 0 { 0 } else { max(result[i - 1].block.over - total(result[i - 1].cuts), 0) }
+      and advice.block == Block { ..own[i], over: advice.block.over }
+  }
+
+  // The cuts and the fills go by those figures.
+  claim every advice in result { advice.cuts == cuts.suggest(show, advice.block) }
+  claim result.map(advice => advice.fill) == fills.suggest(show, result.map(advice => advice.block))
+
+  // If it's all followed, each break is just as late as its advice says, or else on time.
+  claim every i, advice in result {
+    break_start(show, timing.next_start(show, now), result[..i + 1])
+      == break_time(show, advice.block)
+        + max(advice.block.over - total(advice.cuts) + total(advice.fill), 0)
+  }
+
+  alone = timing.blocks(show, now)
+  var blocks = List<Block>(), suggested_cuts = List<List<Item>>(), carried = 0
+  for index, block in alone {
+    invariant blocks.size == index and suggested_cuts.size == index
+    invariant carried == carried_into(blocks, suggested_cuts, index)
+    invariant every i in 0..index {
+      blocks[i].over == alone[i].over + carried_into(blocks, suggested_cuts, i)
+        and blocks[i] == Block { ..alone[i], over: blocks[i].over }
+        and suggested_cuts[i] == cuts.suggest(show, blocks[i])
+    }
+
+    burdened = Block { ..block, over: block.over + carried }
+    chosen = cuts.suggest(show, burdened)
+    carried = max(burdened.over - chosen.sum(cut => cut.length()), 0)
+    blocks.push(burdened)
+    suggested_cuts.push(chosen)
+  }
+
+  suggested_fills = fills.suggest(show, blocks)
+  List.filled_by(blocks.size, i => {
+    Advice { block: blocks[i], cuts: suggested_cuts[i], fill: suggested_fills[i] }
+  })
+}
