@@ -1843,3 +1843,18 @@ test "what a block's cuts leave over is carried down the show, and nothing else 
     }
   })
 }
+
+test "a change that's left at its prompt lets go once it's too late, so a cut can be made"
+    with scenarios {
+  with_plan("story a 0:10\nstory b 0:10\nstory c 0:10\nstory d 0:10 optional\nend at 0:30", () => {
+    producer = propose("retime c 0:05")
+    playout = start_command("six play")
+    wait(9.9s)
+    expect producer.exit_code() is none and held() == "(a) (b) c"
+
+    expect producer.wait_for_exit(1.1s) == 1
+    expect producer.stderr() == "rundown: refused: too late: c is next, on air or aired\n"
+    expect playout.stdout().contains("cut d")
+    expect run_command("six drop d") == CommandResult { stdout: "to end: on time\n" }
+  })
+}
