@@ -1858,3 +1858,54 @@ test "a change that's left at its prompt lets go once it's too late, so a cut ca
     expect run_command("six drop d") == CommandResult { stdout: "to end: on time\n" }
   })
 }
+
+// A change of each kind, and how many takes make it too late. 0 means that a standby does.
+table Pending  | arguments: Str                    | last_take: Int {
+  retime_lead  | "retime lead 0:05"                | 0
+  insert_first | "insert moose 0:05 --before lead" | 0
+  move_early   | "move weather --after lead"       | 1
+  move_late    | "move fire --before end"          | 1
+  drop         | "drop weather panda cats"         | 2
+  trade        | "unfloat cats --for panda"        | 2
+  unfloat      | "unfloat cats --after panda"      | 4
+  float        | "float weather"                   | 5
+  insert_last  | "insert moose 0:05 --before end"  | 6
+  drop_spare   | "drop cats"                       | 7
+  retime_spare | "retime cats 0:05"                | 7
+}
+
+test "a change waits at its prompt for just as long as it can succeed" with scenarios {
+  with_plan(with_spares, () => {
+    change = each(Pending.all)
+    producer = propose(change.arguments)
+    producer.type_text("y")  // Half an answer neither ends the wait nor gets lost in it.
+    playout = start_command("six play --manual")
+    take_count = each(0..=change.last_take)
+    for _ in 0..take_count {
+      expect producer.wait_for_exit(3s) is none
+      playout.type_text("\n")
+    }
+
+    if take_count < change.last_take {
+      expect producer.wait_for_exit(3s) is none
+      producer.type_text("es\n")
+      expect producer.wait_for_exit(1s) == 0
+    } else {
+      expect producer.wait_for_exit(1s) == 1 and producer.stderr().contains("too late")
+      expect held().words().all(slug => slug.starts_with("("))  // Only playout's locks are left.
+      expect order() == "lead fire panda ads weather end" and floated() == "otter cats chess"
+    }
+  })
+}
+
+test "a change keeps waiting while another producer's story has the slug that it wants"
+    with scenarios {
+  with_show(() => {
+    producer = propose("insert otter 0:10 --after fire")
+    expect run_command("six insert otter 0:20 --before end").exit_code == 0
+    expect producer.wait_for_exit(1m) is none
+    expect run_command("six drop otter").exit_code == 0
+    producer.type_text("y\n")
+    expect producer.wait_for_exit(1s) == 0
+  })
+}
