@@ -34,6 +34,7 @@
 - Breaks can't be inserted, moved, retimed or dropped. A dropped story's slug can be used again, and an aired or floated one's can't.
 - Moving a story to where it already is, or next to itself, succeeds and changes nothing.
 - A retime locks only its own story. That also holds up a change that needs the story as a neighbor, but not a retime of the story beside it.
+- A change only leaves its prompt unanswered for being too late. An insert whose slug another producer has used meanwhile keeps waiting, since that story may yet be dropped.
 - A retime can't take an introduction away, since `--intro 0:00` isn't a length.
 - A part that's running long is timed as if it ended now. Times are rounded to the nearest second.
 - Of cuts that lose the same time, those later in the block are suggested.

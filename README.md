@@ -49,7 +49,7 @@ After a change, both the producer and playout see how far over or under each blo
 
 A block that's under, and still open, is offered the optional floated stories that fill the most time without putting it over. Earlier blocks choose first, and a tie goes against the last story in the list that only one choice has. Nothing comes back until a producer unfloats it. A required story is never suggested, but the timing ends by naming any that are floated.
 
-With `--confirm`, a change holds its locks, shows its effect and asks first.
+With `--confirm`, a change holds its locks, shows its effect and asks first. If it becomes too late while it waits, as it can through a standby, it lets go within a second and is refused without an answer.
 
 The exit code is 1 if a command was refused and changed nothing, 2 for a mistake in the command line or the plan, and 3 for trouble with files, input or output. After a 3, use `show` to see whether the change was made.
 
@@ -113,7 +113,7 @@ Of the steps that one process takes:
 - What producers cost a take on a slow disk, which is simulated with up to twelve of them and syncs of up to 2.5 s.
 - That playout remembers when each cue was due, so that small delays don't add up.
 - That playout takes each cue as soon as it's due, that the log never runs backward, and what it does after a stall or a crash.
-- Playout's own locks, that a change keeps its locks until it's saved and no longer, and how long it waits for others. A script also asks the real kernel what's locked.
+- Playout's own locks, that a change keeps its locks until it's saved or too late and no longer, and how long it waits for others. A script also asks the real kernel what's locked.
 - That the journal holds just what the rules accepted, and that processes agree on one journal despite races, kills, power cuts and a failing disk. These are simulated, and the scripts in test/ also race, suspend and kill real processes.
 - That other commands see a standby from when it's saved until its playout ends, so that the first Enter takes the cue that was named, and a playout that took none leaves nothing locked. Playout and a change are each suspended at every file operation while the other runs.
 - That a command stays with its own show when the folder is renamed or replaced.

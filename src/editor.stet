@@ -11,6 +11,10 @@ import ./views
 // This is long enough for other commands to finish. It's not worth waiting for a person.
 const patience = 2s
 
+// How often a change that's waiting for an answer looks at the journal. A watch would be quicker,
+// but would use up one of the account's inotify instances, and playout can't start without one.
+const recheck = 100ms
+
 pub type GaveUp = busy(Slug) | declined
 
 pub GaveUp is Shown {
@@ -39,7 +43,7 @@ pub fn run(folder: Path, change: Change, asks_first: Bool) {
   var saved = journal.open(folder)
   held = lock_neighbors(edit saved, change)
   if asks_first {
-    confirm(saved.show, change)
+    confirm(edit saved, change)
     saved.catch_up()  // A standby may have ended meanwhile, which changes the advice.
   }
 
@@ -79,10 +83,27 @@ fn lock_neighbors(edit saved: Journal, change: Change) -> Locks {
   }
 }
 
-fn confirm(show: Show, change: Change) {
-  var preview = copy show
+fn confirm(edit saved: Journal, change: Change) {
+  var preview = copy saved.show
   preview.change(change)
   io.write_stdout("{views.block_timings(preview, Clock.now())}Make this change? [y/N] ")
-  answer = io.stdin().read_line() else fail GaveUp.declined
+  answer = wait_for_answer(edit saved, change) else fail GaveUp.declined
   if answer.utf8_lossy().trim().lower_ascii() is not "y" | "yes" { fail GaveUp.declined }
+}
+
+// Returns none if the input ends. Fails with a Refusal as soon as it's too late for the change, so
+// that its locks don't hold up changes that can still be made.
+fn wait_for_answer(edit saved: Journal, change: Change) -> List<u8>? {
+  var input = io.stdin()
+  loop {
+    return tasks.limit_waits(recheck, () => input.read_line()) catch cause {
+      if cause.reason is not :busy | :canceled { fail cause }
+
+      // Its locks keep other producers from its story and its place, so only playout can close
+      // them.
+      saved.catch_up()
+      _ = locks.touched_by(saved.show, change)
+      continue
+    }
+  }
 }

@@ -314,6 +314,7 @@ test "playout locks the next story as soon as a producer lets go of it" with sce
   with_show(() => {
     _ = start_command("six play")
     producer = propose("drop council")
+    producer.signal(:stop)
     wait(31s)
     expect held() == "(fire) council panda"
     producer.signal(:kill)

@@ -68,8 +68,8 @@ eventually grep -q 'cut h' cues
 
 echo >&3
 eventually grep -q 'TAKE b' cues
-kill -CONT $producer
 echo y >&4
+kill -CONT $producer
 if wait $producer; then echo 'a story was dropped while it was next'; exit 1; fi
 grep -q 'too late' refusal
 eventually is_held '(b) (c)'
@@ -86,7 +86,16 @@ kill -0 $producer
 dd bs=4096 count=1 <&5 > /dev/null 2>&1
 wait $producer
 
-printf '\n\n\n\n\n\n' >&3
+# A change that's left at its prompt lets go by itself once it's too late.
+"$PROGRAM" six retime e 0:05 --confirm < answer > question 2> refusal 3>&- &
+producer=$!
+eventually is_held '(b) (c) e'
+echo >&3
+eventually is_held '(c) (e)'
+if wait $producer; then echo 'a story was retimed without an answer'; exit 1; fi
+grep -q 'too late' refusal
+
+printf '\n\n\n\n\n' >&3
 wait $playout
 trap - EXIT
 [ "$(awk '$2 == "TAKE" { printf "%s ", $3 }' cues)" = 'a b c e f h g end ' ]
