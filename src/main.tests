@@ -1,4 +1,5 @@
 // These tests run the real main, as several processes on a simulated machine.
+import file_details
 import io
 import sim
 import tasks
@@ -1908,5 +1909,39 @@ test "a change keeps waiting while another producer's story has the slug that it
     expect run_command("six drop otter").exit_code == 0
     producer.type_text("y\n")
     expect producer.wait_for_exit(1s) == 0
+  })
+}
+
+const newsroom = 50  // This group isn't the account's own.
+
+// Runs a scene in which `six` is an empty folder with this mode, which belongs to the newsroom.
+fn with_shared_folder(mode: Int, umask: Int, scene: fn()) {
+  scenarios.run(main, autostart: false, files: [("plan", lead_and_fire)], () => {
+    main_host().run_function(() => {
+      io.make_folders("six")
+      file_details.chown("six", none, newsroom)
+      file_details.chmod("six", mode)
+    })
+
+    main_host().edit_disk(disk => { disk.default_umask = umask })
+    scene()
+  })
+}
+
+// The mode and the group of something in the show's folder.
+fn access(name: Str) -> (Int, Int) {
+  main_host().run_function(() => {
+    found = file_details.metadata_in(io.Folder.open_to_read("six"), name) else panic("no {name}")
+    (found.mode, found.group)
+  })
+}
+
+test "a change under a strict umask leaves files that the show's group can use" with scenarios {
+  with_shared_folder(0o770, umask: 0o077, () => {
+    expect run_command("six new plan").exit_code == 0
+    expect run_command("six drop fire").exit_code == 0
+    expect access("journal/000001.json") == (0o660, newsroom)
+    expect access("locks") == (0o660, newsroom)
+    expect access("journal") == (0o770, newsroom) and access("drafts") == (0o770, newsroom)
   })
 }
