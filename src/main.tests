@@ -1945,3 +1945,91 @@ test "a change under a strict umask leaves files that the show's group can use" 
     expect access("journal") == (0o770, newsroom) and access("drafts") == (0o770, newsroom)
   })
 }
+
+// Checks that all that's in the show's folder follows that folder, which has kept this mode. Only a
+// draft that nothing reads may lack the group, and only if that's allowed.
+fn expect_shared(mode: Int, group: Int = newsroom, spares_drafts: Bool = false) {
+  expect access("") == (mode, newsroom)
+  for entry in main_host().run_function(() => io.walk("six", _ => true)) {
+    (found_mode, found_group) = access(entry.name)
+    expect found_mode == if entry.stat.kind is :folder { mode } else { mode & 0o666 }
+    is_draft = entry.name.starts_with("drafts") and entry.name != "drafts"
+    expect found_group == group or (spares_drafts and is_draft)
+  }
+}
+
+// Between them, these create every kind of file and folder that a show has.
+const creators: List<Text> = ["new plan", "retime fire 0:10", "play --manual", "play"]
+
+type Bits = Int where 0 <= it <= 0o777
+
+test "whatever the umask, all that commands create has the group and the permissions of SHOW" (
+  others: Bits,
+  is_setgid: Bool,
+  umask: Bits,
+) with scenarios {
+  mode = 0o700 | others | (if is_setgid { 0o2000 } else { 0 })
+  with_shared_folder(mode, umask, () => {
+    for command in creators {
+      expect start_command("six {command}", piped_input: "\n\n\n\n").wait_for_exit(10m) == 0
+      expect_shared(mode)
+    }
+  })
+}
+
+test "wherever a command is killed, the show's group can use what it leaves" with scenarios {
+  is_setgid = each(false, true)
+  mode = if is_setgid { 0o2770 } else { 0o770 }
+  with_shared_folder(mode, umask: 0o077, () => {
+    command = each("new plan", "retime fire 0:10", "play --manual")
+    if command != "new plan" { expect run_command("six new plan").exit_code == 0 }
+    operation = each(1..=120)
+    (_, killed) = sim.pause_at_file_operation(
+      operation,
+      1m,
+      () => run_command("six {command}", input: "\n"),
+      _ => main_host().kill(),
+    )
+
+    if operation == 120 { expect killed is none }  // So no operation was left out.
+    expect_shared(mode, spares_drafts: not is_setgid)
+
+    _ = run_command("six new plan")
+    expect run_command("six insert otter 0:10 --before end").exit_code == 0
+    expect_shared(mode, spares_drafts: not is_setgid)
+  })
+}
+
+test "an account that can't give the show's group goes ahead without it" with scenarios {
+  with_shared_folder(0o777, umask: 0o077, () => {
+    main_host().edit_disk(disk => { (disk.user, disk.group) = (1000, 1000) })
+    for command in creators {
+      outcome = run_command("six {command}", input: "\n\n\n\n")
+      expect outcome.exit_code == 0 and outcome.stderr == ""
+    }
+
+    expect_shared(0o777, group: 1000)
+  })
+}
+
+test "a new SHOW follows the umask, and what's in it already is left alone" with scenarios {
+  scenarios.run(main, autostart: false, files: [("plan", lead_and_fire)], () => {
+    main_host().edit_disk(disk => { disk.default_umask = 0o027 })
+    expect run_command("six new plan").exit_code == 0
+    expect run_command("six retime fire 0:10").exit_code == 0
+    names: List<Text> = ["journal", "drafts", "locks", "journal/000000.json"]
+    expect access("").0 == 0o750
+    expect names.map(name => access(name).0) == [0o750, 0o750, 0o640, 0o640]
+
+    before = names.map(name => access(name))
+    main_host().run_function(() => {
+      file_details.chown("six", none, newsroom)
+      file_details.chmod("six", 0o770)
+    })
+
+    expect run_command("six new plan").exit_code == 1
+    expect run_command("six drop fire").exit_code == 0
+    expect names.map(name => access(name)) == before
+    expect access("journal/000002.json") == (0o660, newsroom)
+  })
+}
