@@ -21,6 +21,7 @@
 15. A retime changes just the lengths that it gives, both or neither, and no other story.
 16. Once a retime has exited with 0, the timing, playout and the log all go by it, even after a restart.
 17. If all the advice shown at one time is followed, and every part runs to its length, no break is later than its line said.
+18. Accounts in SHOW's group can use whatever each other's commands leave there, even killed ones.
 
 ## Other rules
 - A break is fixed to the show's clock, which reads 0:00 when the first story airs, and not to the time of day.
@@ -49,4 +50,4 @@
 - The log never runs backward. If playout restarts with the machine's clock set back to before the last take, the show's clock carries on from that take.
 - If playout is suspended while it saves a take, a restart or a standby, each change waits 2 s for it and then goes ahead. On a disk so slow that six syncs take longer, it waits for that long, since playout may only be slow too.
 - A running command stays with the show that it opened, even if its folder is renamed or another show takes its name. If its show is deleted, it stops with 3.
-- A command that's killed may leave a file in SHOW/drafts, which nothing reads. Nothing else in SHOW may be deleted: changes and takes need that folder, a second playout can start once SHOW/locks is gone, and the loss of the journal's last entries can't be noticed.
+- A command that's killed may leave a file in SHOW/drafts, or for `new`, an empty folder SHOW/drafts-…. Nothing reads those, and the group can delete them, though unless SHOW is setgid an empty one may not have its group yet. Nothing else in SHOW may be deleted: changes and takes need that folder, a second playout can start once SHOW/locks is gone, and the loss of the journal's last entries can't be noticed.

@@ -53,8 +53,18 @@ With `--confirm`, a change holds its locks, shows its effect and asks first. If 
 
 The exit code is 1 if a command was refused and changed nothing, 2 for a mistake in the command line or the plan, and 3 for trouble with files, input or output. After a 3, use `show` to see whether the change was made.
 
+## Sharing a show between accounts
+Put the accounts in one group, and give that group the show's folder before you create the show:
+```sh
+mkdir six && chgrp news six && chmod 2770 six
+rundown six new plan
+```
+Whatever the umask, all that a command creates inside SHOW gets SHOW's group and its read and write permissions, and folders get its search permissions too. An account that can't give that group goes ahead without it. The setgid bit, which is the 2 above, is optional. With it, even that account's files get the group, and so does the empty draft that a killed command may leave.
+
+Commands never change SHOW itself or the files that are already there. So to share a show that exists, run `chgrp -R news six && chmod -R g+rwX six`.
+
 ## How the processes cooperate
-There's no server. They share the show's folder, which should be on a local disk. Producers with different accounts need a common group and a umask of 002.
+There's no server. They share the show's folder, which should be on a local disk.
 - **Locks** are the kernel's, on one byte of SHOW/locks for each item, so a dead process leaves none. Playout holds the item on air and the next. A change holds its story and the neighbors of its old and new places, and gives up after waiting 2 s for another producer. A retime holds just its story. A floated story has no neighbors, and is only locked by a change that brings it back, retimes it or drops it.
 - **The journal** has a numbered file for each change and take. An atomic rename picks one winner for each number, and the loser is judged again. So playout never waits for a producer, even a suspended one, whose change is refused if air gets there first. A change also holds back its rename while playout is saving, so a take loses one race at most. Playout hears of changes through inotify.
 - **A standby** is a journal entry together with a lock that playout holds. The entry settles its race with a change to the first item, and the lock ends it when playout does.
@@ -116,6 +126,7 @@ Of the steps that one process takes:
 - Playout's own locks, that a change keeps its locks until it's saved or too late and no longer, and how long it waits for others. A script also asks the real kernel what's locked.
 - That the journal holds just what the rules accepted, and that processes agree on one journal despite races, kills, power cuts and a failing disk. These are simulated, and the scripts in test/ also race, suspend and kill real processes.
 - That other commands see a standby from when it's saved until its playout ends, so that the first Enter takes the cue that was named, and a playout that took none leaves nothing locked. Playout and a change are each suspended at every file operation while the other runs.
+- The group and permissions of what commands create, wherever they're killed. The tests look at modes and groups, and don't use really separate accounts.
 - That a command stays with its own show when the folder is renamed or replaced.
 - That really making all the cuts and fills that are printed, one after another, is accepted, and that the breaks then come when their lines said.
 - Which of two equally good sets of cuts or fills is suggested, the order that a fill is named in, and which reason a refusal gives.

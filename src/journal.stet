@@ -12,13 +12,13 @@
 // the lock first. Any change then either wins an earlier number than the entry, or reads the entry
 // and finds the lock held.
 import clock
-import codec
 import file_watch
 import io { Folder }
 import json { Json }
 import tasks
 import ./locks
 import ./plan { Plan }
+import ./sharing
 import ./shows { Change, Cue, Show }
 
 pub type Event = changed(Change) | aired(Cue, Moment) | resumed | stood_by
@@ -55,13 +55,14 @@ const entries_name = "journal"
 pub fn create(path: Path, planned: Plan) -> Journal {
   show = Show.new(planned.items, planned.floated)
   folder = Folder.open_or_create(path)
-  folder.make_folders(entries_name)
+  sharing.make_folder(folder, entries_name)
   entries = folder.subfolder(entries_name)
 
   // Any entry counts, since a new plan mustn't inherit those of one that's been deleted.
   if not entry_numbers(entries).is_empty() { fail ShowExists {} }
 
-  folder.make_folders("drafts")
+  sharing.make_folder(folder, sharing.drafts_name)
+  folder.sync()  // Another command may have made those folders, and stopped before it synced them.
   draft = write_draft(folder, json.encode(planned))
   if not publish(folder, draft, entries, 0) { fail ShowExists {} }
 
@@ -213,8 +214,7 @@ fn write_draft(folder: Folder, entry: Str) -> Text {
       and after io.File.add(file, _) returned _ { io.File.sync(file) returned _ }
   }
 
-  draft = "drafts/{codec.hex(Random.bytes(16))}"
-  file = folder.create_new(draft, replacing: none)
+  (draft, file) = sharing.new_draft(folder)
   {
     file.add("{entry}\n")
     file.sync()

@@ -1,9 +1,11 @@
 import clock { FakeRandom }
-import system { FakeDisk }
+import system { Disks, FakeDisk }
+import unix { FakeProcess, ProcessControl }
 import ./plan
 import ./samples { at_second, evening, with_spares }
 
-with Fs, Disk, FileInfo, FileControl = FakeDisk.new(), Random = FakeRandom.new()
+with Fs, Disk, Disks, FileInfo, FileControl = FakeDisk.new(), Random = FakeRandom.new()
+with ProcessControl = FakeProcess.new()
 
 fn entry_path(number: Int) -> Path { "six/journal/{entry_name(number)}" }
 

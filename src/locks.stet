@@ -8,6 +8,7 @@ import io
 import sha256
 import system
 import ./items { Item, Slug }
+import ./sharing
 import ./shows { Change, Show }
 
 pub data Neighbors { shared: List<Slug> = [], exclusive: List<Slug> = [] }
@@ -141,7 +142,10 @@ pub spec fn Locks.is_same(self, other: Locks) -> Bool { @file.handle == other.fi
 
 const file_name = "locks"
 
-pub fn open(folder: io.Folder) -> Locks { Locks { file: folder.open_to_write(file_name) } }
+pub fn open(folder: io.Folder) -> Locks {
+  sharing.make_file(folder, file_name)
+  Locks { file: folder.open_to_write(file_name, create: false) }
+}
 
 // Locks each item, until it meets one that someone else holds, and returns that one. It never
 // waits, so there are no deadlocks.

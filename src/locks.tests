@@ -1,11 +1,17 @@
-import system { FakeDisk }
+import clock { FakeRandom }
+import system { Disks, FakeDisk }
+import unix { FakeProcess, ProcessControl }
 import ./items { Lengths, Story }
 import ./probes { held_items }
 import ./samples { air_at, evening, show_of, with_spares }
 
-with Fs, Disk, FileInfo, FileControl = FakeDisk.new()
+with Fs, Disk, Disks, FileInfo, FileControl = FakeDisk.new(), Random = FakeRandom.new()
+with ProcessControl = FakeProcess.new()
 
-fn here() -> io.Folder { io.Folder.open_to_edit(".") }
+fn here() -> io.Folder {
+  io.make_folders(sharing.drafts_name)
+  io.Folder.open_to_edit(".")
+}
 
 // The items that a change to the sample locks, with the shared ones in parentheses.
 fn locked_by(change: Change, plan: Str = evening) -> Text {

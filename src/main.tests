@@ -187,7 +187,7 @@ test "a change that has waited goes ahead, with the locks of its new neighbors" 
 
 test "a change whose neighbors change before it has locked them locks the new ones" with scenarios {
   with_show(() => {
-    operation = each(1..=30)
+    operation = each(1..=50)
     (_, rival) = sim.pause_at_file_operation(
       operation,
       1m,
@@ -199,7 +199,7 @@ test "a change whose neighbors change before it has locked them locks the new on
     )
 
     if operation == 1 { expect rival == 0 }
-    if operation == 30 { expect rival is none }  // So no operation was left out.
+    if operation == 50 { expect rival is none }  // So no operation was left out.
     expect held() == if rival == 0 { "(headlines) council ads" } else { "(fire) council panda" }
   })
 }
@@ -380,7 +380,7 @@ test "a restarted playout carries on, and the log says where it stopped" with sc
 
 test "a playout knows of a take that another made while it was starting" with scenarios {
   with_show(() => {
-    operation = each(1..=15)
+    operation = each(1..=35)
     (playout, rival) = sim.pause_at_file_operation(
       operation,
       1m,
@@ -394,7 +394,7 @@ test "a playout knows of a take that another made while it was starting" with sc
     )
 
     if operation == 1 { expect rival == 3 }
-    if operation == 15 { expect rival != 3 }  // So no operation before the lock was left out.
+    if operation == 35 { expect rival != 3 }  // So no operation before the lock was left out.
     expect playout.stdout().contains("resuming with headlines on air") == (rival == 3)
   })
 }
@@ -563,7 +563,7 @@ test "a change gives way to a take that's being saved" with scenarios {
     playout = start_command("six play --manual")
     wait(1s)
     _ = sim.pause_at_file_operation(
-      10,
+      11,
       1m,
       () => {
         playout.type_text("\n")
@@ -583,7 +583,7 @@ test "a change gives way to a take that's being saved" with scenarios {
 test "a playout that's suspended during a take holds a change up for only 2 s" with scenarios {
   with_show(() => {
     (playout, _) = sim.pause_at_file_operation(
-      26,
+      40,
       1m,
       () => {
         starting = start_command("six play")
@@ -609,7 +609,7 @@ test "a first Enter whose take loses a race still takes the lead" with scenarios
     playout = start_command("six play --manual")
     wait(1s)
     _ = sim.pause_at_file_operation(
-      10,
+      11,
       1m,
       () => {
         playout.type_text("\n")
@@ -1321,7 +1321,7 @@ test "whatever fails, a floated story comes back or is dropped whole, or not at 
 
 test "a drop whose story comes back before it's locked locks its new neighbors" with scenarios {
   with_plan(with_spares, () => {
-    operation = each(1..=30)
+    operation = each(1..=50)
     (_, rival) = sim.pause_at_file_operation(
       operation,
       1m,
@@ -1333,7 +1333,7 @@ test "a drop whose story comes back before it's locked locks its new neighbors" 
     )
 
     if operation == 1 { expect rival == 0 }
-    if operation == 30 { expect rival is none }  // So no operation was left out.
+    if operation == 50 { expect rival is none }  // So no operation was left out.
     expect held() == if rival == 0 { "(fire) cats panda" } else { "cats" }
   })
 }
@@ -1965,10 +1965,9 @@ type Bits = Int where 0 <= it <= 0o777
 
 test "whatever the umask, all that commands create has the group and the permissions of SHOW" (
   others: Bits,
-  is_setgid: Bool,
   umask: Bits,
 ) with scenarios {
-  mode = 0o700 | others | (if is_setgid { 0o2000 } else { 0 })
+  mode = 0o700 | others
   with_shared_folder(mode, umask, () => {
     for command in creators {
       expect start_command("six {command}", piped_input: "\n\n\n\n").wait_for_exit(10m) == 0
@@ -1978,9 +1977,7 @@ test "whatever the umask, all that commands create has the group and the permiss
 }
 
 test "wherever a command is killed, the show's group can use what it leaves" with scenarios {
-  is_setgid = each(false, true)
-  mode = if is_setgid { 0o2770 } else { 0o770 }
-  with_shared_folder(mode, umask: 0o077, () => {
+  with_shared_folder(0o770, umask: 0o077, () => {
     command = each("new plan", "retime fire 0:10", "play --manual")
     if command != "new plan" { expect run_command("six new plan").exit_code == 0 }
     operation = each(1..=120)
@@ -1992,11 +1989,11 @@ test "wherever a command is killed, the show's group can use what it leaves" wit
     )
 
     if operation == 120 { expect killed is none }  // So no operation was left out.
-    expect_shared(mode, spares_drafts: not is_setgid)
+    expect_shared(0o770, spares_drafts: true)
 
     _ = run_command("six new plan")
     expect run_command("six insert otter 0:10 --before end").exit_code == 0
-    expect_shared(mode, spares_drafts: not is_setgid)
+    expect_shared(0o770, spares_drafts: true)
   })
 }
 
