@@ -2030,3 +2030,40 @@ test "a new SHOW follows the umask, and what's in it already is left alone" with
     expect access("journal/000002.json") == (0o660, newsroom)
   })
 }
+
+test "with its first block emptied, timed playout stands by until the break's time" with scenarios {
+  plan = "story a 0:02 optional\nbreak ads 0:01 at 0:02\nstory b 0:01\nend at 0:04\n"
+  scenarios.run(main, autostart: false, files: [("plan", plan)], () => {
+    expect run_command("six new plan") == CommandResult {
+      stdout: """
+        STATE  SLUG  LENGTH  BACKTIME  NOTES
+        open   a       0:02      0:00  optional
+        open   ads     0:01      0:02  == fixed ==
+        open   b       0:01      0:03
+        open   end     0:00      0:04  == fixed ==
+
+        to ads: on time
+        to end: on time
+
+        """,
+    }
+
+    expect run_command("six float a")
+      == CommandResult { stdout: "to ads: 0:02 under; unfloat a to be on time\nto end: on time\n" }
+
+    playout = start_command("six play")
+    wait(1.9s)
+    expect takes(playout) == ""
+    expect playout.wait_for_exit(3s) == 0
+    expect playout.stdout() == """
+           standing by with ads next
+           to ads: 0:02 under
+           to end: on time
+      0:02 TAKE ads
+           to end: on time
+      0:03 TAKE b
+      0:04 TAKE end
+
+      """
+  })
+}
