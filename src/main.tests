@@ -2067,3 +2067,64 @@ test "with its first block emptied, timed playout stands by until the break's ti
       """
   })
 }
+
+// Checks that no break aired before its time, by the machine's clock and not the show's.
+fn expect_no_early_break(started: Moment) {
+  show = main_host().run_function(() => copy journal.open("six").show)
+  expect show.is_over()
+  for position, item in show.items {
+    if item.kind is :fixed(fixed) { expect show.aired[position].at >= started + fixed.at * 1s }
+  }
+}
+
+fn machine_time() -> Moment { main_host().run_function(() => Clock.now()) }
+
+test "whatever the order, and whenever it's restarted, timed playout takes no break early" (
+  drawn: DrawnShow,
+  killed_at: samples.Room,
+) with scenarios {
+  planned = plan.Plan { items: drawn.build().0.items }
+  scenarios.run(main, autostart: false, () => {
+    main_host().run_function(() => { _ = journal.create("six", planned) })
+    var started = machine_time()
+    _ = start_command("six play")
+    wait(killed_at * 1s + 500ms)
+    main_host().kill()
+
+    // The show starts with the playout that takes its first cue.
+    if logged() == "" { started = machine_time() }
+    expect start_command("six play").wait_for_exit(1h) == 0
+    expect_no_early_break(started)
+  })
+}
+
+test "wherever timed playout is suspended, it stands by just if the first block ends up empty"
+    with scenarios {
+  (mark, change) = each(("", "float a"), ("floated", "unfloat a --before ads"))
+  with_plan("story a 0:10 {mark}\nbreak ads 0:02 at 0:30\nend at 0:40", () => {
+    started = machine_time()
+    operation = each(1..=100)
+    (playout, rival) = sim.pause_at_file_operation(
+      operation,
+      1m,
+      () => {
+        starting = start_command("six play")
+        wait(5s)
+        starting
+      },
+      _ => run_command("six {change}"),
+    )
+
+    if operation == 1 { expect rival?.exit_code == 0 }
+    if operation == 100 { expect rival is none }  // So no operation was left out.
+    outcome = rival else return
+    expect outcome.exit_code == 0
+      or (outcome.exit_code == 1 and outcome.stderr.contains("too late"))
+
+    expect playout.wait_for_exit(1m) == 0
+    expect_no_early_break(started)
+    is_empty = (mark == "") == (outcome.exit_code == 0)
+    expect standby_cue(playout) == if is_empty { "ads" } else { none }
+    expect takes(playout) == "{if is_empty { "" } else { "0:00 a, " }}0:30 ads, 0:40 end"
+  })
+}

@@ -68,6 +68,16 @@ fn Playout.run_timed(edit self, edit watch: TreeWatch) {
     }
   }
 
+  // The show's clock is set by the first take, so a break that opens the show has to wait until
+  // playout's own has run for that break's time.
+  claim before Playout.try_air(playout, _, now) {
+    if playout.saved.show.aired.is_empty() and playout.saved.show.items[0].kind is :fixed(fixed) {
+      any SteadyClock.now(reader) returned start {
+        reader == playout.clock and now >= start + fixed.at * 1s
+      }
+    }
+  }
+
   // Those times are the clock's own, and a take waits until it's due.
   claim before Playout.try_air(playout, _, now) {
     last SteadyClock.now(playout.clock) returned now
