@@ -43,7 +43,7 @@ A plan is UTF-8, and has the three kinds of line above. Any story's line may end
 | `play` | Prints a TAKE line as each part goes to air: by the clock, or with `--manual` at each Enter. Run it again to carry on after a crash. If the show is over, it only says so |
 | `log` | Prints what really aired, how long it ran, and how late each break was. Once the show is over, it names the floated stories as never aired |
 
-While `--manual` waits for its first Enter, the first item is next, and playout says which cue it's standing by with. If playout stops before any take, that item is open again.
+While `--manual` waits for its first Enter, the first item is next, and playout says which cue it's standing by with. Timed playout stands by too if the first item is a break or the end, and takes it at its time, counted from when it says so. If playout stops before any take, that item is open again, and a restart begins the wait again.
 
 After a change, both the producer and playout see how far over or under each block is, and which optional stories would make it fit with the least time lost. Nothing is cut until a producer drops it. Whatever a block would still be over by after those cuts counts against the next block, and so on down the show. Being under isn't carried, and backtimes always count from the block's own break.
 
@@ -92,7 +92,7 @@ Of the running order, for any sequence of changes and takes:
 - A story is never both in the order and floated, or in either twice. Only a drop loses one, only a retime alters one, and no change parts one from its introduction. No story that has aired is floated.
 - A retime gives its story just the lengths that it names, and never only one of two. The story keeps its slug, its optional mark and its place in the order or the floated list, and no other item changes.
 - Stories that are floated join the end of the list in running order, and the others there keep their order.
-- No change alters what has aired, what's on air, what's next or any break. During standby, none alters the cue that Enter will take.
+- No change alters what has aired, what's on air, what's next or any break. During standby, none alters the cue that playout will take.
 
 Of the timing, for a given order and time:
 - Each break that hasn't started has one block, with just the stories that are still to start between it and the break before.
@@ -111,6 +111,7 @@ Of the steps that one process takes:
 - A journal entry is renamed into place by a rename that can't replace a file, and its name is then synced. A change or a take is only renamed once it and the earlier entries are synced.
 - Playout prints a cue's TAKE line at most once, and only after the cue is saved.
 - Timed playout never takes a cue before it's due. By playout's own clock, each part gets at least its planned length less half a second, counted both from its TAKE line and from its time in the log. After a restart, the part on air gets its whole length from its time in the log, which includes the time that playout was down.
+- Timed playout only takes a break that opens the show once its own clock has run for that break's time.
 - Playout asks for a standby's lock, then saves the standby, and only then names the cue that it's standing by with.
 - Playout asks changes to give way before it saves anything, and each try at saving a change stops to give way between its syncs and its rename. How long it waits there is only tested.
 - A restarted playout's clock begins no earlier than the last take.
@@ -122,10 +123,11 @@ Of the steps that one process takes:
 - That each process keeps up with the journal, so that the timing, playout and the log go by every change, even after a restart.
 - What producers cost a take on a slow disk, which is simulated with up to twelve of them and syncs of up to 2.5 s.
 - That playout remembers when each cue was due, so that small delays don't add up.
+- That timed playout stands by just when the show opens with a break, and that later breaks keep their times from that start.
 - That playout takes each cue as soon as it's due, that the log never runs backward, and what it does after a stall or a crash.
 - Playout's own locks, that a change keeps its locks until it's saved or too late and no longer, and how long it waits for others. A script also asks the real kernel what's locked.
 - That the journal holds just what the rules accepted, and that processes agree on one journal despite races, kills, power cuts and a failing disk. These are simulated, and the scripts in test/ also race, suspend and kill real processes.
-- That other commands see a standby from when it's saved until its playout ends, so that the first Enter takes the cue that was named, and a playout that took none leaves nothing locked. Playout and a change are each suspended at every file operation while the other runs.
+- That other commands see a standby from when it's saved until its playout ends, so that the first take is the cue that was named, and a playout that took none leaves nothing locked. Playout and a change are each suspended at every file operation while the other runs.
 - The group and permissions of what commands create, wherever they're killed. The tests look at modes and groups, and don't use really separate accounts.
 - That a command stays with its own show when the folder is renamed or replaced.
 - That really making all the cuts and fills that are printed, one after another, is accepted, and that the breaks then come when their lines said.

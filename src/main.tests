@@ -975,7 +975,7 @@ test "however far another playout gets, one that exits with 0 says how the show 
   with_plan("end at 0:01", () => {
     command = each("six play", "six play --manual")
     is_killed = each(true, false)
-    operation = each(1..=60)
+    operation = each(1..=110)
     (first, second) = sim.pause_at_file_operation(
       operation,
       1m,
@@ -990,11 +990,12 @@ test "however far another playout gets, one that exits with 0 says how the show 
       },
     )
 
-    if operation == 60 { expect second is none }  // So no operation was left out.
+    if operation == 110 { expect second is none }  // So no operation was left out.
     (log, outcome) = second else return
     over = "     the show is over\n"
     if outcome.stderr.contains("already playing") {
-      expect not is_killed and first.stdout() == "0:01 TAKE end\n"
+      standby = "     standing by with end next\n     to end: 0:01 under\n"
+      expect not is_killed and first.stdout() == "{standby}0:01 TAKE end\n"
     } else {
       expect outcome.exit_code == 0
       expect if log == "" {
@@ -2126,5 +2127,43 @@ test "wherever timed playout is suspended, it stands by just if the first block 
     is_empty = (mark == "") == (outcome.exit_code == 0)
     expect standby_cue(playout) == if is_empty { "ads" } else { none }
     expect takes(playout) == "{if is_empty { "" } else { "0:00 a, " }}0:30 ads, 0:40 end"
+  })
+}
+
+test "a break that timed playout is standing by with is next, and a restart waits again"
+    with scenarios {
+  with_plan("story a 0:10 floated\nbreak ads 0:02 at 0:30\nend at 0:50", () => {
+    producer = propose("unfloat a --before ads")
+    first = start_command("six play")
+    expect producer.wait_for_exit(1s) == 1 and producer.stderr().contains("too late")
+    expect marked_next() == "ads" and held() == "(ads)"
+
+    // A change behind it is reported, and neither ends the wait nor begins it again.
+    wait(10s)
+    expect run_command("six unfloat a --after ads").exit_code == 0
+    expect becomes_true(50ms, () => first.stdout().contains("to end: 0:08 under"))
+    if each(false, true) {
+      expect becomes_true(20s, () => takes(first) == "0:30 ads")
+      return
+    }
+
+    wait(15s)
+    first.signal(:kill)
+    wait(1s)
+    expect marked_next() is none and held() == "" and logged() == ""
+
+    second = start_command("six play")
+    wait(29.9s)
+    expect standby_cue(second) == "ads" and takes(second) == ""
+    expect second.wait_for_exit(1m) == 0
+    expect logged() == "0:30 ads, 0:32 a, 0:50 end"
+  })
+}
+
+test "by hand, a break that opens the show is taken at the first Enter" with scenarios {
+  with_plan("break ads 0:02 at 0:30\nend at 0:50", () => {
+    playout = start_command("six play --manual")
+    playout.type_text("\n")
+    expect becomes_true(1s, () => takes(playout) == "0:30 ads")
   })
 }

@@ -86,15 +86,25 @@ fn Playout.run_timed(edit self, edit watch: TreeWatch) {
       and (due else now) <= now
   }
 
-  var sent: Sent? = none
+  var sent: Sent? = none, stood_by_at: Moment? = none
   while @next_cue() is some(cue) {
     invariant (sent is none) == (Playout.try_air never returned true)
     invariant after Playout.try_air(_, _, _) returned true {
       sent is some(latest) and SteadyClock.now(@clock) returned latest.printed
     }
 
+    invariant if stood_by_at is some(start) { SteadyClock.now(@clock) returned start }
+
+    // This is decided at each try, since a change that beats the first take may empty its block.
+    wait = timing.opening_wait(@saved.show)
+    if wait is not none and stood_by_at is none {
+      if @try_stand_by() { stood_by_at = @clock.now() }
+      continue
+    }
+
     now = @clock.now()
-    due = timing.next_take(@saved.show, sent) else now
+    first_due = (stood_by_at else now) + (wait else 0s)
+    due = timing.next_take(@saved.show, sent) else first_due
     if due <= now {
       if @try_air(cue, now) { sent = Sent { due, printed: @clock.now() } }
       continue
@@ -106,7 +116,7 @@ fn Playout.run_timed(edit self, edit watch: TreeWatch) {
 }
 
 fn Playout.run_manual(edit self, edit watch: TreeWatch) {
-  if @saved.show.aired.is_empty() { @stand_by() }
+  while @saved.show.aired.is_empty() and not @try_stand_by() { @saved.catch_up() }
 
   var presses = 0
   while @next_cue() is some(cue) {
@@ -120,25 +130,28 @@ fn Playout.run_manual(edit self, edit watch: TreeWatch) {
   }
 }
 
-// Makes the first item next, and tells the operator which cue that is.
-fn Playout.stand_by(edit self) {
+// Makes the first item next, and tells the operator which cue that is. Returns false if a
+// producer's change gets in first.
+fn Playout.try_stand_by(edit self) -> Bool {
   // Whoever reads the entry finds its lock held, and no cue is named until the entry is saved.
-  claim before Journal.add(saved, _) {
+  claim before Journal.try_add(saved, _) {
     PlayoutLocks.hold_standby(_, saved.standby_count + 1) returned _
   }
 
-  claim before Playout.next_cue(_) { Journal.add(_, :stood_by) returned _ }
+  claim before Playout.next_cue(_) { Journal.try_add(_, :stood_by) returned true }
   claim before views.cue_name(named) {
     last Playout.next_cue(_) returned some(cue) and named == cue
   }
 
   @held.hold_standby(@saved.standby_count + 1)
   @held.set_taking(true)
-  @saved.add(:stood_by)
+  if not @saved.try_add(:stood_by) { return false }
   @held.set_taking(false)
   if @next_cue() is some(cue) {
     io.write_stdout(views.indent("standing by with {views.cue_name(cue)} next"))
   }
+
+  true
 }
 
 // Returns how many times Enter was pressed, which is 0 if a change or the time limit comes first.

@@ -65,7 +65,7 @@ pub type Show {
   pub readonly items: List<Item>,
   pub readonly floated: List<Item>,  // These stories have no place in the order.
   pub readonly aired: List<Airing>,
-  pub readonly is_standing_by: Bool = false,  // Playout is waiting for its first Enter.
+  pub readonly is_standing_by: Bool = false,  // Playout is waiting to take its first cue.
 }
   claim @items.size > 0 and @items[@items.size - 1].is_break()
   claim has_unique_slugs(@items)

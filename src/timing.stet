@@ -101,6 +101,11 @@ fn top_of_show(show: Show) -> Moment? {
   if show.items[0].kind is :fixed(fixed) { opening.at - fixed.at * 1s } else { opening.at }
 }
 
+// How long after the show's start its first take is due, if that's still to come and is a break's.
+pub fn opening_wait(show: Show) -> Duration? {
+  if show.aired.is_empty() and show.items[0].kind is :fixed(fixed) { fixed.at * 1s } else { none }
+}
+
 // When timed playout's latest cue was due, and when it really went out.
 pub data Sent { due: Moment, printed: Moment }
 
