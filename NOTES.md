@@ -1,7 +1,7 @@
 # Notes
 
 ## Open questions
-- Should the story that's next be open to a retime? The ticket says that a new length often comes "at the last minute", and names no limit for a story in the order. Rule 4 says that nobody can change what's next, so a retime of a story that's next, on air or aired is refused with `too late`. As for a move, that holds even if it would change nothing.
+None.
 
 ## Rules that must always hold
 1. No story airs twice.
@@ -37,6 +37,7 @@
 - Moving a story to where it already is, or next to itself, succeeds and changes nothing.
 - A retime locks only its own story. That also holds up a change that needs the story as a neighbor, but not a retime of the story beside it.
 - A change only leaves its prompt unanswered for being too late. An insert whose slug another producer has used meanwhile keeps waiting, since that story may yet be dropped.
+- A retime of a story that's next, on air or aired is too late, even if it would change nothing.
 - A retime can't take an introduction away, since `--intro 0:00` isn't a length.
 - A part that's running long is timed as if it ended now. Times are rounded to the nearest second.
 - Of cuts that lose the same time, those later in the block are suggested.

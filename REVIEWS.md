@@ -1,4 +1,5 @@
 # Reviews
+These describe the program as it was then. The slow disk and questions 1, 3, 5 and 11 have since been fixed. On all the others, the owner has decided that the behavior stands.
 
 ## 2027-01-09, after `retime` was added
 **No bug found.** All of this was tried on the built program:
