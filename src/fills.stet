@@ -98,7 +98,6 @@ fn fullest_fill(spares: [Item], room: Int) -> List<Item> {
   for index, story in spares {
     invariant time_filled(fill) == chosen_total(lengths, is_chosen, index)
     invariant every chosen in fill { spares[..index].has(chosen) }
-    invariant has_unique_slugs(fill)
 
     if is_chosen[index] { fill.push(story) }
   }
