@@ -211,6 +211,7 @@ fn read_entry(entries: Folder, number: Int) -> List<u8>? {
 fn write_draft(folder: Folder, entry: Str) -> Text {
   claim if succeeds {
     Folder.create_new(_, result, _, _, _) returned _
+      and io.File.add returned _
       and after io.File.add(file, _) returned _ { io.File.sync(file) returned _ }
   }
 

@@ -1695,6 +1695,23 @@ test "at 50 ms a sync, no producers change a TAKE line" (starts: Starts) with sc
   })
 }
 
+test "at 90 ms a sync, every TAKE line is on time even if each take loses a race" with scenarios {
+  sim.set_max_delay(0ms)
+  with_plan(tight_plan(0), () => {
+    set_disk_fault(:slow(90ms))
+    playout = start_command("six play")
+    for _ in 0..4 {
+      earlier = takes(playout)
+      expect becomes_true(3s, () => takes(playout) != earlier)
+      FileControl.rename_new_in.answer_next(:failed(:exists))
+    }
+
+    expect playout.wait_for_exit(1m) == 0
+    expect takes(playout) == on_time
+    expect take_times()[1] >= 2s + 180ms  // So it really did lose.
+  })
+}
+
 // Presses Enter, and returns how long it is until the cue goes out.
 fn time_to_take(playout: HostProcess) -> Duration {
   (earlier, pressed) = (takes(playout), Clock.monotonic())

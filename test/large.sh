@@ -33,3 +33,14 @@ grep -q '^to end: 24:00:00 under; unfloat s3 .* s1921 to be on time$' out
 "$PROGRAM" spare drop $(seq -f 's%g' 3 1000) > out
 echo | "$PROGRAM" spare play --manual > out
 "$PROGRAM" spare log | grep -q '^never aired: s1001 .* s2000 s1 s2$'
+
+# An overrun is carried through a break in each minute of the day, and each block's cut takes 0:01 off it.
+{
+  echo 'story lead 24:00:00'
+  seq 1439 | awk '{ print "story r" $1 " 0:58\nstory o" $1 " 0:01 optional\nbreak b" $1 " 0:01 at " $1 ":00" }'
+  echo 'end at 24:00:00'
+} > plan
+"$PROGRAM" late new plan > out
+grep -q "^to b1439: 23:36:01 over; cut o1439 and it's still 23:36:00 over$" out
+"$PROGRAM" late float lead > out
+grep -q '^to b1439: on time$' out
