@@ -1727,6 +1727,7 @@ test "however slow the disk and however many the producers, they cost a take two
   milliseconds: SyncTime,
   pause: Start,
 ) with scenarios {
+  set_time_limit(120s)
   sim.set_max_delay(0ms)
   with_plan(tight_plan(starts.size), () => {
     playout = start_command("six play --manual")
