@@ -1198,12 +1198,27 @@ test "a second producer waits for a story that's being brought back, and others 
   })
 }
 
+test "insert and move take either --before or --after, and the last of a kind counts"
+    with scenarios {
+  with_show(() => {
+    command = each("insert otter 0:10", "move weather")
+    for options in ["", "--before fire --after ads"] {
+      expect run_command("six {command} {options}")
+        == failure(2, "give either --before or --after (see --help)")
+    }
+
+    expect run_command("six {command} --after ads --after fire").exit_code == 0
+    expect order().starts_with("headlines fire {command.words().list()[1]} council")
+  })
+}
+
 test "unfloat takes just one of --before, --after and --for" with scenarios {
   with_plan(with_spares, () => {
     options = [each("", "--before fire"), each("", "--after lead"), each("", "--for panda")]
     is_valid = options.count(option => option != "") == 1
     outcome = run_command("six unfloat cats {options.join(" ")}")
     expect outcome.exit_code == if is_valid { 0 } else { 2 }
+    expect is_valid or outcome == failure(2, "give one of --before, --after and --for (see --help)")
     expect order().contains("cats") == is_valid
   })
 }
@@ -2183,5 +2198,73 @@ test "by hand, a break that opens the show is taken at the first Enter" with sce
     playout = start_command("six play --manual")
     playout.type_text("\n")
     expect becomes_true(1s, () => takes(playout) == "0:30 ads")
+  })
+}
+
+test "a show of over an hour is planned, changed, started and resumed" with scenarios {
+  plan = """
+    # The long edition
+    story lead 20:00 intro 0:30
+    story otter 5:00 optional
+    story cats 5:00 optional   # as long as otter
+
+    story court 25:00
+    break ads 2:00 at 52:00
+    story sport 10:00
+    end at 1:05:00
+
+    """
+
+  scenarios.run(main, autostart: false, files: [("plan", plan)], () => {
+    expect run_command("six new plan") == CommandResult {
+      stdout: """
+        STATE  SLUG   LENGTH  BACKTIME  NOTES
+        open   lead    20:30     -3:30  with 0:30 intro
+        open   otter    5:00     17:00  optional
+        open   cats     5:00     22:00  optional
+        open   court   25:00     27:00
+        open   ads      2:00     52:00  == fixed ==
+        open   sport   10:00     55:00
+        open   end      0:00   1:05:00  == fixed ==
+
+        to ads: 3:30 over; cut cats to be 1:30 under
+        to end: 1:00 under
+
+        """,
+    }
+
+    timings = "to ads: 7:00 over; cut moose cats to be 1:30 under\nto end: 1:00 under\n"
+    expect run_command("six insert moose 3:00 --intro 0:30 --optional --after lead")
+      == CommandResult { stdout: timings }
+    expect run_command("six drop cats --confirm", input: "n\n") == CommandResult {
+      ..failure(1, "refused: the change wasn't confirmed"),
+      stdout: "to ads: 2:00 over; cut moose to be 1:30 under\nto end: 1:00 under\nMake this change? [y/N] ",
+    }
+
+    expect run_command("six log")
+      == CommandResult { stdout: "UTC  CLOCK  CUE  PLANNED  RAN  NOTES\n" }
+
+    // Once moose is next, otter has to go instead.
+    on_air = "     to ads: 7:00 over; cut otter cats to be 3:00 under\n     to end: 1:00 under\n"
+    expect run_command("six play --manual", input: "\n") == CommandResult {
+      ..failure(3, "the input ended before the show did"),
+      stdout: "     standing by with lead/intro next\n{views.indent(timings)}0:00 TAKE lead/intro\n{on_air}",
+    }
+
+    expect run_command("six play --manual") == CommandResult {
+      ..failure(3, "the input ended before the show did"),
+      stdout: "     resuming with lead/intro on air\n{on_air}",
+    }
+
+    expect run_command("six insert lead 0:10 --before end")
+      == failure(1, `refused: "lead" is already in the running order`)
+  })
+}
+
+test "a plan that ends during its last break is a mistake on that line" with scenarios {
+  plan = "story a 1:00\nbreak ads 1:00 at 1:00\nend at 1:59\n"
+  scenarios.run(main, autostart: false, files: [("plan", plan)], () => {
+    expect run_command("six new plan")
+      == failure(2, "line 3 of the plan: that time is before the previous break is over")
   })
 }
