@@ -9,7 +9,7 @@ import ./journal
 import ./locks
 import ./plan
 import ./playout
-import ./shows { Place, Show }
+import ./shows { Change, Place, Show }
 import ./times { Length }
 import ./views
 
@@ -50,25 +50,46 @@ type Command =
   | play(Play)                                  // put the show on air
   | log                                         // print what has aired
 
+// The options that name a place. Each command that has them says how many it takes.
+data Beside {
+  before: Slug?,  // put it before this item
+  after: Slug?,   // put it after this item
+}
+
+fn Beside.places(self) -> List<Place> {
+  var places = List<Place>()
+  if @before is some(slug) { places.push(:before(slug)) }
+  if @after is some(slug) { places.push(:after(slug)) }
+  places
+}
+
+fn Beside.only_place(self) -> Place {
+  proved require @places().size == 1
+
+  @places()[0]
+}
+
 data Insert {
-  before: Slug?,   // put it before this item
-  after: Slug?,    // put it after this item
+  beside: Beside,
   intro: Length?,  // begin with an introduction of this length
   optional: Bool,  // let it be suggested as a cut
-} where (before is none) != (after is none), "give either --before or --after"
+} where beside.places().size == 1, "give either --before or --after"
 
-data Move {
-  before: Slug?,  // put it before this item
-  after: Slug?,   // put it after this item
-} where (before is none) != (after is none), "give either --before or --after"
+data Move { beside: Beside } where beside.places().size == 1, "give either --before or --after"
 
 data Unfloat {
-  before: Slug?,  // put it before this item
-  after: Slug?,   // put it after this item
-  other: Slug?,   // put it in this story's place, and float that story
+  beside: Beside,
+  other: Slug?,  // put it in this story's place, and float that story
 }
-  where [before, after, other].count(slug => slug is not none) == 1,
+  where beside.places().size == if other is none { 1 } else { 0 },
     "give one of --before, --after and --for"
+
+fn Unfloat.change(self, slug: Slug) -> Change {
+  match @other {
+    some(other) => :swap(slug, other)
+    none => :unfloat(slug, @beside.only_place())
+  }
+}
 
 data Retime {
   intro: Length?,  // also give it an introduction of this length, in place of any that it has
@@ -81,17 +102,9 @@ data Play {
 type Slugs = List<Slug> where it.size > 0
 
 Rundown is cli.Cli { folder as "SHOW", command as "COMMAND" }
-
-Insert is cli.Cli {
-  before as "--before SLUG", after as "--after SLUG", intro as "--intro LENGTH"
-}
-
-Move is cli.Cli { before as "--before SLUG", after as "--after SLUG" }
-
-Unfloat is cli.Cli {
-  before as "--before SLUG", after as "--after SLUG", other as "--for OTHER"
-}
-
+Beside is cli.Cli { before as "--before SLUG", after as "--after SLUG" }
+Insert is cli.Cli { intro as "--intro LENGTH" }
+Unfloat is cli.Cli { other as "--for OTHER" }
 Retime is cli.Cli { intro as "--intro LENGTH" }
 
 const exit_refused: u8 = 1
@@ -112,16 +125,12 @@ fn run(folder: Path, command: Command, asks_first: Bool) {
         is_optional: options.optional,
       }
 
-      editor.run(folder, :insert(slug, story, place(options.before, options.after)), asks_first)
+      editor.run(folder, :insert(slug, story, options.beside.only_place()), asks_first)
     }
-    :move(slug, options) =>
-      editor.run(folder, :move(slug, place(options.before, options.after)), asks_first)
+    :move(slug, options) => editor.run(folder, :move(slug, options.beside.only_place()), asks_first)
     :drop(slugs) => editor.run(folder, :drop(slugs), asks_first)
     :float(slugs) => editor.run(folder, :float(slugs), asks_first)
-    :unfloat(slug, Unfloat { other: some(other), .. }) =>
-      editor.run(folder, :swap(slug, other), asks_first)
-    :unfloat(slug, options) =>
-      editor.run(folder, :unfloat(slug, place(options.before, options.after)), asks_first)
+    :unfloat(slug, options) => editor.run(folder, options.change(slug), asks_first)
     :retime(slug, length, options) => {
       lengths = Lengths { intro: options.intro?.seconds, report: length.seconds }
       editor.run(folder, :retime(slug, lengths), asks_first)
@@ -129,11 +138,6 @@ fn run(folder: Path, command: Command, asks_first: Bool) {
     :log => io.write_stdout(views.as_run(journal.open(folder).show))
     :play(options) => playout.run(folder, if options.manual { :manual } else { :timed })
   }
-}
-
-fn place(before: Slug?, after: Slug?) -> Place {
-  if before is some(slug) { return :before(slug) }
-  :after(after else panic("the command line has one of the two"))
 }
 
 fn print_order(show: Show) { io.write_stdout(views.running_order(show, Clock.now())) }

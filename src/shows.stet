@@ -27,7 +27,8 @@ pub type Change =
   | drop(List<Slug>)
   | float(List<Slug>)
   | unfloat(Slug, Place)
-  | swap(Slug, Slug)  // The first is floated now, and trades places with the second.
+  // A producer types this as `unfloat SLUG --for OTHER`. The two stories trade places.
+  | swap(Slug, Slug)
   | retime(Slug, Lengths)
 
 pub type Refusal =
