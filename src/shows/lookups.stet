@@ -1,0 +1,49 @@
+// Finds the stories and places that a change names, and refuses those that aren't open.
+part of shows
+
+pub fn Show.is_floated(self, slug: Slug) -> Bool { @floated.any(story => story.slug == slug) }
+
+fn Show.position(self, slug: Slug) -> Size {
+  @items.find_where(item => item.slug == slug)
+    else fail if @is_floated(slug) { Refusal.is_floated(slug) } else { Refusal.unknown(slug) }
+}
+
+// Returns where a story is in the floated list.
+pub fn Show.floated_story(self, slug: Slug) -> Size {
+  claim succeeds == has_slug(@floated, slug)
+
+  @floated.find_where(story => story.slug == slug) else fail Refusal.not_floated(slug)
+}
+
+// Returns the position of a story that may still be moved, dropped or floated.
+pub fn Show.open_story(self, slug: Slug) -> Size {
+  claim succeeds == @can_remove(slug)
+
+  position = @position(slug)
+  if @items[position].is_break() { fail Refusal.is_break(slug) }
+  if position < @locked_count() { fail Refusal.too_late(slug) }
+  position
+}
+
+// Like `open_story`, but it also accepts a floated story, which has no position.
+pub fn Show.story_to_edit(self, slug: Slug) -> Size? {
+  claim succeeds == @can_edit(slug)
+
+  if not @is_floated(slug) { return @open_story(slug) }
+  if @is_over() { fail Refusal.show_is_over }
+  none
+}
+
+// Returns the position of the item that follows a place where a story may still be put.
+pub fn Show.open_gap(self, place: Place) -> Size {
+  claim succeeds == @can_fill(place)
+
+  gap = match place {
+    :before(slug) => @position(slug)
+    :after(slug) => @position(slug) + 1
+  }
+
+  if gap == @items.size { fail Refusal.no_end }
+  if gap < @locked_count() { fail Refusal.too_late_for(place) }
+  gap
+}
