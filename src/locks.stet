@@ -29,6 +29,14 @@ spec fn is_beside(order: [Item], gap: Int, slug: Slug) -> Bool {
   order.get(gap)?.slug == slug or order.get(gap - 1)?.slug == slug
 }
 
+// Whether it has both sides of each gap beside these stories, and nothing else in the order.
+spec fn Neighbors.surrounds(self, order: [Item], slugs: [Slug]) -> Bool {
+  every i, item in order {
+    @exclusive.has(item.slug) == (any slug in slugs { is_beside(order, i, slug) })
+      and @shared.has(item.slug) == any slug in slugs { is_beside(order, i + 1, slug) }
+  }
+}
+
 // Whether a change takes this story off the floated list, if that's where it is.
 spec fn takes_floated(change: Change, slug: Slug) -> Bool {
   match change {
@@ -74,45 +82,40 @@ pub fn touched_by(show: Show, change: Change) -> Neighbors {
   match change {
     :insert(_, _, place) => touched.add_gap(show, show.open_gap(place))
     :move(slug, place) => {
-      touched.add_story(show, show.open_story(slug))
+      touched.add_story(show, show.open_position(slug))
       touched.add_gap(show, show.open_gap(place))
     }
     :unfloat(slug, place) => {
-      touched.add_floated(show, show.floated_story(slug))
+      touched.add_floated(show, show.floated_position(slug))
       touched.add_gap(show, show.open_gap(place))
     }
     :swap(slug, other) => {
-      touched.add_floated(show, show.floated_story(slug))
-      touched.add_story(show, show.open_story(other))
+      touched.add_floated(show, show.floated_position(slug))
+      touched.add_story(show, show.open_position(other))
     }
     :retime(slug, _) => {
-      _ = show.story_to_edit(slug)
+      _ = show.open_location(slug)
       touched.exclusive.push(slug)  // It stays where it is, so its neighbors are left free.
     }
-    :drop(slugs) | :float(slugs) => for index, slug in slugs {
-      invariant every i, item in show.items {
-        touched.exclusive.has(item.slug)
-          == any done in slugs[..index] { is_beside(show.items, i, done) }
-      }
-
-      // The item above each of those gaps is shared.
-      invariant every i, item in show.items {
-        touched.shared.has(item.slug)
-          == any done in slugs[..index] { is_beside(show.items, i + 1, done) }
-      }
-
+    :drop(slugs) => for index, slug in slugs {
+      invariant touched.surrounds(show.items, slugs[..index])
       invariant every story in show.floated {
-        touched.exclusive.has(story.slug) == (change is :drop(_) and slugs[..index].has(story.slug))
+        touched.exclusive.has(story.slug) == slugs[..index].has(story.slug)
           and not touched.shared.has(story.slug)
       }
 
-      if change is :float(_) {
-        touched.add_story(show, show.open_story(slug))
-      } else if show.story_to_edit(slug) is some(position) {
-        touched.add_story(show, position)
-      } else {
-        touched.add_floated(show, show.floated_story(slug))
+      match show.open_location(slug) {
+        :in_order(position) => touched.add_story(show, position)
+        :floated(position) => touched.add_floated(show, position)
       }
+    }
+    :float(slugs) => for index, slug in slugs {
+      invariant touched.surrounds(show.items, slugs[..index])
+      invariant every story in show.floated {
+        not touched.exclusive.has(story.slug) and not touched.shared.has(story.slug)
+      }
+
+      touched.add_story(show, show.open_position(slug))
     }
   }
 
@@ -125,8 +128,8 @@ fn Neighbors.add_story(edit self, show: Show, position: Int) {
 }
 
 // The floated list has no places, so a story there has no neighbors.
-fn Neighbors.add_floated(edit self, show: Show, index: Int) {
-  @exclusive.push(show.floated[index].slug)
+fn Neighbors.add_floated(edit self, show: Show, position: Int) {
+  @exclusive.push(show.floated[position].slug)
 }
 
 // The item above is only shared, so that a story can go right behind the one that playout has next.

@@ -77,7 +77,7 @@ fn Show.move(edit self, slug: Slug, place: Place) {
   claim is_permutation(@items, old @items)
   claim if succeeds { was_placed(old @items, @items, slug, place) }
 
-  from = @open_story(slug)
+  from = @open_position(slug)
   gap = @open_gap(place)
   story = @items.remove(from)
   spec others = @items
@@ -91,7 +91,7 @@ fn Show.drop(edit self, slugs: [Slug]) {
   claim if fails { identical(self, old self) }
   claim if succeeds { @items == without(old @items, slugs) }
 
-  for slug in slugs { _ = @story_to_edit(slug) }
+  for slug in slugs { _ = @open_location(slug) }
   @take_out(slugs)
   @floated.retain(story => not slugs.has(story.slug))
 }
@@ -99,7 +99,7 @@ fn Show.drop(edit self, slugs: [Slug]) {
 fn Show.float(edit self, slugs: [Slug]) {
   claim is_permutation(@items + @floated, old @items + old @floated)
 
-  for slug in slugs { _ = @open_story(slug) }
+  for slug in slugs { _ = @open_position(slug) }
   stories = @items.filter(item => slugs.has(item.slug))
   @take_out(slugs)
   @floated.append(stories)
@@ -114,7 +114,7 @@ fn Show.unfloat(edit self, slug: Slug, place: Place) {
   claim if succeeds { was_placed(old @items, @items, slug, place) }
   claim if succeeds { @floated == without(old @floated, [slug]) }
 
-  from = @floated_story(slug)
+  from = @floated_position(slug)
   gap = @open_gap(place)
   proof names_one(@floated, from)
   story = @floated.remove(from)
@@ -129,8 +129,8 @@ fn Show.swap(edit self, slug: Slug, other: Slug) {
     @floated == without(old @floated, [slug]) + named(old @items, [other])
   }
 
-  from = @floated_story(slug)
-  position = @open_story(other)
+  from = @floated_position(slug)
+  position = @open_position(other)
   proof names_one(@floated, from)
   proof names_one(@items, position)
   story = @floated.remove(from)
@@ -138,9 +138,9 @@ fn Show.swap(edit self, slug: Slug, other: Slug) {
 }
 
 fn Show.retime(edit self, slug: Slug, lengths: Lengths) {
-  match @story_to_edit(slug) {
-    some(position) => @items[position].retime(lengths)
-    none => @floated[@floated_story(slug)].retime(lengths)
+  match @open_location(slug) {
+    :in_order(position) => @items[position].retime(lengths)
+    :floated(position) => @floated[position].retime(lengths)
   }
 }
 

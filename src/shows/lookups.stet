@@ -8,15 +8,14 @@ fn Show.position(self, slug: Slug) -> Size {
     else fail if @is_floated(slug) { Refusal.is_floated(slug) } else { Refusal.unknown(slug) }
 }
 
-// Returns where a story is in the floated list.
-pub fn Show.floated_story(self, slug: Slug) -> Size {
+pub fn Show.floated_position(self, slug: Slug) -> Size {
   claim succeeds == has_slug(@floated, slug)
 
   @floated.find_where(story => story.slug == slug) else fail Refusal.not_floated(slug)
 }
 
 // Returns the position of a story that may still be moved, dropped or floated.
-pub fn Show.open_story(self, slug: Slug) -> Size {
+pub fn Show.open_position(self, slug: Slug) -> Size {
   claim succeeds == @can_remove(slug)
 
   position = @position(slug)
@@ -25,13 +24,17 @@ pub fn Show.open_story(self, slug: Slug) -> Size {
   position
 }
 
-// Like `open_story`, but it also accepts a floated story, which has no position.
-pub fn Show.story_to_edit(self, slug: Slug) -> Size? {
+// Which of the two lists a story is in, and its position there.
+pub type Location = in_order(Size) | floated(Size)
+
+// Returns where a story is that may still be dropped or retimed.
+pub fn Show.open_location(self, slug: Slug) -> Location {
   claim succeeds == @can_edit(slug)
 
-  if not @is_floated(slug) { return @open_story(slug) }
+  position =
+    @floated.find_where(story => story.slug == slug) else return :in_order(@open_position(slug))
   if @is_over() { fail Refusal.show_is_over }
-  none
+  :floated(position)
 }
 
 // Returns the position of the item that follows a place where a story may still be put.
