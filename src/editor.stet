@@ -102,7 +102,7 @@ fn wait_for_answer(edit saved: Journal, change: Change) -> List<u8>? {
       // Its locks keep other producers from its story and its place, so only playout can close
       // them.
       saved.catch_up()
-      _ = locks.touched_by(saved.show, change)
+      saved.show.check_open(change)
       continue
     }
   }

@@ -52,6 +52,8 @@ spec fn retimes(change: Change, slug: Slug) -> Bool {
 
 // Returns what a change has to lock. Fails with a Refusal if the story or the place isn't open.
 pub fn touched_by(show: Show, change: Change) -> Neighbors {
+  claim succeeds == show.is_open(change)
+
   // It locks both sides of each gap that it touches, or the story that it retimes, and no other
   // item.
   claim if succeeds {
@@ -94,7 +96,7 @@ pub fn touched_by(show: Show, change: Change) -> Neighbors {
       touched.add_story(show, show.open_position(other))
     }
     :retime(slug, _) => {
-      _ = show.open_location(slug)
+      show.check_open(change)
       touched.exclusive.push(slug)  // It stays where it is, so its neighbors are left free.
     }
     :drop(slugs) => for index, slug in slugs {

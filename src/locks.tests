@@ -71,6 +71,19 @@ fn possible_changes(show: Show) -> List<Change> {
   changes
 }
 
+test "a change that's no longer open is refused in the same words at its locks and at its prompt" {
+  var show = show_of(with_spares)
+  changes = possible_changes(show)
+  show.change(:swap("cats", "panda"))
+  air_at(edit show, List.filled(each(0..=8), 0))
+  for change in changes {
+    var at_locks: shows.Refusal? = none, at_prompt: shows.Refusal? = none
+    _ = touched_by(show, change) catch refusal { at_locks = refusal }
+    show.check_open(change) catch refusal { at_prompt = refusal }
+    expect at_prompt == at_locks
+  }
+}
+
 test "no change that can get its locks disturbs the neighbors of one that holds them" {
   show = show_of(each(evening, with_spares))
   for first in possible_changes(show) {

@@ -1,6 +1,22 @@
 // Finds the stories and places that a change names, and refuses those that aren't open.
 part of shows
 
+// Fails with a Refusal unless the stories and the place that a change names are still open. It
+// doesn't ask whether a new story's slug is free, since one that's in use may yet be dropped.
+pub fn Show.check_open(self, change: Change) {
+  claim succeeds == @is_open(change)
+
+  match change {
+    :insert(_, _, place) => _ = @open_gap(place)
+    :move(slug, place) => _ = (@open_position(slug), @open_gap(place))
+    :drop(slugs) => for slug in slugs { _ = @open_location(slug) }
+    :float(slugs) => for slug in slugs { _ = @open_position(slug) }
+    :unfloat(slug, place) => _ = (@floated_position(slug), @open_gap(place))
+    :swap(slug, other) => _ = (@floated_position(slug), @open_position(other))
+    :retime(slug, _) => _ = @open_location(slug)
+  }
+}
+
 pub fn Show.is_floated(self, slug: Slug) -> Bool { @floated.any(story => story.slug == slug) }
 
 fn Show.position(self, slug: Slug) -> Size {

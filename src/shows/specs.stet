@@ -65,10 +65,10 @@ pub spec fn Show.can_fill(self, place: Place) -> Bool {
   }
 }
 
-spec fn Show.allows(self, change: Change) -> Bool {
+// Whether the stories and the place that a change names are there, and playout hasn't reached them.
+pub spec fn Show.is_open(self, change: Change) -> Bool {
   match change {
-    :insert(slug, _, place) =>
-      @can_fill(place) and not has_slug(@items, slug) and not has_slug(@floated, slug)
+    :insert(_, _, place) => @can_fill(place)
     :move(slug, place) => @can_fill(place) and @can_remove(slug)
     :drop(slugs) => every slug in slugs { @can_edit(slug) }
     :float(slugs) => every slug in slugs { @can_remove(slug) }
@@ -76,6 +76,13 @@ spec fn Show.allows(self, change: Change) -> Bool {
     :swap(slug, other) => @can_remove(other) and has_slug(@floated, slug)
     :retime(slug, _) => @can_edit(slug)
   }
+}
+
+spec fn Show.allows(self, change: Change) -> Bool {
+  @is_open(change)
+    and if change is :insert(slug, _, _) {
+      not has_slug(@items, slug) and not has_slug(@floated, slug)
+    }
 }
 
 // The story is where it was asked to go, unless that's beside itself, and the rest keep their
