@@ -1,7 +1,7 @@
 // Works down the show, and gathers what to cut from each block or bring back into it.
 import ./cuts
 import ./fills
-import ./items { Item }
+import ./items { Item, total_length }
 import ./shows { Show }
 import ./timing { Block }
 
@@ -10,12 +10,10 @@ pub data Advice { block: Block, cuts: List<Item>, fill: List<Item> }
 
 // How far over the block is once this advice has been followed.
 pub fn Advice.outcome(self) -> Int {
-  claim result == @block.over - total(@cuts) + total(@fill)
+  claim result == @block.over - total_length(@cuts) + total_length(@fill)
 
   @block.over - @cuts.sum(cut => cut.length()) + @fill.sum(story => story.length())
 }
-
-spec fn total(stories: [Item]) -> Int { stories.sum(story => story.length()) }
 
 // When the break of the last of these blocks starts, if the first block begins at `start`, all the
 // advice is followed and every part runs to its length. It doesn't look at any block's `over`.
@@ -27,9 +25,9 @@ spec fn break_start(show: Show, start: Int, followed: [Advice]) -> Int {
   max(
     break_start(show, start, earlier)
       + (opening?.length() else 0)
-      + total(show.items[advice.block.first..advice.block.closing])
-      - total(advice.cuts)
-      + total(advice.fill),
+      + total_length(show.items[advice.block.first..advice.block.closing])
+      - total_length(advice.cuts)
+      + total_length(advice.fill),
     break_time(show, advice.block),
   )
 }
@@ -41,7 +39,7 @@ spec fn break_time(show: Show, block: Block) -> Int {
 // What's left of the overrun of the block before this one, after its cuts.
 spec fn carried_into(blocks: [Block], suggested_cuts: [List<Item>], i: Int) -> Int {
   (some(previous), some(chosen)) = (blocks.get(i - 1), suggested_cuts.get(i - 1)) else return 0
-  max(previous.over - total(chosen), 0)
+  max(previous.over - total_length(chosen), 0)
 }
 
 // Returns the advice for each break that hasn't started.
@@ -52,7 +50,11 @@ pub fn suggest(show: Show, now: Moment) -> List<Advice> {
   claim every i, advice in result {
     advice.block.over
         == own[i].over
-          + if i == 0 { 0 } else { max(result[i - 1].block.over - total(result[i - 1].cuts), 0) }
+          + if i == 0 {
+            0
+          } else {
+            max(result[i - 1].block.over - total_length(result[i - 1].cuts), 0)
+          }
       and advice.block == Block { ..own[i], over: advice.block.over }
   }
 
@@ -64,7 +66,7 @@ pub fn suggest(show: Show, now: Moment) -> List<Advice> {
   claim every i, advice in result {
     break_start(show, timing.next_start(show, now), result[..i + 1])
       == break_time(show, advice.block)
-        + max(advice.block.over - total(advice.cuts) + total(advice.fill), 0)
+        + max(advice.block.over - total_length(advice.cuts) + total_length(advice.fill), 0)
   }
 
   alone = timing.blocks(show, now)

@@ -1,8 +1,8 @@
 // Proposes which optional stories to cut from a block that's over.
 part proofs/cuts
 
-import ./items { Item, Slug }
-import ./packing { chosen_total, entry, fullest_fit }
+import ./items { Item, Slug, total_length }
+import ./packing { chosen_total, entry, fullest_fit, has_every_choice }
 import ./shows { Show, named }
 import ./timing { Block }
 
@@ -15,8 +15,6 @@ spec fn candidates(show: Show, block: Block) -> [Item] {
 spec fn can_cut(show: Show, item: Item) -> Bool {
   item.kind is :story(story) and story.is_optional and show.can_remove(item.slug)
 }
-
-spec fn time_saved(cuts: [Item]) -> Int { cuts.sum(cut => cut.length()) }
 
 // Returns the cuts that make the block fit and lose the least time. If no cuts are enough, it
 // returns all that there are.
@@ -39,16 +37,16 @@ pub fn suggest(show: Show, block: Block) -> List<Item> {
   claim shows.has_unique_slugs(result)
 
   // They're enough, if any are.
-  claim if time_saved(candidates(show, block)) >= block.over {
-    time_saved(result) >= block.over
+  claim if total_length(candidates(show, block)) >= block.over {
+    total_length(result) >= block.over
   } else {
     result == candidates(show, block)
   }
 
   // No other choice that's enough loses less time.
   claim every slugs: List<Slug> {
-    if time_saved(named(candidates(show, block), slugs)) >= block.over {
-      time_saved(result) <= time_saved(named(candidates(show, block), slugs))
+    if total_length(named(candidates(show, block), slugs)) >= block.over {
+      total_length(result) <= total_length(named(candidates(show, block), slugs))
     }
   }
 
@@ -58,10 +56,10 @@ pub fn suggest(show: Show, block: Block) -> List<Item> {
 
   optional = show.items[first_open..block.closing].filter(item => item.is_optional())
   lengths = optional.map(item => item.length())
-  prove lengths.sum() == time_saved(optional)
+  prove lengths.sum() == total_length(optional)
   prove shows.has_unique_slugs(optional)
   prove every slugs: List<Slug> {
-    0 <= time_saved(named(optional, slugs)) <= time_saved(optional)
+    0 <= total_length(named(optional, slugs)) <= total_length(optional)
   }
 
   if lengths.sum() <= block.over { return optional }
@@ -69,8 +67,8 @@ pub fn suggest(show: Show, block: Block) -> List<Item> {
   is_kept = fullest_fit(lengths, lengths.sum() - block.over)
   var cuts = List<Item>()
   for index, item in optional {
-    invariant time_saved(cuts) + chosen_total(lengths, is_kept, index)
-      == time_saved(optional[..index])
+    invariant total_length(cuts) + chosen_total(lengths, is_kept, index)
+      == total_length(optional[..index])
     invariant every cut in cuts { optional[..index].has(cut) }
     invariant shows.has_unique_slugs(cuts)
 
@@ -78,7 +76,7 @@ pub fn suggest(show: Show, block: Block) -> List<Item> {
   }
 
   prove every slugs: List<Slug> {
-    entry(lengths, lengths.size, time_saved(optional) - time_saved(named(optional, slugs)))
+    entry(lengths, lengths.size, total_length(optional) - total_length(named(optional, slugs)))
       is not none
   } by {
     has_every_choice(optional, lengths, slugs, lengths.size)

@@ -1,10 +1,10 @@
 // Proposes which floated stories to bring back into the blocks that are under.
-import ./items { Item, Slug }
-import ./packing { chosen_total, entry, fullest_fit }
+part proofs/fills
+
+import ./items { Item, Slug, total_length }
+import ./packing { chosen_total, entry, fullest_fit, has_every_choice }
 import ./shows { Show, has_slug, has_unique_slugs, named }
 import ./timing { Block }
-
-spec fn time_filled(fill: [Item]) -> Int { fill.sum(story => story.length()) }
 
 // The optional floated stories that none of these earlier fills has.
 spec fn candidates(show: Show, earlier: [List<Item>]) -> [Item] {
@@ -28,10 +28,10 @@ spec fn has_room(show: Show, block: Block) -> Bool {
 spec fn is_fullest(fill: [Item], spares: [Item], room: Int) -> Bool {
   has_unique_slugs(fill)
     and (every story in fill { spares.has(story) })
-    and time_filled(fill) <= room
+    and total_length(fill) <= room
     and every slugs: List<Slug> {
-      if time_filled(named(spares, slugs)) <= room {
-        time_filled(named(spares, slugs)) <= time_filled(fill)
+      if total_length(named(spares, slugs)) <= room {
+        total_length(named(spares, slugs)) <= total_length(fill)
       }
     }
 }
@@ -63,7 +63,7 @@ pub fn suggest(show: Show, blocks: [Block]) -> List<List<Item>> {
 
   // No fill puts its block over.
   claim every i, block in blocks {
-    result[i].is_empty() or block.over + time_filled(result[i]) <= 0
+    result[i].is_empty() or block.over + total_length(result[i]) <= 0
   }
 
   var spares = show.floated.filter(story => story.is_optional()), fills = List<List<Item>>()
@@ -96,30 +96,17 @@ fn fullest_fill(spares: [Item], room: Int) -> List<Item> {
   is_chosen = fullest_fit(lengths, room)
   var fill = List<Item>()
   for index, story in spares {
-    invariant time_filled(fill) == chosen_total(lengths, is_chosen, index)
+    invariant total_length(fill) == chosen_total(lengths, is_chosen, index)
     invariant every chosen in fill { spares[..index].has(chosen) }
 
     if is_chosen[index] { fill.push(story) }
   }
 
   prove every slugs: List<Slug> {
-    entry(lengths, lengths.size, time_filled(named(spares, slugs))) is not none
+    entry(lengths, lengths.size, total_length(named(spares, slugs))) is not none
   } by {
     has_every_choice(spares, lengths, slugs, lengths.size)
   }
 
   fill
-}
-
-// Whichever stories are chosen, the table has their total.
-proof fn has_every_choice(stories: [Item], lengths: [Int], slugs: [Slug], count: Int) {
-  require 0 <= count <= stories.size and lengths == stories.map(story => story.length())
-  claim entry(lengths, count, time_filled(named(stories[..count], slugs))) is not none
-
-  if count > 0 { has_every_choice(stories, lengths, slugs, count - 1) }
-}
-
-proof fn leaves_the_rest(stories: [Item], earlier: [List<Item>], fill: List<Item>) {
-  claim stories.filter(story => is_free(story, earlier + [fill]))
-    == stories.filter(story => is_free(story, earlier)).filter(story => not fill.has(story))
 }

@@ -37,6 +37,8 @@ pub fn Item.length(self) -> Int {
   }
 }
 
+pub spec fn total_length(stories: [Item]) -> Int { stories.sum(story => story.length()) }
+
 pub fn Item.retime(edit self, lengths: Lengths) {
   :story(story) = @kind else panic("only stories are retimed")
   @kind = :story(Story { ..story, intro: lengths.intro else story.intro, length: lengths.report })

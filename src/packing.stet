@@ -1,4 +1,8 @@
 // Finds the stories that best fit a stretch of time, from a table of the totals that they can make.
+part proofs/packing
+
+import ./items { Item, Slug, total_length }
+import ./shows { named }
 
 // Chooses the lengths that come closest to filling `room` without exceeding it. Of equal choices it
 // takes the one without the last length that only one of them has, since stronger stories come
@@ -30,22 +34,22 @@ pub fn fullest_fit(lengths: [Int], room: Int) -> List<Bool> {
     }
   }
 
-  var is_kept = List.filled(lengths.size, false)
+  var is_chosen = List.filled(lengths.size, false)
   var left = needed.find_last_where(count => count is not none) else panic("0 can always be made")
   spec fullest = left
   while needed[left] is some(count) and count > 0 {
     invariant needed[left] is some(most)
       and most <= lengths.size
-      and every i in 0..most { not is_kept[i] }
-    invariant chosen_total(lengths, is_kept, lengths.size) + left == fullest
+      and every i in 0..most { not is_chosen[i] }
+    invariant chosen_total(lengths, is_chosen, lengths.size) + left == fullest
 
     proof leads_back(lengths, lengths.size, left)
-    proof choose_one_more(lengths, is_kept, count - 1, lengths.size)
-    is_kept[count - 1] = true
+    proof choose_one_more(lengths, is_chosen, count - 1, lengths.size)
+    is_chosen[count - 1] = true
     left -= lengths[count - 1]
   }
 
-  is_kept
+  is_chosen
 }
 
 // What the chosen ones among the first `count` lengths add up to.
@@ -66,27 +70,4 @@ pub spec fn entry(lengths: [Int], count: Int, total: Int) -> Int? {
 
   if entry(lengths, count - 1, total) is some(needed) { return needed }
   if entry(lengths, count - 1, total - lengths[count - 1]) is none { none } else { count }
-}
-
-// Taking an entry's last length away leads to an entry that needs fewer, so none is used twice.
-proof fn leads_back(lengths: [Int], count: Int, total: Int) {
-  require 0 <= count <= lengths.size
-  claim if entry(lengths, count, total) is some(needed) {
-    if needed == 0 {
-      total == 0
-    } else {
-      entry(lengths, count, total - lengths[needed - 1]) is some(fewer) and fewer < needed
-    }
-  }
-
-  if count > 0 { leads_back(lengths, count - 1, total) }
-}
-
-proof fn choose_one_more(lengths: [Int], is_chosen: [Bool], index: Int, count: Int) {
-  require 0 <= count <= lengths.size and is_chosen.size == lengths.size
-  require 0 <= index < lengths.size and not is_chosen[index]
-  claim chosen_total(lengths, is_chosen.with_item_at(index, true), count)
-    == chosen_total(lengths, is_chosen, count) + if index < count { lengths[index] } else { 0 }
-
-  if count > 0 { choose_one_more(lengths, is_chosen, index, count - 1) }
 }
