@@ -16,9 +16,9 @@ spec fn can_cut(show: Show, item: Item) -> Bool {
   item.kind is :story(story) and story.is_optional and show.can_remove(item.slug)
 }
 
-// Returns the cuts that make the block fit and lose the least time. If no cuts are enough, it
-// returns all that there are.
-pub fn suggest(show: Show, block: Block) -> List<Item> {
+// Returns the cuts that save `over` seconds of the block and lose the least time. If no cuts are
+// enough, it returns all that there are.
+pub fn suggest(show: Show, block: Block, over: Int) -> List<Item> {
   proved require timing.is_block(show, block)
   claim every cut in result { cut.kind is :story(story) and story.is_optional }
   claim every cut in result { show.items[block.first..block.closing].has(cut) }
@@ -30,29 +30,29 @@ pub fn suggest(show: Show, block: Block) -> List<Item> {
     }
   }
 
-  claim if block.over <= 0 { result.is_empty() }
+  claim if over <= 0 { result.is_empty() }
 
   // A producer can drop each of them, and none is counted twice.
   claim every cut in result { show.can_remove(cut.slug) }
   claim shows.has_unique_slugs(result)
 
   // They're enough, if any are.
-  claim if total_length(candidates(show, block)) >= block.over {
-    total_length(result) >= block.over
+  claim if total_length(candidates(show, block)) >= over {
+    total_length(result) >= over
   } else {
     result == candidates(show, block)
   }
 
   // No other choice that's enough loses less time.
   claim every slugs: List<Slug> {
-    if total_length(named(candidates(show, block), slugs)) >= block.over {
+    if total_length(named(candidates(show, block), slugs)) >= over {
       total_length(result) <= total_length(named(candidates(show, block), slugs))
     }
   }
 
   first_open = max(block.first, show.locked_count())
   proof finds_candidates(show, block, first_open)
-  if block.over <= 0 or first_open >= block.closing { return [] }
+  if over <= 0 or first_open >= block.closing { return [] }
 
   optional = show.items[first_open..block.closing].filter(item => item.is_optional())
   lengths = optional.map(item => item.length())
@@ -62,9 +62,9 @@ pub fn suggest(show: Show, block: Block) -> List<Item> {
     0 <= total_length(named(optional, slugs)) <= total_length(optional)
   }
 
-  if lengths.sum() <= block.over { return optional }
+  if lengths.sum() <= over { return optional }
 
-  is_kept = fullest_fit(lengths, lengths.sum() - block.over)
+  is_kept = fullest_fit(lengths, lengths.sum() - over)
   var cuts = List<Item>()
   for index, item in optional {
     invariant total_length(cuts) + chosen_total(lengths, is_kept, index)

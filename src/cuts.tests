@@ -2,7 +2,8 @@ import ./samples { DrawnShow, air_at, at_second, evening, show_of }
 import ./times
 
 fn first_cuts(show: Show, second: Int = 0) -> List<Item> {
-  suggest(show, timing.blocks(show, at_second(second))[0])
+  block = timing.blocks(show, at_second(second))[0]
+  suggest(show, block, block.own_over)
 }
 
 fn slugs(cuts: [Item]) -> Text { cuts.map(cut => "{cut.slug}").join(" ") }
@@ -68,7 +69,7 @@ fn trials(show: Show, block_number: Int, now: Moment) -> List<Trial> {
   choices.filter_map(choice => {
     var shortened = copy show
     shortened.change(:drop(choice)) catch _ { return none }
-    Trial { slugs: choice, over: timing.blocks(shortened, now)[block_number].over }
+    Trial { slugs: choice, over: timing.blocks(shortened, now)[block_number].own_over }
   })
 }
 
@@ -82,6 +83,6 @@ test "in each block of a show that's on air, no drop does better than the sugges
     tried = trials(show, number, at_second(second))
     best = tried.filter(trial => trial.over <= 0).reversed().max_by(trial => trial.over)
       else tried.last()
-    expect suggest(show, block).map(cut => cut.slug) == best?.slugs
+    expect suggest(show, block, block.own_over).map(cut => cut.slug) == best?.slugs
   }
 }

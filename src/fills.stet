@@ -18,8 +18,8 @@ spec fn is_free(story: Item, earlier: [List<Item>]) -> Bool {
 }
 
 // Whether the block is under, and a producer could put a story just before its break.
-spec fn has_room(show: Show, block: Block) -> Bool {
-  block.over < 0
+spec fn has_room(show: Show, block: Block, over: Int) -> Bool {
+  over < 0
     and show.items.get(block.closing) is some(closing)
     and show.can_fill(:before(closing.slug))
 }
@@ -36,13 +36,15 @@ spec fn is_fullest(fill: [Item], spares: [Item], room: Int) -> Bool {
     }
 }
 
-// Returns the fill for each of these blocks, which may be empty. Earlier blocks choose first.
-pub fn suggest(show: Show, blocks: [Block]) -> List<List<Item>> {
+// Returns the fill for each of these blocks, given how far over each is. A fill may be empty, and
+// earlier blocks choose first.
+pub fn suggest(show: Show, blocks: [Block], overs: [Int]) -> List<List<Item>> {
+  proved require overs.size == blocks.size
   proved require every block in blocks { timing.is_block(show, block) }
   claim result.size == blocks.size
   claim every i, block in blocks {
-    if has_room(show, block) {
-      is_fullest(result[i], candidates(show, result[..i]), -block.over)
+    if has_room(show, block, overs[i]) {
+      is_fullest(result[i], candidates(show, result[..i]), -overs[i])
     } else {
       result[i].is_empty()
     }
@@ -62,21 +64,19 @@ pub fn suggest(show: Show, blocks: [Block]) -> List<List<Item>> {
   }
 
   // No fill puts its block over.
-  claim every i, block in blocks {
-    result[i].is_empty() or block.over + total_length(result[i]) <= 0
-  }
+  claim every i, over in overs { result[i].is_empty() or over + total_length(result[i]) <= 0 }
 
   var spares = show.floated.filter(story => story.is_optional()), fills = List<List<Item>>()
   for index, block in blocks {
     invariant fills.size == index and spares == candidates(show, fills)
 
     // The place before the break is the last in its block to be locked.
-    if block.over >= 0 or block.closing < show.locked_count() {
+    if overs[index] >= 0 or block.closing < show.locked_count() {
       fills.push([])
       continue
     }
 
-    fill = fullest_fill(spares, -block.over)
+    fill = fullest_fill(spares, -overs[index])
     proof leaves_the_rest(show.floated, fills, fill)
     spares.retain(story => not fill.has(story))
     fills.push(fill)

@@ -3,7 +3,8 @@ import ./timing
 
 // The slugs that are suggested for each block.
 fn suggested(show: Show, second: Int = 0) -> List<Text> {
-  fills = suggest(show, timing.blocks(show, at_second(second)))
+  blocks = timing.blocks(show, at_second(second))
+  fills = suggest(show, blocks, blocks.map(block => block.own_over))
   fills.map(fill => fill.map(story => "{story.slug}").join(" "))
 }
 
@@ -63,11 +64,11 @@ fn best_choice(show: Show, block_number: Int, now: Moment) -> List<Slug> {
   }
 
   block = timing.blocks(show, now)[block_number]
-  var best = List<Slug>(), best_over = block.over
+  var best = List<Slug>(), best_over = block.own_over
   for choice in choices {
     var filled = copy show
     bring_back(edit filled, choice, show.items[block.closing].slug) catch _ { continue }
-    over = timing.blocks(filled, now)[block_number].over
+    over = timing.blocks(filled, now)[block_number].own_over
     if best_over < over <= 0 { (best, best_over) = (choice, over) }
   }
 
@@ -89,13 +90,13 @@ test "the fills are the best of all choices, come back together and put no block
   now = at_second(second)
   blocks = timing.blocks(show, now)
   var filled = copy show
-  for number, fill in suggest(show, blocks) {
+  for number, fill in suggest(show, blocks, blocks.map(block => block.own_over)) {
     slugs = fill.map(story => story.slug)
     expect slugs == best_choice(filled, number, now)
     bring_back(edit filled, slugs, show.items[blocks[number].closing].slug)
   }
 
   for number, block in timing.blocks(filled, now) {
-    expect block.over <= max(blocks[number].over, 0)
+    expect block.own_over <= max(blocks[number].own_over, 0)
   }
 }

@@ -1,5 +1,5 @@
 // Counts backward from each fixed break, to find how far over or under its block is.
-import ./items { Item }
+import ./items { Item, total_length }
 import ./shows { Show }
 
 // The stories that are still to start before one break. They're at the positions `first..closing`,
@@ -9,8 +9,9 @@ pub data Block {
   closing: Size,
   // When each story has to start for the break to be on time, followed by the break's own time.
   backtimes: List<Int>,
-  // The seconds by which the block is too long. It's negative if the block is under.
-  over: Int,
+  // The seconds by which the block is too long by itself, with nothing carried from the block
+  // before. It's negative if the block is under.
+  own_over: Int,
 }
 
 // Whether these are all the stories that are still to start before one break, and no others.
@@ -26,8 +27,7 @@ spec fn is_timed(show: Show, block: Block, next: Int) -> Bool {
   if not is_block(show, block) { return false }
   :fixed(closing) = show.items[block.closing].kind else return false
   stories = show.items[block.first..block.closing]
-  block_start(show, block.first, next) + stories.sum(story => story.length())
-      == closing.at + block.over
+  block_start(show, block.first, next) + total_length(stories) == closing.at + block.own_over
     and are_backtimes(block.backtimes, stories, closing.at)
 }
 
@@ -40,9 +40,8 @@ spec fn block_start(show: Show, first: Int, next: Int) -> Int {
 }
 
 spec fn are_backtimes(backtimes: [Int], stories: [Item], deadline: Int) -> Bool {
-  backtimes.size == stories.size + 1 and every i in 0..=stories.size {
-    backtimes[i] + stories[i..].sum(story => story.length()) == deadline
-  }
+  backtimes.size == stories.size + 1
+    and every i in 0..=stories.size { backtimes[i] + total_length(stories[i..]) == deadline }
 }
 
 // Returns a block for each break that hasn't started.
@@ -62,7 +61,7 @@ pub fn blocks(show: Show, now: Moment) -> List<Block> {
 
     :fixed(fixed) = show.items[closing].kind else continue
     backtimes = count_back(show.items[first..closing], fixed.at)
-    found.push(Block { first, closing, over: start - backtimes[0], backtimes })
+    found.push(Block { first, closing, own_over: start - backtimes[0], backtimes })
 
     // Each block is timed by itself here. What one leaves over for the next depends on its cuts.
     (first, start) = (closing + 1, fixed.at + fixed.length)

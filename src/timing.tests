@@ -4,13 +4,13 @@ import ./samples { DrawnShow, air_at, at_second, evening, show_of }
 fn overs(takes: [Int], second: Int) -> List<Int> {
   var show = show_of(evening)
   air_at(edit show, takes)
-  blocks(show, at_second(second)).map(block => block.over)
+  blocks(show, at_second(second)).map(block => block.own_over)
 }
 
 test "before the show, each block is counted back from its own break" {
   expect blocks(show_of(evening), at_second(0)) == [
-    Block { first: 0, closing: 4, backtimes: [-30, 0, 90, 140, 180], over: 30 },
-    Block { first: 5, closing: 7, backtimes: [260, 320, 360], over: -20 },
+    Block { first: 0, closing: 4, backtimes: [-30, 0, 90, 140, 180], own_over: 30 },
+    Block { first: 5, closing: 7, backtimes: [260, 320, 360], own_over: -20 },
   ]
 }
 
@@ -38,7 +38,7 @@ test "a clock that's set back doesn't shorten what's on air" {
 
 test "an empty block is under by all of its time, and a finished show has no blocks" {
   var show = show_of("break ads 1:00 at 0:30\nend at 1:30")
-  expect blocks(show, at_second(0)).map(block => block.over) == [-30, 0]
+  expect blocks(show, at_second(0)).map(block => block.own_over) == [-30, 0]
   air_at(edit show, [30, 90])
   expect blocks(show, at_second(90)).is_empty()
 }
@@ -81,7 +81,7 @@ test "if the rest goes to plan, a break is as late as its block was said to be o
 
     :fixed(fixed) = show.items[block.closing].kind else panic("a break closes each block")
     late = second - fixed.at
-    if is_on_schedule { expect late == max(block.over, 0) }
+    if is_on_schedule { expect late == max(block.own_over, 0) }
     is_on_schedule = late == 0
   }
 

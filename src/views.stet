@@ -59,9 +59,9 @@ pub fn block_timings(show: Show, now: Moment) -> Text {
   if show.is_over() { return show_is_over }
   var lines = ""
   for advised in advice.suggest(show, now) {
-    block = advised.block
+    closing = show.items[advised.block.closing]
     remedy = cut_advice(advised) + fill_advice(advised)
-    lines.add("to {show.items[block.closing].slug}: {over_or_under(block.over)}{remedy}\n")
+    lines.add("to {closing.slug}: {over_or_under(advised.over)}{remedy}\n")
   }
 
   lines + reminder("required but floated", show.floated.filter(story => not story.is_optional()))
@@ -74,7 +74,7 @@ fn reminder(label: Str, stories: [Item]) -> Text {
 fn slugs(stories: [Item]) -> Text { stories.map(story => "{story.slug}").join(" ") }
 
 fn cut_advice(advised: Advice) -> Text {
-  if advised.block.over <= 0 { return "" }
+  if advised.over <= 0 { return "" }
   if advised.cuts.is_empty() { return "; no optional story can be cut" }
 
   left = advised.outcome()
