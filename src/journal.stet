@@ -4,19 +4,12 @@
 // A writer prepares its entry in SHOW/drafts, and renames it to the next number with a rename that
 // can't replace a file. So the kernel picks one winner for each number, and a loser reads what won
 // and decides again. No lock covers the journal, so a writer that's suspended holds nobody up.
-//
-// Each race that playout loses costs it two syncs, so a change gives way to it just before its own
-// rename. Only those that have already passed that point can beat it, and only to one number.
-//
-// A standby has to end when its playout does, so it takes both an entry and a lock. Playout gets
-// the lock first. Any change then either wins an earlier number than the entry, or reads the entry
-// and finds the lock held.
+// src/lookout.stet says how a change keeps out of playout's way.
 import clock
 import file_watch
 import io { Folder }
 import json { Json }
-import tasks
-import ./locks
+import ./lookout { Lookout }
 import ./plan { Plan }
 import ./sharing
 import ./shows { Change, Cue, Show }
@@ -46,8 +39,7 @@ pub type Journal {
   entries: Folder,
   pub readonly show: Show,
   entry_count: Int,
-  pub readonly standby_count: Int = 0,
-  is_playout_stalled: Bool = false,  // A change has waited in vain since playout's latest entry.
+  pub readonly lookout: Lookout = Lookout(),
 }
 
 const entries_name = "journal"
@@ -102,25 +94,25 @@ pub fn watch(path: Path) -> file_watch.TreeWatch {
   file_watch.watch_tree("{path}/{entries_name}", [])
 }
 
-// Reads the entries that other processes have added, and finds out if playout is standing by.
+// Brings the show up to date with the journal, and with whether playout is standing by.
 pub fn Journal.catch_up(edit self) {
   // No entry says when a standby ended, so a saved change can't be judged by one.
   @show.set_standby(false)
+  @read_new_entries()
+  @show.set_standby(@show.aired.is_empty() and @lookout.is_standby_held(@folder))
+}
+
+fn Journal.read_new_entries(edit self) {
   while read_entry(@entries, @entry_count) is some(saved) {
     event = json.decode_saved<Event>(saved) catch _ { fail Trouble.damaged(@entry_count) }
     apply(edit @show, event) catch _ { fail Trouble.damaged(@entry_count) }
-    @count(event)
-  }
-
-  if @show.aired.is_empty() and @standby_count > 0 {
-    @show.set_standby(locks.is_standby_held(@folder, @standby_count))
+    @advance_past(event)
   }
 }
 
-fn Journal.count(edit self, event: Event) {
+fn Journal.advance_past(edit self, event: Event) {
   @entry_count += 1
-  if event is :stood_by { @standby_count += 1 }
-  if event is not :changed(_) { @is_playout_stalled = false }
+  @lookout.note(event)
 }
 
 // Makes the entries that have been read durable, in case their writer stopped before it could.
@@ -142,8 +134,8 @@ pub fn Journal.try_add(edit self, event: Event) -> Bool {
   // A change gives way at each try, and after all that could keep it waiting for the disk.
   claim before publish(_, _, _, _) {
     if event is :changed(_) {
-      (after Folder.sync(_, _) returned _ { Journal.give_way_to_playout returned _ })
-        and after io.File.sync(_) returned _ { Journal.give_way_to_playout returned _ }
+      (after Folder.sync(_, _) returned _ { Lookout.give_way returned _ })
+        and after io.File.sync(_) returned _ { Lookout.give_way returned _ }
     }
   }
 
@@ -157,26 +149,25 @@ pub fn Journal.try_add(edit self, event: Event) -> Bool {
   // A race that's already lost isn't worth any syncs.
   if @entries.exists(entry_name(@entry_count)) { return false }
 
-  // The last writer may not have synced its entry's name yet, and a power cut mustn't keep this
-  // entry and lose that one.
-  began = Clock.monotonic()
-  @sync()
-  draft = write_draft(@folder, json.encode(event))
-  if event is :changed(_) { @give_way_to_playout(two_syncs: clock.since(began)) }
-  if not publish(@folder, draft, @entries, @entry_count) { return false }
+  draft = @prepare(event)
+  if event is :changed(_) { @lookout.give_way(@folder, draft.sync_time) }
+  if not publish(@folder, draft.path, @entries, @entry_count) { return false }
   @show = next
-  @count(event)
+  @advance_past(event)
   true
 }
 
-// The wait has a limit in case playout has been suspended. On a very slow disk that's longer, since
-// playout may need four syncs to win its number.
-fn Journal.give_way_to_playout(edit self, two_syncs: Duration) {
+// An entry that only lacks its number. `sync_time` is how long each of its two syncs took.
+type Draft { path: Text, sync_time: Duration }
+
+fn Journal.prepare(self, event: Event) -> Draft {
   began = Clock.monotonic()
-  while not @is_playout_stalled and locks.is_playout_taking(@folder) {
-    if tasks.sleep(1ms) is not :woke { return }
-    @is_playout_stalled = clock.since(began) >= max(2s, 3 * two_syncs)
-  }
+
+  // The last writer may not have synced its entry's name yet, and a power cut mustn't keep this
+  // entry and lose that one.
+  @sync()
+  path = write_draft(@folder, json.encode(event))
+  Draft { path, sync_time: clock.since(began) / 2 }
 }
 
 // Like `try_add`, but each time that it loses a race, it judges the event again by what won.

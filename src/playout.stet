@@ -135,7 +135,7 @@ fn Playout.run_manual(edit self, edit watch: TreeWatch) {
 fn Playout.try_stand_by(edit self) -> Bool {
   // Whoever reads the entry finds its lock held, and no cue is named until the entry is saved.
   claim before Journal.try_add(saved, _) {
-    PlayoutLocks.hold_standby(_, saved.standby_count + 1) returned _
+    PlayoutLocks.hold_standby(_, saved.lookout.standby_count + 1) returned _
   }
 
   claim before Playout.next_cue(_) { Journal.try_add(_, :stood_by) returned true }
@@ -143,7 +143,7 @@ fn Playout.try_stand_by(edit self) -> Bool {
     last Playout.next_cue(_) returned some(cue) and named == cue
   }
 
-  @held.hold_standby(@saved.standby_count + 1)
+  @held.hold_standby(@saved.lookout.standby_count + 1)
   @held.set_taking(true)
   if not @saved.try_add(:stood_by) { return false }
   @held.set_taking(false)
