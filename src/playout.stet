@@ -3,7 +3,7 @@ import clock
 import file_watch { TreeWatch }
 import io
 import tasks
-import ./journal { Journal }
+import ./journal { Event, Journal }
 import ./locks { PlayoutLocks }
 import ./shows { Cue }
 import ./timing { Sent }
@@ -144,9 +144,7 @@ fn Playout.try_stand_by(edit self) -> Bool {
   }
 
   @held.hold_standby(@saved.lookout.standby_count + 1)
-  @held.set_taking(true)
-  if not @saved.try_add(:stood_by) { return false }
-  @held.set_taking(false)
+  if not try_save(edit @saved, @held, :stood_by) { return false }
   if @next_cue() is some(cue) {
     io.write_stdout(views.indent("standing by with {views.cue_name(cue)} next"))
   }
@@ -183,9 +181,7 @@ fn Playout.start(folder: Path) -> Playout {
   saved.catch_up()
   saved.sync()
   if saved.show.cue_on_air() is some(cue) {
-    held.set_taking(true)
-    saved.add(:resumed)
-    held.set_taking(false)
+    while not try_save(edit saved, held, :resumed) { saved.catch_up() }
     io.write_stdout(views.indent("resuming with {views.cue_name(cue)} on air"))
   }
 
@@ -218,11 +214,21 @@ fn Playout.try_air(edit self, cue: Cue, now: Moment) -> Bool {
     last PlayoutLocks.set_taking(_, is_taking) returned _ and is_taking != result
   }
 
-  // After a lost race this stays set, so that no change can win the next number too.
-  @held.set_taking(true)
-  if not @saved.try_add(:aired(cue, now)) { return false }
-  @held.set_taking(false)
+  if not try_save(edit @saved, @held, :aired(cue, now)) { return false }
   io.write_stdout(views.cue_line(@saved.show, cue, now))
+  true
+}
+
+// Saves one of playout's entries, while changes give way. Returns false if one still gets in first.
+fn try_save(edit saved: Journal, held: PlayoutLocks, event: Event) -> Bool {
+  // They're still asked to after a lost race, so that no change can win the next number too.
+  claim if succeeds {
+    last PlayoutLocks.set_taking(_, is_taking) returned _ and is_taking != result
+  }
+
+  held.set_taking(true)
+  if not saved.try_add(event) { return false }
+  held.set_taking(false)
   true
 }
 
