@@ -95,16 +95,15 @@ fn Playout.run_timed(edit self, edit watch: TreeWatch) {
 
     invariant if stood_by_at is some(start) { SteadyClock.now(@clock) returned start }
 
-    // This is decided at each try, since a change that beats the first take may empty its block.
-    wait = timing.opening_wait(@saved.show)
-    if wait is not none and stood_by_at is none {
-      if @try_stand_by() { stood_by_at = @clock.now() }
-      continue
-    }
-
+    // This is worked out at each try, since a change that beats the first take may empty its block.
     now = @clock.now()
-    first_due = (stood_by_at else now) + (wait else 0s)
-    due = timing.next_take(@saved.show, sent) else first_due
+    due = timing.next_take(@saved.show, sent)
+      else timing.first_take(@saved.show, now, stood_by_at) else {
+        // The show opens with a break, whose time counts from the standby.
+        if @try_stand_by() { stood_by_at = @clock.now() }
+        continue
+      }
+
     if due <= now {
       if @try_air(cue, now) { sent = Sent { due, printed: @clock.now() } }
       continue

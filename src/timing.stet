@@ -100,9 +100,13 @@ fn top_of_show(show: Show) -> Moment? {
   if show.items[0].kind is :fixed(fixed) { opening.at - fixed.at * 1s } else { opening.at }
 }
 
-// How long after the show's start its first take is due, if that's still to come and is a break's.
-pub fn opening_wait(show: Show) -> Duration? {
-  if show.aired.is_empty() and show.items[0].kind is :fixed(fixed) { fixed.at * 1s } else { none }
+// When timed playout's first take is due. A story's is due at once. A break's is due once playout
+// has stood by for that break's time, so it's none until playout stands by.
+pub fn first_take(show: Show, now: Moment, stood_by_at: Moment?) -> Moment? {
+  match show.items[0].kind {
+    :story(_) => now
+    :fixed(fixed) => (try stood_by_at) + fixed.at * 1s
+  }
 }
 
 // When timed playout's latest cue was due, and when it really went out.

@@ -49,6 +49,15 @@ test "a show that opens with a break keeps the distance between its breaks" {
   expect show_clock(show, at_second(0)) == 30 and next_take(show) == at_second(90)
 }
 
+test "an opening story is due at once, and an opening break at its time after the standby" {
+  now = at_second(7)
+  expect first_take(show_of(evening), now, stood_by_at: none) == now
+
+  show = show_of("break ads 1:00 at 0:30\nend at 2:00")
+  expect first_take(show, now, stood_by_at: none) is none
+  expect first_take(show, now, stood_by_at: at_second(5)) == at_second(35)
+}
+
 test "a part is timed from when it was due, unless it went out over half a second late" {
   var show = show_of(evening)
   air_at(edit show, [0])
