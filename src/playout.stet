@@ -175,6 +175,13 @@ fn Playout.start(folder: Path) -> Playout {
     result.clock.began_at >= airing.latest_take()
   }
 
+  // A restart is saved once, and before it's announced.
+  claim before Journal.try_add(_, event) {
+    event is :resumed and Journal.try_add never returned true
+  }
+
+  claim before io.write_stdout(_) { Journal.try_add(_, :resumed) returned true }
+
   var saved = journal.open(folder)
   held = locks.open_for_playout(saved.folder)
   saved.catch_up()
