@@ -9,6 +9,7 @@ import server/scenarios {
 }
 import ./probes
 import ./samples { DrawnShow, evening, with_spares }
+import ./scenes/suspending { each_operation, suspend_at }
 
 // Runs a scene in which the folder `six` has the sample show.
 fn with_show(scene: fn()) { with_plan(evening, scene) }
@@ -187,19 +188,17 @@ test "a change that has waited goes ahead, with the locks of its new neighbors" 
 
 test "a change whose neighbors change before it has locked them locks the new ones" with scenarios {
   with_show(() => {
-    operation = each(1..=50)
-    (_, rival) = sim.pause_at_file_operation(
+    operation = each_operation()
+    (_, rival) = suspend_at(
       operation,
-      1m,
       () => {
         producer = start_command("six drop council --confirm")
         expect becomes_true(10s, () => producer.stdout().contains("Make this change?"))
       },
-      _ => run_command("six drop fire panda").exit_code,
+      () => run_command("six drop fire panda").exit_code,
     )
 
     if operation == 1 { expect rival == 0 }
-    if operation == 50 { expect rival is none }  // So no operation was left out.
     expect held() == if rival == 0 { "(headlines) council ads" } else { "(fire) council panda" }
   })
 }
@@ -380,21 +379,19 @@ test "a restarted playout carries on, and the log says where it stopped" with sc
 
 test "a playout knows of a take that another made while it was starting" with scenarios {
   with_show(() => {
-    operation = each(1..=35)
-    (playout, rival) = sim.pause_at_file_operation(
+    operation = each_operation()
+    (playout, rival) = suspend_at(
       operation,
-      1m,
       () => {
         starting = start_command("six play --manual")
         wait(5s)
         starting
       },
       // This takes one cue and stops with 3, unless it's refused.
-      _ => run_command("six play --manual", input: "\n").exit_code,
+      () => run_command("six play --manual", input: "\n").exit_code,
     )
 
     if operation == 1 { expect rival == 3 }
-    if operation == 35 { expect rival != 3 }  // So no operation before the lock was left out.
     expect playout.stdout().contains("resuming with headlines on air") == (rival == 3)
   })
 }
@@ -469,7 +466,7 @@ test "a cue that's saved a second late keeps its length, and is logged from when
   with_show(() => {
     playout = start_command("six play")
     wait(29s)
-    _ = sim.pause_at_file_operation(5, 1m, () => wait(3s), _ => wait(1s))
+    _ = suspend_at(5, () => wait(3s), () => wait(1s))
     wait(10s)
     expect takes(playout) == "0:00 headlines, 0:30 fire/intro, 0:41 fire"
     expect logged() == takes(playout)
@@ -478,10 +475,8 @@ test "a cue that's saved a second late keeps its length, and is logged from when
 
 test "wherever playout stalls, the first story gets its whole length" with scenarios {
   with_show(() => {
-    operation = each(1..=60)
-    (_, stalled) = sim.pause_at_file_operation(
-      operation,
-      1m,
+    _ = suspend_at(
+      each_operation(),
       () => {
         playout = start_command("six play")
         expect becomes_true(2m, () => takes(playout).contains("headlines"))
@@ -489,10 +484,8 @@ test "wherever playout stalls, the first story gets its whole length" with scena
         expect not takes(playout).contains("fire")
       },
       // At 30 s a file call fails, and playout stops as it does for any disk error.
-      _ => wait(25s),
+      () => wait(25s),
     )
-
-    if operation == 60 { expect stalled is none }  // So no operation was left out.
   })
 }
 
@@ -562,14 +555,13 @@ test "a change gives way to a take that's being saved" with scenarios {
   with_show(() => {
     playout = start_command("six play --manual")
     wait(1s)
-    _ = sim.pause_at_file_operation(
+    _ = suspend_at(
       11,
-      1m,
       () => {
         playout.type_text("\n")
         wait(1s)
       },
-      _ => {
+      () => {
         expect is_saving() and logged() == ""
         expect start_command("six drop weather").wait_for_exit(500ms) is none
       },
@@ -582,15 +574,14 @@ test "a change gives way to a take that's being saved" with scenarios {
 
 test "a playout that's suspended during a take holds a change up for only 2 s" with scenarios {
   with_show(() => {
-    (playout, _) = sim.pause_at_file_operation(
+    (playout, _) = suspend_at(
       40,
-      1m,
       () => {
         starting = start_command("six play")
         wait(5s)
         starting
       },
-      _ => {
+      () => {
         expect is_saving()
         producer = start_command("six move fire --before headlines")
         expect producer.wait_for_exit(1.9s) is none
@@ -608,14 +599,13 @@ test "a first Enter whose take loses a race still takes the lead" with scenarios
   with_show(() => {
     playout = start_command("six play --manual")
     wait(1s)
-    _ = sim.pause_at_file_operation(
+    _ = suspend_at(
       11,
-      1m,
       () => {
         playout.type_text("\n")
         wait(5s)
       },
-      _ => {
+      () => {
         expect is_saving()
         expect run_command("six move fire --before headlines").stderr.contains("too late")
         expect run_command("six drop fire").exit_code == 0
@@ -642,11 +632,10 @@ test "once playout has exited with 0, the end of the show survives a power cut" 
 fn delay_next_take(playout: HostProcess, operation: Int, lateness: Duration) {
   wait(100ms)
   earlier = takes(playout)
-  _ = sim.pause_at_file_operation(
+  _ = suspend_at(
     operation,
-    1h,
     () => { expect becomes_true(10m, () => takes(playout) != earlier) },
-    _ => wait(lateness),
+    () => wait(lateness),
   )
 }
 
@@ -720,16 +709,12 @@ test "whenever a show is replaced, a command only saves to the show that it has 
   with_show(() => {
     clearing = each(Clearing.all)
     command = each("drop panda", "play --manual")
-    operation = each(1..=100)
-    (outcome, replaced) = sim.pause_at_file_operation(
-      operation,
-      1m,
+    (outcome, replaced) = suspend_at(
+      each_operation(),
       () => run_command("six {command}", input: "\n"),
-      _ => replace_show(clearing),
+      () => replace_show(clearing),
     )
 
-    if operation == 1 { expect replaced is not none }
-    if operation == 100 { expect replaced is none }  // So no operation was left out.
     if replaced is none { return }
 
     expect run_command("six show").exit_code == 0 and order() == "otter end"
@@ -745,17 +730,13 @@ test "whenever a show is replaced, a command only saves to the show that it has 
 test "a change gives way to a restart that's being saved" with scenarios {
   with_show(() => {
     expect run_command("six play --manual", input: "\n").exit_code == 3
-    operation = each(1..=60)
-    (_, was_paused) = sim.pause_at_file_operation(
-      operation,
-      1m,
+    _ = suspend_at(
+      each_operation(),
       () => run_command("six play --manual"),
-      _ => if is_saving() {
+      () => if is_saving() {
         expect start_command("six drop weather").wait_for_exit(500ms) is none
       },
     )
-
-    if operation == 60 { expect was_paused is none }  // So no operation was left out.
 
     // Once the restart is saved, nothing has to wait for it.
     _ = start_command("six play --manual")
@@ -819,12 +800,11 @@ test "wherever a producer is suspended, playout stands by, and Enter takes the c
     with scenarios {
   with_plan(lead_and_fire, () => {
     change = each(LeadChange.all)
-    operation = each(1..=50)
-    (outcome, started) = sim.pause_at_file_operation(
+    operation = each_operation()
+    (outcome, started) = suspend_at(
       operation,
-      1m,
       () => run_command("six {change.arguments}"),
-      _ => {
+      () => {
         playout = start_command("six play --manual")
         expect becomes_true(1s, () => standby_cue(playout) is not none)
         playout
@@ -832,7 +812,6 @@ test "wherever a producer is suspended, playout stands by, and Enter takes the c
     )
 
     if operation == 1 { expect outcome.exit_code == 1 }
-    if operation == 50 { expect started is none }  // So no operation was left out.
     if started is some(playout) { expect_one_winner(playout, change, outcome) }
   })
 }
@@ -842,20 +821,18 @@ test "wherever playout is suspended on its way to standby, a story that's marked
   with_plan(lead_and_fire, () => {
     if each(false, true) { expect run_command("six play --manual").exit_code == 3 }
     change = each(LeadChange.drop, LeadChange.insert_ahead)
-    operation = each(1..=90)
-    (playout, rival) = sim.pause_at_file_operation(
+    operation = each_operation()
+    (playout, rival) = suspend_at(
       operation,
-      1m,
       () => {
         starting = start_command("six play --manual")
         wait(5s)
         starting
       },
-      _ => (marked_next(), run_command("six {change.arguments}")),
+      () => (marked_next(), run_command("six {change.arguments}")),
     )
 
     if operation == 1 { expect rival?.1.exit_code == 0 }
-    if operation == 90 { expect rival is none }  // So no operation was left out.
     (next, outcome) = rival else return
     expect next == if outcome.exit_code == 0 { none } else { "lead" }
     expect_one_winner(playout, change, outcome)
@@ -865,18 +842,15 @@ test "wherever playout is suspended on its way to standby, a story that's marked
 test "wherever playout is killed before its first take, the show is as it was" with scenarios {
   with_plan(lead_and_fire, () => {
     fresh = run_command("six show")
-    operation = each(1..=90)
-    (_, killed) = sim.pause_at_file_operation(
-      operation,
-      1m,
+    (_, killed) = suspend_at(
+      each_operation(),
       () => {
         _ = start_command("six play --manual")
         wait(5s)
       },
-      _ => main_host().kill(),
+      () => main_host().kill(),
     )
 
-    if operation == 90 { expect killed is none }  // So no operation was left out.
     if killed is none { main_host().power_loss() }
     expect run_command("six show") == fresh and logged() == "" and held() == ""
     expect run_command("six drop lead").exit_code == 0
@@ -975,22 +949,19 @@ test "however far another playout gets, one that exits with 0 says how the show 
   with_plan("end at 0:01", () => {
     command = each("six play", "six play --manual")
     is_killed = each(true, false)
-    operation = each(1..=110)
-    (first, second) = sim.pause_at_file_operation(
-      operation,
-      1m,
+    (first, second) = suspend_at(
+      each_operation(),
       () => {
         starting = start_command("six play")
         wait(5s)
         starting
       },
-      _ => {
+      () => {
         if is_killed { main_host().kill() }
         (logged(), run_command(command, input: "\n"))
       },
     )
 
-    if operation == 110 { expect second is none }  // So no operation was left out.
     (log, outcome) = second else return
     over = "     the show is over\n"
     if outcome.stderr.contains("already playing") {
@@ -1337,19 +1308,17 @@ test "whatever fails, a floated story comes back or is dropped whole, or not at 
 
 test "a drop whose story comes back before it's locked locks its new neighbors" with scenarios {
   with_plan(with_spares, () => {
-    operation = each(1..=50)
-    (_, rival) = sim.pause_at_file_operation(
+    operation = each_operation()
+    (_, rival) = suspend_at(
       operation,
-      1m,
       () => {
         producer = start_command("six drop cats --confirm")
         expect becomes_true(10s, () => producer.stdout().contains("Make this change?"))
       },
-      _ => run_command("six unfloat cats --after fire").exit_code,
+      () => run_command("six unfloat cats --after fire").exit_code,
     )
 
     if operation == 1 { expect rival == 0 }
-    if operation == 50 { expect rival is none }  // So no operation was left out.
     expect held() == if rival == 0 { "(fire) cats panda" } else { "cats" }
   })
 }
@@ -1611,12 +1580,11 @@ test "wherever a retime of the lead is suspended, the lead airs as it did when p
     with scenarios {
   with_plan("story lead 0:30\nend at 0:10", () => {
     manual = each("", "--manual")
-    operation = each(1..=50)
-    (outcome, started) = sim.pause_at_file_operation(
+    operation = each_operation()
+    (outcome, started) = suspend_at(
       operation,
-      1m,
       () => run_command("six retime lead 0:20 --intro 0:05"),
-      _ => {
+      () => {
         playout = start_command("six play {manual}")
         wait(1s)
         playout
@@ -1624,7 +1592,6 @@ test "wherever a retime of the lead is suspended, the lead airs as it did when p
     )
 
     if operation == 1 { expect outcome.exit_code == 1 }
-    if operation == 50 { expect started is none }  // So no operation was left out.
     playout = started else return
     was_made = outcome.exit_code == 0
     expect was_made or (outcome.exit_code == 1 and outcome.stderr.contains("too late"))
@@ -1765,21 +1732,18 @@ test "wherever playout is suspended in a take, changes that race each other wait
   with_plan(tight_plan(3), () => {
     playout = start_command("six play --manual")
     wait(1s)
-    operation = each(1..=40)
-    (_, was_paused) = sim.pause_at_file_operation(
-      operation,
-      1m,
+    _ = suspend_at(
+      each_operation(),
       () => {
         playout.type_text("\n")
         wait(5s)
       },
-      _ => {
+      () => {
         producers = List.filled_by(3, index => start_command("six retime f{index} 0:03"))
         expect becomes_true(2.5s, () => producers.all(producer => producer.exit_code() == 0))
       },
     )
 
-    if operation == 40 { expect was_paused is none }  // So no operation was left out.
     expect takes(playout) == "0:00 s1"
   })
 }
@@ -2014,15 +1978,12 @@ test "wherever a command is killed, the show's group can use what it leaves" wit
   with_shared_folder(0o770, umask: 0o077, () => {
     command = each("new plan", "retime fire 0:10", "play --manual")
     if command != "new plan" { expect run_command("six new plan").exit_code == 0 }
-    operation = each(1..=120)
-    (_, killed) = sim.pause_at_file_operation(
-      operation,
-      1m,
+    _ = suspend_at(
+      each_operation(),
       () => run_command("six {command}", input: "\n"),
-      _ => main_host().kill(),
+      () => main_host().kill(),
     )
 
-    if operation == 120 { expect killed is none }  // So no operation was left out.
     expect_shared(0o770, spares_drafts: true)
 
     _ = run_command("six new plan")
@@ -2137,20 +2098,18 @@ test "wherever timed playout is suspended, it stands by just if the first block 
   (mark, change) = each(("", "float a"), ("floated", "unfloat a --before ads"))
   with_plan("story a 0:10 {mark}\nbreak ads 0:02 at 0:30\nend at 0:40", () => {
     started = machine_time()
-    operation = each(1..=100)
-    (playout, rival) = sim.pause_at_file_operation(
+    operation = each_operation()
+    (playout, rival) = suspend_at(
       operation,
-      1m,
       () => {
         starting = start_command("six play")
         wait(5s)
         starting
       },
-      _ => run_command("six {change}"),
+      () => run_command("six {change}"),
     )
 
     if operation == 1 { expect rival?.exit_code == 0 }
-    if operation == 100 { expect rival is none }  // So no operation was left out.
     outcome = rival else return
     expect outcome.exit_code == 0
       or (outcome.exit_code == 1 and outcome.stderr.contains("too late"))
