@@ -9,7 +9,10 @@ import server/scenarios {
 }
 import ./probes
 import ./samples { DrawnShow, evening, with_spares }
-import ./scenes/suspending { each_operation, suspend_at }
+import ./scenes/suspending {
+  before_draft, drafted_after_enter, drafted_after_start, each_operation, is_saving, on_waking,
+  suspend_at,
+}
 
 // Runs a scene in which the folder `six` has the sample show.
 fn with_show(scene: fn()) { with_plan(evening, scene) }
@@ -466,7 +469,7 @@ test "a cue that's saved a second late keeps its length, and is logged from when
   with_show(() => {
     playout = start_command("six play")
     wait(29s)
-    _ = suspend_at(5, () => wait(3s), () => wait(1s))
+    _ = suspend_at(before_draft, () => wait(3s), () => wait(1s))
     wait(10s)
     expect takes(playout) == "0:00 headlines, 0:30 fire/intro, 0:41 fire"
     expect logged() == takes(playout)
@@ -546,9 +549,31 @@ test "every command counts a part that's running long" with scenarios {
   })
 }
 
-// Whether some process has drafted an entry, and hasn't renamed it yet.
-fn is_saving() -> Bool {
-  main_host().run_function(() => io.list_names("six/drafts")).size > 0
+test "the operations that have names are where their names say" with scenarios {
+  with_show(() => {
+    (operation, arguments, lead_time, is_taking, has_draft) = each(
+      (on_waking, "play", 29s, false, false),
+      (before_draft, "play", 29s, true, false),
+      (drafted_after_enter, "play --manual", 1s, true, true),
+      (drafted_after_start, "play", 0s, true, true),
+    )
+    playout = start_command("six {arguments}")
+    if lead_time > 0s { wait(lead_time) }
+    (_, found) = suspend_at(
+      operation,
+      () => {
+        playout.type_text("\n")
+        wait(3s)
+      },
+      () => (is_asked_to_give_way(), is_saving()),
+    )
+
+    expect found == (is_taking, has_draft)
+  })
+}
+
+fn is_asked_to_give_way() -> Bool {
+  main_host().run_function(() => locks.is_playout_taking(io.Folder.open_to_read("six")))
 }
 
 test "a change gives way to a take that's being saved" with scenarios {
@@ -556,7 +581,7 @@ test "a change gives way to a take that's being saved" with scenarios {
     playout = start_command("six play --manual")
     wait(1s)
     _ = suspend_at(
-      11,
+      drafted_after_enter,
       () => {
         playout.type_text("\n")
         wait(1s)
@@ -575,7 +600,7 @@ test "a change gives way to a take that's being saved" with scenarios {
 test "a playout that's suspended during a take holds a change up for only 2 s" with scenarios {
   with_show(() => {
     (playout, _) = suspend_at(
-      40,
+      drafted_after_start,
       () => {
         starting = start_command("six play")
         wait(5s)
@@ -600,7 +625,7 @@ test "a first Enter whose take loses a race still takes the lead" with scenarios
     playout = start_command("six play --manual")
     wait(1s)
     _ = suspend_at(
-      11,
+      drafted_after_enter,
       () => {
         playout.type_text("\n")
         wait(5s)
@@ -627,8 +652,7 @@ test "once playout has exited with 0, the end of the show survives a power cut" 
   })
 }
 
-// Waits for playout's next take, which is held up for this long at one of its file operations. The
-// first of those comes as soon as playout wakes.
+// Waits for playout's next take, which is held up for this long at one of its file operations.
 fn delay_next_take(playout: HostProcess, operation: Int, lateness: Duration) {
   wait(100ms)
   earlier = takes(playout)
@@ -646,7 +670,7 @@ test "a show that fits ends on time, though playout wakes 90 ms late for each ta
   scenarios.run(main, autostart: false, files: [("plan", plan)], () => {
     expect run_command("six new plan").exit_code == 0
     playout = start_command("six play")
-    for _ in 0..7 { delay_next_take(playout, 1, 90ms) }
+    for _ in 0..7 { delay_next_take(playout, on_waking, 90ms) }
     expect playout.wait_for_exit(1m) == 0
     expect not playout.stdout().contains("cut panda")
     expect logged().ends_with("10:50 panda, 11:10 end")
@@ -668,7 +692,8 @@ test "delays of under half a second never change what playout prints" (drawn: Dr
     // Each later take is held up as playout wakes, or at some point of its save.
     delayed = start_command("six play")
     for _ in 0..takes(prompt).count(",") {
-      delay_next_take(delayed, 1 + Sim.below(5), 450ms - Sim.below(450) * 1ms)
+      operation = on_waking + Sim.below(before_draft - on_waking + 1)
+      delay_next_take(delayed, operation, 450ms - Sim.below(450) * 1ms)
     }
 
     expect delayed.wait_for_exit(1h) == 0
@@ -1087,9 +1112,7 @@ test "a late cue makes up as much as half a second, and a later one gets its who
   with_plan(seconds_apart, () => {
     playout = start_command("six play")
     lateness = each(10ms, 480ms, 501ms, 700ms, 950ms, 3s)
-
-    // It's held up as it wakes, or during its save.
-    delay_next_take(playout, each(1, 5), lateness)
+    delay_next_take(playout, each(on_waking, before_draft), lateness)
     expect playout.wait_for_exit(10s) == 0
     times = take_times()
     if lateness < 500ms {
