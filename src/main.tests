@@ -137,6 +137,11 @@ fn propose(change: Str) -> HostProcess {
   producer
 }
 
+// Checks that a change has left its prompt as too late, or does within a second.
+fn expect_too_late(producer: HostProcess) {
+  expect producer.wait_for_exit(1s) == 1 and producer.stderr().contains("too late")
+}
+
 test "a producer who is deciding holds up only changes to the same neighbors" with scenarios {
   with_show(() => {
     producer = propose("drop council")
@@ -278,7 +283,7 @@ test "playout airs each part on time, holds for a break and reports each change"
   })
 }
 
-test "playout doesn't wait for a producer, whose change is refused whole" with scenarios {
+test "playout doesn't wait for a change at its prompt, which is refused whole" with scenarios {
   with_show(() => {
     playout = start_command("six play")
     producer = propose(
@@ -286,9 +291,7 @@ test "playout doesn't wait for a producer, whose change is refused whole" with s
     )
     wait(31s)
     expect takes(playout) == "0:00 headlines, 0:30 fire/intro"
-
-    producer.type_text("y\n")
-    expect producer.wait_for_exit(1s) == 1 and producer.stderr().contains("too late")
+    expect_too_late(producer)
     expect order() == "headlines fire council panda ads sport weather end"
   })
 }
@@ -907,15 +910,38 @@ test "a standby that ends leaves the lead open, and the next one names the new l
   })
 }
 
+fn stand_by() -> HostProcess {
+  playout = start_command("six play --manual")
+  expect becomes_true(200ms, () => standby_cue(playout) is not none)
+  playout
+}
+
+// Stands by while a change is at its prompt. The test runs once with no answer there, and once with
+// a yes that the change has read but not yet acted on.
+fn stand_by_ahead_of(producer: HostProcess) -> HostProcess {
+  is_answered = each(false, true)
+  if not is_answered { return stand_by() }
+
+  first_after_answer = 1
+  (_, playout) = suspend_at(
+    first_after_answer,
+    () => {
+      producer.type_text("y\n")
+      wait(1s)
+    },
+    () => stand_by(),
+  )
+
+  playout else panic("a confirmed change reads the journal again")
+}
+
 test "playout doesn't wait for a change to the lead that's at --confirm, which is then refused"
     with scenarios {
   with_plan(lead_and_fire, () => {
     change = each(LeadChange.all)
     producer = propose(change.arguments)
-    playout = start_command("six play --manual")
-    expect becomes_true(200ms, () => standby_cue(playout) is not none)
-    producer.type_text("y\n")
-    expect producer.wait_for_exit(1s) == 1
+    playout = stand_by_ahead_of(producer)
+    expect_too_late(producer)
     wait(200ms)
     expect held() == "(lead)"
     expect_one_winner(playout, change, CommandResult { exit_code: 1, stderr: producer.stderr() })
@@ -1165,8 +1191,7 @@ test "a drop holds its floated story, and is too late if the show ends meanwhile
     expect run_command("six drop otter").exit_code == 0
 
     expect start_command("six play").wait_for_exit(10m) == 0
-    producer.type_text("y\n")
-    expect producer.wait_for_exit(1s) == 1
+    expect_too_late(producer)
     expect producer.stderr() == "rundown: refused: too late: the show is over\n"
     expect floated() == "cats chess"
   })
@@ -1354,9 +1379,7 @@ test "a story that loses the race to air stays floated" with scenarios {
     playout.type_text("\n\n")
     wait(31s)
     expect takes(playout).ends_with("fire/intro")
-
-    producer.type_text("y\n")
-    expect producer.wait_for_exit(1s) == 1 and producer.stderr().contains("too late")
+    expect_too_late(producer)
     expect order() == "lead fire panda ads weather end" and floated() == "otter cats chess"
   })
 }
@@ -1364,10 +1387,9 @@ test "a story that loses the race to air stays floated" with scenarios {
 test "no floated story can get ahead of the lead during standby" with scenarios {
   with_plan(with_spares, () => {
     producer = propose(each("unfloat cats --for lead", "unfloat cats --before lead"))
-    playout = start_command("six play --manual")
-    expect becomes_true(200ms, () => standby_cue(playout) == "lead")
-    producer.type_text("y\n")
-    expect producer.wait_for_exit(1s) == 1 and producer.stderr().contains("too late")
+    playout = stand_by_ahead_of(producer)
+    expect standby_cue(playout) == "lead"
+    expect_too_late(producer)
     playout.type_text("\n")
     wait(1s)
     expect takes(playout) == "0:00 lead" and floated() == "otter cats chess"
@@ -1587,14 +1609,12 @@ test "a retime is too late once its story is next, or the show is over" with sce
     spare = propose("retime cats 0:50")
     playout = start_command("six play")
     wait(31s)
-    in_order.type_text("y\n")
-    expect in_order.wait_for_exit(1s) == 1
+    expect_too_late(in_order)
     expect in_order.stderr() == "rundown: refused: too late: panda is next, on air or aired\n"
 
     expect playout.wait_for_exit(10m) == 0
     expect logged_lengths().contains("fire 1:00, panda 0:40, ads")
-    spare.type_text("y\n")
-    expect spare.wait_for_exit(1s) == 1
+    expect_too_late(spare)
     expect spare.stderr() == "rundown: refused: too late: the show is over\n"
   })
 }
@@ -1914,7 +1934,7 @@ test "a change waits at its prompt for just as long as it can succeed" with scen
       producer.type_text("es\n")
       expect producer.wait_for_exit(1s) == 0
     } else {
-      expect producer.wait_for_exit(1s) == 1 and producer.stderr().contains("too late")
+      expect_too_late(producer)
       expect held().words().all(slug => slug.starts_with("("))  // Only playout's locks are left.
       expect order() == "lead fire panda ads weather end" and floated() == "otter cats chess"
     }
@@ -2150,7 +2170,7 @@ test "a break that timed playout is standing by with is next, and a restart wait
   with_plan("story a 0:10 floated\nbreak ads 0:02 at 0:30\nend at 0:50", () => {
     producer = propose("unfloat a --before ads")
     first = start_command("six play")
-    expect producer.wait_for_exit(1s) == 1 and producer.stderr().contains("too late")
+    expect_too_late(producer)
     expect marked_next() == "ads" and held() == "(ads)"
 
     // A change behind it is reported, and neither ends the wait nor begins it again.
