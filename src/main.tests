@@ -107,22 +107,52 @@ test "a change that can't be made says why, and changes nothing" with scenarios 
   })
 }
 
-table Concurrent | arguments: Str {
-  insert         | "six insert otter 0:20 --after panda"
-  same_slug      | "six insert otter 0:30 --before end"
-  move           | "six move panda --after sport"
-  drop           | "six drop panda weather"
-  float          | "six float panda fire"
-  read           | "six show"
+fn each_command_on_the_order() -> Str {
+  each(
+    "insert otter 0:20 --after panda",
+    "insert otter 0:30 --before end",
+    "move panda --after sport",
+    "drop panda weather",
+    "float panda fire",
+    "show",
+  )
 }
 
-test "two commands at once act as if one ran after the other" (
-  first: Concurrent,
-  second: Concurrent,
-) with scenarios {
-  with_show(() => check_concurrent(first.arguments, second.arguments, reads: ["six show"], busy: [
-    "another producer has locked",
-  ]))
+fn each_command_on_spares() -> Str {
+  each(
+    "float panda weather",
+    "unfloat cats --after lead",
+    "unfloat cats --before end",
+    "unfloat cats --for panda",
+    "unfloat chess --for weather",
+    "drop cats panda",
+  )
+}
+
+fn each_retime_and_rival() -> (Str, Str) {
+  each(
+    ("retime panda 0:20", "retime panda 0:30 --intro 0:05"),
+    ("retime panda 0:20", "retime fire 0:30"),
+    ("retime panda 0:20", "unfloat cats --for panda"),
+    ("retime cats 0:20", "unfloat cats --after lead"),
+    ("retime cats 0:20", "drop cats"),
+  )
+}
+
+type Contest = for_the_order | for_spares | with_a_retime
+
+test "two commands at once act as if one ran after the other" with scenarios {
+  (plan, (first, second)) = match each(Contest.all) {
+    :for_the_order => (evening, (each_command_on_the_order(), each_command_on_the_order()))
+    :for_spares => (with_spares, (each_command_on_spares(), each_command_on_spares()))
+    :with_a_retime => (with_spares, each_retime_and_rival())
+  }
+
+  with_plan(plan, () => {
+    check_concurrent("six {first}", "six {second}", reads: ["six show"], busy: [
+      "another producer has locked",
+    ])
+  })
 }
 
 test "whatever fails, a change is made whole or not at all" with scenarios {
@@ -1328,30 +1358,10 @@ test "stories are floated, traded and brought back through a show, with advice a
   })
 }
 
-table OnSpares | arguments: Str {
-  float        | "six float panda weather"
-  unfloat      | "six unfloat cats --after lead"
-  unfloat_too  | "six unfloat cats --before end"
-  trade        | "six unfloat cats --for panda"
-  trade_too    | "six unfloat chess --for weather"
-  drop         | "six drop cats panda"
-}
-
-test "two commands on floated stories at once act as if one ran after the other" (
-  first: OnSpares,
-  second: OnSpares,
-) with scenarios {
-  with_plan(with_spares, () => {
-    check_concurrent(first.arguments, second.arguments, reads: ["six show"], busy: [
-      "another producer has locked",
-    ])
-  })
-}
-
 test "whatever fails, a floated story comes back or is dropped whole, or not at all"
     with scenarios {
-  command = each(OnSpares.unfloat, OnSpares.trade, OnSpares.drop)
-  with_plan(with_spares, () => check_all_or_nothing(command.arguments, reads: ["six show"]))
+  change = each("unfloat cats --after lead", "unfloat cats --for panda", "drop cats panda")
+  with_plan(with_spares, () => check_all_or_nothing("six {change}", reads: ["six show"]))
 }
 
 test "a drop whose story comes back before it's locked locks its new neighbors" with scenarios {
@@ -1646,21 +1656,6 @@ test "wherever a retime of the lead is suspended, the lead airs as it did when p
     expect playout.wait_for_exit(1m) == 0
     expect logged_lengths()
       == if was_made { "lead/intro 0:05, lead 0:20, end 0:00" } else { "lead 0:30, end 0:00" }
-  })
-}
-
-test "a retime and another command at once act as if one ran after the other" with scenarios {
-  (first, second) = each(
-    ("retime panda 0:20", "retime panda 0:30 --intro 0:05"),
-    ("retime panda 0:20", "retime fire 0:30"),
-    ("retime panda 0:20", "unfloat cats --for panda"),
-    ("retime cats 0:20", "unfloat cats --after lead"),
-    ("retime cats 0:20", "drop cats"),
-  )
-  with_plan(with_spares, () => {
-    check_concurrent("six {first}", "six {second}", reads: ["six show"], busy: [
-      "another producer has locked",
-    ])
   })
 }
 
