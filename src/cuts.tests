@@ -1,4 +1,4 @@
-import ./samples { DrawnShow, air_at, at_second, evening, show_of }
+import ./samples { DrawnShow, Short, air_at, at_second, evening, show_of }
 import ./times
 
 fn first_cuts(show: Show, second: Int = 0) -> List<Item> {
@@ -32,12 +32,11 @@ test "a story is no longer suggested once it's next" {
   expect first_cuts(show, 120).is_empty()
 }
 
-type Short = Int where 1 <= it <= 40
-type Room = Int where 1 <= it <= 150
+type EndTime = Int where 1 <= it <= 150  // A plan can't say 0:00.
 data Drawn { length: Short, is_optional: Bool }
 type Few = List<Drawn> where it.size <= 8
 
-test "no other choice of cuts fits and loses less" (stories: Few, room: Room) {
+test "no other choice of cuts fits and loses less" (stories: Few, end: EndTime) {
   var text = "", savings: List<Int> = [0]
   for index, story in stories {
     text.add(
@@ -46,9 +45,9 @@ test "no other choice of cuts fits and loses less" (stories: Few, room: Room) {
     if story.is_optional { savings += savings.map(saved => saved + story.length) }
   }
 
-  over = stories.sum(story => Int(story.length)) - room
+  over = stories.sum(story => Int(story.length)) - end
   best = savings.filter(saved => saved >= over).min() else savings.max()
-  expect first_cuts(show_of("{text}end at {times.format(room)}")).sum(cut => cut.length()) == best
+  expect first_cuts(show_of("{text}end at {times.format(end)}")).sum(cut => cut.length()) == best
 }
 
 // A choice of cuts, and how far over its block is once they've really been dropped.
