@@ -7,25 +7,47 @@ import server/scenarios {
   CommandResult, HostProcess, becomes_true, check_all_or_nothing, check_concurrent, main_host,
   run_command, start_command, move_clock, set_disk_fault, wait, write_file,
 }
-import ./probes
 import ./samples { DrawnShow, evening, with_spares }
+import ./scenes/observing {
+  floated, held, is_asked_to_give_way, is_saving, logged, logged_lengths, marked_next, order,
+  standby_cue, take_times, takes,
+}
 import ./scenes/suspending {
-  before_draft, drafted_after_enter, drafted_after_start, each_operation, is_saving, on_waking,
-  suspend_at,
+  before_draft, drafted_after_enter, drafted_after_start, each_operation, on_waking, suspend_at,
 }
 
-// Runs a scene in which the folder `six` has the sample show.
-fn with_show(scene: fn()) { with_plan(evening, scene) }
+fn on_empty_machine(scene: fn()) { scenarios.run(main, autostart: false, scene) }
 
+// Runs a scene in which the file `plan` has this text, and there's no show yet.
+fn before_new(plan: Str, scene: fn()) {
+  scenarios.run(main, autostart: false, files: [("plan", plan)], scene)
+}
+
+// Runs a scene in which the folder `six` has a show with this plan.
 fn with_plan(plan: Str, scene: fn()) {
-  scenarios.run(main, autostart: false, files: [("plan", plan)], () => {
+  before_new(plan, () => {
     expect run_command("six new plan").exit_code == 0
     scene()
   })
 }
 
+// Runs a scene in which the folder `six` has the sample show.
+fn with_show(scene: fn()) { with_plan(evening, scene) }
+
 fn failure(exit_code: Int, message: Str) -> CommandResult {
   CommandResult { exit_code, stderr: "rundown: {message}\n" }
+}
+
+// Starts a change, and returns once it holds its locks and is waiting for an answer.
+fn propose(change: Str) -> HostProcess {
+  producer = start_command("six {change} --confirm")
+  expect becomes_true(1s, () => producer.stdout().ends_with("Make this change? [y/N] "))
+  producer
+}
+
+// Checks that a change has left its prompt as too late, or does within a second.
+fn expect_too_late(producer: HostProcess) {
+  expect producer.wait_for_exit(1s) == 1 and producer.stderr().contains("too late")
 }
 
 test "a new show can be read by another command" with scenarios {
@@ -56,18 +78,6 @@ test "a show is created once, even by two commands at the same time" with scenar
 test "a show is created whole or not at all" with scenarios {
   with_show(() => check_all_or_nothing("ten new plan", reads: ["ten show"]))
 }
-
-// The slugs that `show` prints, in the running order or in the floated list.
-fn listed(is_floated: Bool) -> Text {
-  rows = run_command("six show").stdout.cut_text("\n\n").0.replace("ON AIR", "on")
-  rows.lines()[1..]
-    .filter(row => row.starts_with("floated") == is_floated)
-    .filter_map(row => row.words().get(1))
-    .join(" ")
-}
-
-fn order() -> Text { listed(is_floated: false) }
-fn floated() -> Text { listed(is_floated: true) }
 
 test "each change prints the new timing" with scenarios {
   with_show(() => {
@@ -160,18 +170,6 @@ test "whatever fails, a change is made whole or not at all" with scenarios {
   with_show(() => check_all_or_nothing(command, reads: ["six show"]))
 }
 
-// Starts a change, and returns once it holds its locks and is waiting for an answer.
-fn propose(change: Str) -> HostProcess {
-  producer = start_command("six {change} --confirm")
-  expect becomes_true(1s, () => producer.stdout().ends_with("Make this change? [y/N] "))
-  producer
-}
-
-// Checks that a change has left its prompt as too late, or does within a second.
-fn expect_too_late(producer: HostProcess) {
-  expect producer.wait_for_exit(1s) == 1 and producer.stderr().contains("too late")
-}
-
 test "a producer who is deciding holds up only changes to the same neighbors" with scenarios {
   with_show(() => {
     producer = propose("drop council")
@@ -183,14 +181,6 @@ test "a producer who is deciding holds up only changes to the same neighbors" wi
     producer.type_text("y\n")
     expect producer.wait_for_exit(1s) == 0
     expect order() == "headlines fire panda ads weather sport end"
-  })
-}
-
-// The items that any process has locked, with the shared ones in parentheses.
-fn held() -> Text {
-  main_host().run_function(() => {
-    saved = journal.open("six")
-    probes.held_items("six", saved.show.items + saved.show.floated)
   })
 }
 
@@ -277,15 +267,6 @@ test "a change that's declined or killed leaves no trace and no lock" with scena
   })
 }
 
-// The lines for the cues that playout has put on air.
-fn takes(playout: HostProcess) -> Text {
-  playout.stdout()
-    .lines()
-    .filter(line => line.contains(" TAKE "))
-    .map(line => line.replace(" TAKE", ""))
-    .join(", ")
-}
-
 test "playout airs each part on time, holds for a break and reports each change" with scenarios {
   with_show(() => {
     playout = start_command("six play")
@@ -357,14 +338,6 @@ test "playout locks the next story as soon as a producer lets go of it" with sce
     wait(200ms)
     expect held() == "(fire) (council)"
   })
-}
-
-// The cues in the log, each with its time on the show's clock.
-fn logged() -> Text {
-  run_command("six log").stdout
-    .lines()[1..]
-    .map(row => row.words().list()[1..3].join(" "))
-    .join(", ")
 }
 
 test "a block that's left over makes its break late, and the log agrees with playout"
@@ -536,8 +509,7 @@ const brief = """
 
 test "whatever races or fails, each story airs once, straight after its introduction"
     with scenarios {
-  scenarios.run(main, autostart: false, files: [("plan", brief)], () => {
-    expect run_command("six new plan").exit_code == 0
+  with_plan(brief, () => {
     commands = ["play", "move c --after e", "move e --before b", "move b --after d"]
     results = simulate(() => tasks.map(commands, command => run_command("six {command}")))
     rest = run_command("six play")
@@ -603,10 +575,6 @@ test "the operations that have names are where their names say" with scenarios {
 
     expect found == (is_taking, has_draft)
   })
-}
-
-fn is_asked_to_give_way() -> Bool {
-  main_host().run_function(() => locks.is_playout_taking(io.Folder.open_to_read("six")))
 }
 
 test "a change gives way to a take that's being saved" with scenarios {
@@ -676,8 +644,7 @@ test "a first Enter whose take loses a race still takes the lead" with scenarios
 }
 
 test "once playout has exited with 0, the end of the show survives a power cut" with scenarios {
-  scenarios.run(main, autostart: false, files: [("plan", "end at 0:01")], () => {
-    expect run_command("six new plan").exit_code == 0
+  with_plan("end at 0:01", () => {
     _ = simulate(() => run_command("six play"))
     expect run_command("six play").exit_code == 0
     main_host().power_loss()
@@ -700,8 +667,7 @@ fn delay_next_take(playout: HostProcess, operation: Int, lateness: Duration) {
 test "a show that fits ends on time, though playout wakes 90 ms late for each take" with scenarios {
   stories = List.filled_by(7, index => "story s{index} 1:30\n").join("")
   plan = "{stories}story otter 0:20\nstory panda 0:20 optional\nend at 11:10"
-  scenarios.run(main, autostart: false, files: [("plan", plan)], () => {
-    expect run_command("six new plan").exit_code == 0
+  with_plan(plan, () => {
     playout = start_command("six play")
     for _ in 0..7 { delay_next_take(playout, on_waking, 90ms) }
     expect playout.wait_for_exit(1m) == 0
@@ -714,7 +680,7 @@ test "delays of under half a second never change what playout prints" (drawn: Dr
     with scenarios {
   sim.set_max_delay(0ms)  // So that these are the only delays.
   planned = plan.Plan { items: drawn.build().0.items }
-  scenarios.run(main, autostart: false, () => {
+  on_empty_machine(() => {
     for folder in ["six", "ten"] {
       main_host().run_function(() => { _ = journal.create("./{folder}", planned) })
     }
@@ -816,19 +782,6 @@ test "the lead can't be dropped while playout waits for its first Enter" with sc
     expect playout.stdout()
       == "     standing by with lead/intro next\n     to end: on time\n0:00 TAKE lead/intro\n"
   })
-}
-
-// The cue that playout has said it's standing by with.
-fn standby_cue(playout: HostProcess) -> Text? {
-  output = playout.stdout()
-  first_line = output.cut('\n').0
-  copy try first_line.strip_prefix("     standing by with ")?.strip_suffix(" next")
-}
-
-// The slug that `show` marks as next.
-fn marked_next() -> Text? {
-  row = try run_command("six show").stdout.lines().first_where(row => row.starts_with("NEXT"))
-  "{try row.words().get(1)}"
 }
 
 // Each of these changes what comes first.
@@ -1142,12 +1095,6 @@ test "a drop of several stories holds the neighbors of each" with scenarios {
   })
 }
 
-// When each cue was taken, counted from the first, as the journal has it.
-fn take_times() -> List<Duration> {
-  aired = main_host().run_function(() => copy journal.open("six").show.aired)
-  aired.map(airing => airing.at - aired[0].at)
-}
-
 const seconds_apart =
   "story a 0:01\nstory b 0:01\nstory c 0:01\nstory d 0:01\nstory e 0:01\nend at 0:01"
 
@@ -1289,7 +1236,7 @@ test "a story that's brought back for another holds both, and then they trade pl
 
 test "stories are floated, traded and brought back through a show, with advice at each step"
     with scenarios {
-  scenarios.run(main, autostart: false, files: [("plan", with_spares)], () => {
+  before_new(with_spares, () => {
     expect run_command("six new plan") == CommandResult {
       stdout: """
         STATE    SLUG     LENGTH  BACKTIME  NOTES
@@ -1443,7 +1390,7 @@ const three_blocks = """
   """
 
 test "stories are retimed before and during a show, with advice at each step" with scenarios {
-  scenarios.run(main, autostart: false, files: [("plan", three_blocks)], () => {
+  before_new(three_blocks, () => {
     expect run_command("six new plan") == CommandResult {
       stdout: """
         STATE    SLUG     LENGTH  BACKTIME  NOTES
@@ -1553,14 +1500,6 @@ test "a retime that's refused, mistyped or not needed changes nothing" with scen
 
     expect run_command("six show") == fresh
   })
-}
-
-// The cues in the log, each with its planned length.
-fn logged_lengths() -> Text {
-  run_command("six log").stdout
-    .lines()[1..]
-    .map(row => row.words().list()[2..4].join(" "))
-    .join(", ")
 }
 
 test "playout and the log go by the new lengths, even after a restart" with scenarios {
@@ -1795,7 +1734,7 @@ test "no fill is advised for a block that will start late" with scenarios {
     end at 3:00
     """
 
-  scenarios.run(main, autostart: false, files: [("plan", plan)], () => {
+  before_new(plan, () => {
     expect run_command("six new plan") == CommandResult {
       stdout: """
         STATE    SLUG  LENGTH  BACKTIME  NOTES
@@ -1827,7 +1766,7 @@ test "what a block's cuts leave over is carried down the show, and nothing else 
     end at 5:10
     """
 
-  scenarios.run(main, autostart: false, files: [("plan", plan)], () => {
+  before_new(plan, () => {
     expect run_command("six new plan") == CommandResult {
       stdout: """
         STATE    SLUG   LENGTH  BACKTIME  NOTES
@@ -1952,7 +1891,7 @@ const newsroom = 50  // This group isn't the account's own.
 
 // Runs a scene in which `six` is an empty folder with this mode, which belongs to the newsroom.
 fn with_shared_folder(mode: Int, umask: Int, scene: fn()) {
-  scenarios.run(main, autostart: false, files: [("plan", lead_and_fire)], () => {
+  before_new(lead_and_fire, () => {
     main_host().run_function(() => {
       io.make_folders("six")
       file_details.chown("six", none, newsroom)
@@ -2043,7 +1982,7 @@ test "an account that can't give the show's group goes ahead without it" with sc
 }
 
 test "a new SHOW follows the umask, and what's in it already is left alone" with scenarios {
-  scenarios.run(main, autostart: false, files: [("plan", lead_and_fire)], () => {
+  before_new(lead_and_fire, () => {
     main_host().edit_disk(disk => { disk.default_umask = 0o027 })
     expect run_command("six new plan").exit_code == 0
     expect run_command("six retime fire 0:10").exit_code == 0
@@ -2066,7 +2005,7 @@ test "a new SHOW follows the umask, and what's in it already is left alone" with
 
 test "with its first block emptied, timed playout stands by until the break's time" with scenarios {
   plan = "story a 0:02 optional\nbreak ads 0:01 at 0:02\nstory b 0:01\nend at 0:04\n"
-  scenarios.run(main, autostart: false, files: [("plan", plan)], () => {
+  before_new(plan, () => {
     expect run_command("six new plan") == CommandResult {
       stdout: """
         STATE  SLUG  LENGTH  BACKTIME  NOTES
@@ -2117,7 +2056,7 @@ test "whatever the order, and whenever it's restarted, timed playout takes no br
   killed_at: samples.Room,
 ) with scenarios {
   planned = plan.Plan { items: drawn.build().0.items }
-  scenarios.run(main, autostart: false, () => {
+  on_empty_machine(() => {
     main_host().run_function(() => { _ = journal.create("six", planned) })
     var started = machine_time()
     _ = start_command("six play")
@@ -2212,7 +2151,7 @@ test "a show of over an hour is planned, changed, started and resumed" with scen
 
     """
 
-  scenarios.run(main, autostart: false, files: [("plan", plan)], () => {
+  before_new(plan, () => {
     expect run_command("six new plan") == CommandResult {
       stdout: """
         STATE  SLUG   LENGTH  BACKTIME  NOTES
@@ -2260,7 +2199,7 @@ test "a show of over an hour is planned, changed, started and resumed" with scen
 
 test "a plan that ends during its last break is a mistake on that line" with scenarios {
   plan = "story a 1:00\nbreak ads 1:00 at 1:00\nend at 1:59\n"
-  scenarios.run(main, autostart: false, files: [("plan", plan)], () => {
+  before_new(plan, () => {
     expect run_command("six new plan")
       == failure(2, "line 3 of the plan: that time is before the previous break is over")
   })

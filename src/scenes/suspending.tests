@@ -1,7 +1,5 @@
 // Suspends a command just before one of its file operations, so that something else can happen.
-import io
 import sim
-import server/scenarios { main_host }
 
 // Timed playout's operations, counted from while it waits for its next take. At the first it has
 // just woken. At the other it has begun to save the take, but has no draft yet.
@@ -12,11 +10,6 @@ pub const before_draft = 5
 // count from an Enter, and from when timed playout is started.
 pub const drafted_after_enter = 11
 pub const drafted_after_start = 40
-
-// Whether some process has drafted an entry, and hasn't renamed it yet.
-pub fn is_saving() -> Bool {
-  main_host().run_function(() => io.list_names("six/drafts")).size > 0
-}
 
 // No command in a scene gets this far.
 const past_the_end = 120
