@@ -1,13 +1,14 @@
-// These tests run the real main, as several processes on a simulated machine.
+// A scene runs the real main, as several processes on a simulated machine. This file has the ways
+// to set one up, and src/scenes has the scenes themselves, in a file for each subject.
 import file_details
 import io
 import sim
 import tasks
 import server/scenarios {
   CommandResult, HostProcess, becomes_true, check_all_or_nothing, check_concurrent, main_host,
-  run_command, start_command, move_clock, set_disk_fault, wait, write_file,
+  move_clock, run_command, set_disk_fault, start_command, wait, write_file,
 }
-import ./samples { DrawnShow, evening, with_spares }
+import ./samples { DrawnShow, evening, lead_and_fire, with_spares }
 import ./scenes/observing {
   floated, held, is_asked_to_give_way, is_saving, logged, logged_lengths, marked_next, order,
   standby_cue, take_times, takes,
@@ -16,15 +17,15 @@ import ./scenes/suspending {
   before_draft, drafted_after_enter, drafted_after_start, each_operation, on_waking, suspend_at,
 }
 
-fn on_empty_machine(scene: fn()) { scenarios.run(main, autostart: false, scene) }
+pub fn on_empty_machine(scene: fn()) { scenarios.run(main, autostart: false, scene) }
 
 // Runs a scene in which the file `plan` has this text, and there's no show yet.
-fn before_new(plan: Str, scene: fn()) {
+pub fn before_new(plan: Str, scene: fn()) {
   scenarios.run(main, autostart: false, files: [("plan", plan)], scene)
 }
 
 // Runs a scene in which the folder `six` has a show with this plan.
-fn with_plan(plan: Str, scene: fn()) {
+pub fn with_plan(plan: Str, scene: fn()) {
   before_new(plan, () => {
     expect run_command("six new plan").exit_code == 0
     scene()
@@ -32,89 +33,22 @@ fn with_plan(plan: Str, scene: fn()) {
 }
 
 // Runs a scene in which the folder `six` has the sample show.
-fn with_show(scene: fn()) { with_plan(evening, scene) }
+pub fn with_show(scene: fn()) { with_plan(evening, scene) }
 
-fn failure(exit_code: Int, message: Str) -> CommandResult {
+pub fn failure(exit_code: Int, message: Str) -> CommandResult {
   CommandResult { exit_code, stderr: "rundown: {message}\n" }
 }
 
 // Starts a change, and returns once it holds its locks and is waiting for an answer.
-fn propose(change: Str) -> HostProcess {
+pub fn propose(change: Str) -> HostProcess {
   producer = start_command("six {change} --confirm")
   expect becomes_true(1s, () => producer.stdout().ends_with("Make this change? [y/N] "))
   producer
 }
 
 // Checks that a change has left its prompt as too late, or does within a second.
-fn expect_too_late(producer: HostProcess) {
+pub fn expect_too_late(producer: HostProcess) {
   expect producer.wait_for_exit(1s) == 1 and producer.stderr().contains("too late")
-}
-
-test "a new show can be read by another command" with scenarios {
-  with_show(() => {
-    expect run_command("six show").stdout
-      .ends_with("\nto ads: 0:30 over; cut panda to be 0:10 under\nto end: 0:20 under\n")
-  })
-}
-
-test "a missing show, a second show and a bad plan are reported" with scenarios {
-  with_show(() => {
-    write_file("bad", "story a")
-    expect run_command("ten new bad") == failure(
-      2,
-      "line 1 of the plan: expected: story SLUG LENGTH [intro LENGTH] [optional] [floated]",
-    )
-    expect run_command("ten new lost") == failure(3, "\"lost\": no such file or folder")
-    expect run_command("ten show") == failure(3, "that folder has no show in it")
-    expect run_command("six new plan")
-      == failure(1, "refused: that folder already has a show in it")
-  })
-}
-
-test "a show is created once, even by two commands at the same time" with scenarios {
-  with_show(() => check_concurrent("ten new plan", "ten new plan", reads: ["ten show"]))
-}
-
-test "a show is created whole or not at all" with scenarios {
-  with_show(() => check_all_or_nothing("ten new plan", reads: ["ten show"]))
-}
-
-test "each change prints the new timing" with scenarios {
-  with_show(() => {
-    expect run_command("six move fire --after ads") == CommandResult {
-      stdout: "to ads: 1:00 under\nto end: 1:10 over; no optional story can be cut\n",
-    }
-
-    expect run_command("six insert otter 1:00 --intro 0:05 --optional --before council").stdout
-      .starts_with("to ads: 0:05 over; cut panda to be 0:35 under\n")
-    expect run_command("six drop panda sport").stdout
-      == "to ads: 0:35 under\nto end: 0:10 over; no optional story can be cut\n"
-    expect order() == "headlines otter council ads fire weather end"
-  })
-}
-
-test "a change that can't be made says why, and changes nothing" with scenarios {
-  with_show(() => {
-    before = order()
-    expect run_command("six drop panda otter")
-      == failure(1, `refused: "otter" isn't in the running order`)
-    expect run_command("six move ads --after fire") == failure(1, `refused: "ads" is a fixed break`)
-    expect run_command("six move fire --after end")
-      == failure(1, "refused: nothing can follow the end of the show")
-    expect run_command("six insert fire 0:10 --after ads")
-      == failure(1, `refused: "fire" is already in the running order`)
-    for wrong in [
-      "drop",
-      "move fire",
-      "move fire --after ads --before end",
-      "insert a 90 --after ads",
-      "insert 'a b' 0:10 --after ads",
-    ] {
-      expect run_command("six {wrong}").exit_code == 2
-    }
-
-    expect order() == before
-  })
 }
 
 fn each_command_on_the_order() -> Str {
@@ -769,8 +703,6 @@ test "a change gives way to a restart that's being saved" with scenarios {
   })
 }
 
-const lead_and_fire = "story lead 0:30 intro 0:10\nstory fire 1:00\nend at 1:40\n"
-
 test "the lead can't be dropped while playout waits for its first Enter" with scenarios {
   with_plan(lead_and_fire, () => {
     playout = start_command("six play --manual")
@@ -1014,76 +946,6 @@ test "however far another playout gets, one that exits with 0 says how the show 
   })
 }
 
-// The names and sizes of all that's in the show's folder.
-fn folder_contents() -> Text {
-  main_host().run_function(() => {
-    io.walk("six", _ => true).map(entry => "{entry.name} {entry.stat.size}").join(", ")
-  })
-}
-
-type Damage = spared | deleted | overwritten
-
-fn Damage.apply_to(self, path: Path) {
-  main_host().run_function(() => {
-    if self is not :spared { io.remove(path) }
-    if self is :overwritten { io.save(path, "junk") }
-  })
-}
-
-test "whatever state a show is in, `new` is refused and changes nothing" with scenarios {
-  with_show(() => {
-    to_plan = each(Damage.all)
-    if to_plan is :deleted or each(false, true) {
-      expect run_command("six drop panda").exit_code == 0
-    }
-
-    to_plan.apply_to("six/journal/000000.json")
-    each(Damage.all).apply_to("six/drafts")
-    before = folder_contents()
-    if each(false, true) { set_disk_fault(:full, optional: true) }
-    expect run_command("six new plan")
-      == failure(1, "refused: that folder already has a show in it")
-    expect folder_contents() == before
-  })
-}
-
-fn has_folder(path: Path) -> Bool { main_host().run_function(() => io.exists(path)) }
-
-test "a plan with a Latin-1 letter is a mistake on that line" with scenarios {
-  with_show(() => {
-    write_file("latin", concat(["story a 0:10\nstory caf", [0xe9], " 0:10\nend at 0:20\n"]))
-    expect run_command("ten new latin") == failure(2, "line 2 of the plan: the line isn't UTF-8")
-    expect not has_folder("ten")
-  })
-}
-
-test "whatever bytes a plan's line has, it's accepted or named as a mistake" (
-  junk: List<u8>,
-  is_comment: Bool,
-  has_windows_marks: Bool,
-) with scenarios {
-  with_show(() => {
-    number = 1 + Sim.below(3)
-    var contents = concat([if has_windows_marks { "\u{feff}" } else { "" }])
-    for index, line in ["story a 0:10", "story b 0:10", "end at 0:20"] {
-      contents.extend(line)
-      if index + 1 == number {
-        contents.extend(if is_comment { " # " } else { " ?" })
-        contents.extend(junk.filter(byte => byte != '\n'))
-      }
-
-      contents.extend(if has_windows_marks { "\r\n" } else { "\n" })
-    }
-
-    write_file("drawn", contents)
-    outcome = run_command("ten new drawn")
-    is_valid = is_comment and contents.utf8() is not none
-    expect outcome.exit_code == if is_valid { 0 } else { 2 }
-    expect is_valid or outcome.stderr.starts_with("rundown: line {number} of the plan: ")
-    expect has_folder("ten") == is_valid
-  })
-}
-
 test "a drop of several stories holds the neighbors of each" with scenarios {
   stories = "abcdefghijkl".chars.map(slug => "story {slug} 0:10\n").join("")
   with_plan("{stories}end at 2:00", () => {
@@ -1128,38 +990,6 @@ test "a late cue makes up as much as half a second, and a later one gets its who
   })
 }
 
-test "a floated story leaves the timing, and playout sees that and passes it by" with scenarios {
-  with_plan("story a 0:10\nstory b 0:10\nstory c 0:40 optional\nstory d 0:10\nend at 0:30", () => {
-    playout = start_command("six play")
-    wait(1s)
-    expect run_command("six float c") == CommandResult { stdout: "to end: on time\n" }
-    expect becomes_true(50ms, () => playout.stdout().contains("to end: on time"))
-    expect playout.wait_for_exit(1m) == 0
-    expect takes(playout) == "0:00 a, 0:10 b, 0:20 d, 0:30 end"
-    expect order() == "a b d end" and floated() == "c"
-  })
-}
-
-test "a command that takes a floated story for one in the order is refused" with scenarios {
-  with_plan(with_spares, () => {
-    fresh = run_command("six show")
-    for command in [
-      "float weather cats",
-      "move cats --after fire",
-      "move fire --before cats",
-      "insert moose 0:10 --after cats",
-      "insert cats 0:10 --after fire",
-      "unfloat otter --before cats",
-      "unfloat otter --for cats",
-    ] {
-      expect run_command("six {command}") == failure(1, `refused: "cats" is floated`)
-    }
-
-    expect run_command("six float").exit_code == 2
-    expect run_command("six show") == fresh
-  })
-}
-
 test "a drop holds its floated story, and is too late if the show ends meanwhile" with scenarios {
   with_plan(with_spares, () => {
     producer = propose("drop cats")
@@ -1191,31 +1021,6 @@ test "a second producer waits for a story that's being brought back, and others 
     expect producer.wait_for_exit(1s) == 0 and late.wait_for_exit(1s) == 1
     expect late.stderr() == "rundown: refused: \"cats\" isn't floated\n"
     expect order() == "lead otter fire panda ads weather cats end" and floated() == "chess"
-  })
-}
-
-test "insert and move take either --before or --after, and the last of a kind counts"
-    with scenarios {
-  with_show(() => {
-    command = each("insert otter 0:10", "move weather")
-    for options in ["", "--before fire --after ads"] {
-      expect run_command("six {command} {options}")
-        == failure(2, "give either --before or --after (see --help)")
-    }
-
-    expect run_command("six {command} --after ads --after fire").exit_code == 0
-    expect order().starts_with("headlines fire {command.words().list()[1]} council")
-  })
-}
-
-test "unfloat takes just one of --before, --after and --for" with scenarios {
-  with_plan(with_spares, () => {
-    options = [each("", "--before fire"), each("", "--after lead"), each("", "--for panda")]
-    is_valid = options.count(option => option != "") == 1
-    outcome = run_command("six unfloat cats {options.join(" ")}")
-    expect outcome.exit_code == if is_valid { 0 } else { 2 }
-    expect is_valid or outcome == failure(2, "give one of --before, --after and --for (see --help)")
-    expect order().contains("cats") == is_valid
   })
 }
 
@@ -1478,46 +1283,6 @@ test "stories are retimed before and during a show, with advice at each step" wi
         {later}
         """,
     }
-  })
-}
-
-test "a retime that's refused, mistyped or not needed changes nothing" with scenarios {
-  with_plan(with_spares, () => {
-    fresh = run_command("six show")
-    expect run_command("six retime end 0:10") == failure(1, `refused: "end" is a fixed break`)
-    expect run_command("six retime moose 0:10")
-      == failure(1, `refused: "moose" isn't in the running order`)
-    expect run_command("six retime fire 0:20 --intro 0:20 --confirm", input: "n\n").exit_code == 1
-    for wrong in ["", "90", "0:00", "0:60", "24:00:01"] {
-      expect run_command("six retime fire {wrong} --intro 0:20").exit_code == 2
-      expect run_command("six retime fire 0:20 --intro {wrong}").exit_code == 2
-    }
-
-    for same in ["fire 1:00", "fire 1:00 --intro 0:10", "cats 0:15"] {
-      expect run_command("six retime {same}")
-        == CommandResult { stdout: fresh.stdout.cut_text("\n\n").1 else "" }
-    }
-
-    expect run_command("six show") == fresh
-  })
-}
-
-test "playout and the log go by the new lengths, even after a restart" with scenarios {
-  with_plan("story a 0:10\nstory b 0:10\nstory c 0:10\nstory d 0:10 floated\nend at 0:30", () => {
-    var playout = start_command("six play")
-    wait(1s)
-    expect run_command("six retime c 0:22 --intro 0:03").exit_code == 0
-    expect becomes_true(50ms, () => playout.stdout().contains("to end: 0:15 over"))
-    expect run_command("six retime d 0:07").exit_code == 0
-    expect run_command("six unfloat d --after c").exit_code == 0
-    if each(false, true) {
-      if each(false, true) { main_host().kill() } else { main_host().power_loss() }
-      playout = start_command("six play")
-    }
-
-    expect playout.wait_for_exit(1m) == 0
-    expect logged() == "0:00 a, 0:10 b, 0:20 c/intro, 0:23 c, 0:45 d, 0:52 end"
-    expect logged_lengths() == "a 0:10, b 0:10, c/intro 0:03, c 0:22, d 0:07, end 0:00"
   })
 }
 
@@ -2194,13 +1959,5 @@ test "a show of over an hour is planned, changed, started and resumed" with scen
 
     expect run_command("six insert lead 0:10 --before end")
       == failure(1, `refused: "lead" is already in the running order`)
-  })
-}
-
-test "a plan that ends during its last break is a mistake on that line" with scenarios {
-  plan = "story a 1:00\nbreak ads 1:00 at 1:00\nend at 1:59\n"
-  before_new(plan, () => {
-    expect run_command("six new plan")
-      == failure(2, "line 3 of the plan: that time is before the previous break is over")
   })
 }

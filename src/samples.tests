@@ -28,6 +28,8 @@ pub const with_spares = """
   end at 4:45
   """
 
+pub const lead_and_fire = "story lead 0:30 intro 0:10\nstory fire 1:00\nend at 1:40\n"
+
 pub fn show_of(text: Str) -> Show {
   planned = plan.parse(text)
   Show.new(planned.items, planned.floated)
