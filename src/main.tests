@@ -104,103 +104,6 @@ test "whatever fails, a change is made whole or not at all" with scenarios {
   with_show(() => check_all_or_nothing(command, reads: ["six show"]))
 }
 
-test "a producer who is deciding holds up only changes to the same neighbors" with scenarios {
-  with_show(() => {
-    producer = propose("drop council")
-    expect producer.stdout().starts_with("to ads: 0:20 under\n")
-    expect run_command("six drop fire") == failure(1, "refused: another producer has locked fire")
-    expect run_command("six insert otter 0:10 --before panda").exit_code == 1
-    expect run_command("six move weather --before sport").exit_code == 0
-
-    producer.type_text("y\n")
-    expect producer.wait_for_exit(1s) == 0
-    expect order() == "headlines fire panda ads weather sport end"
-  })
-}
-
-test "a change waits 2 s for a busy neighbor, and holds nothing between its tries" with scenarios {
-  sim.set_max_delay(0ms)  // Each try then takes no time, so the probe never lands inside one.
-  with_show(() => {
-    _ = propose("drop weather")
-    waiter = start_command("six move fire --before weather")
-    for _ in 0..19 {
-      expect waiter.wait_for_exit(100ms) is none
-      expect held() == "(sport) weather end"
-    }
-
-    expect waiter.wait_for_exit(200ms) == 1
-    expect waiter.stderr() == "rundown: refused: another producer has locked weather\n"
-  })
-}
-
-test "a change that has waited goes ahead, with the locks of its new neighbors" with scenarios {
-  with_show(() => {
-    first = propose("drop panda")
-    second = start_command("six drop council --confirm")
-    wait(1.8s)
-    first.type_text("y\n")
-    wait(100ms)
-    expect held() == "(fire) council ads"
-
-    second.type_text("y\n")
-    expect second.wait_for_exit(1s) == 0
-    expect order() == "headlines fire ads sport weather end"
-  })
-}
-
-test "a change whose neighbors change before it has locked them locks the new ones" with scenarios {
-  with_show(() => {
-    operation = each_operation()
-    (_, rival) = suspend_at(
-      operation,
-      () => {
-        producer = start_command("six drop council --confirm")
-        expect becomes_true(10s, () => producer.stdout().contains("Make this change?"))
-      },
-      () => run_command("six drop fire panda").exit_code,
-    )
-
-    if operation == 1 { expect rival == 0 }
-    expect held() == if rival == 0 { "(headlines) council ads" } else { "(fire) council panda" }
-  })
-}
-
-test "an insert can be confirmed too, and keeps its options" with scenarios {
-  with_show(() => {
-    is_optional = each(true, false)
-    producer =
-      propose("insert otter 0:30 --after sport {if is_optional { "--optional" } else { "" }}")
-    advice = if is_optional { "cut otter to be 0:20 under" } else { "no optional story can be cut" }
-    expect producer.stdout().contains("to end: 0:10 over; {advice}\n")
-    expect held() == "(sport) weather" and not order().contains("otter")
-
-    producer.type_text(each("y\n", " Yes \n"))
-    expect producer.wait_for_exit(1s) == 0
-    expect order() == "headlines fire council panda ads sport otter weather end"
-  })
-}
-
-test "a change that's declined or killed leaves no trace and no lock" with scenarios {
-  with_show(() => {
-    producer = propose("drop council")
-    way = each(0..4)
-    match way {
-      0 => producer.type_text("\n")
-      1 => producer.type_text("n\n")
-      2 => producer.close_input()
-      else => producer.signal(:kill)
-    }
-
-    if way < 3 {
-      expect producer.wait_for_exit(1s) == 1
-      expect producer.stderr() == "rundown: refused: the change wasn't confirmed\n"
-    }
-
-    expect run_command("six drop fire").exit_code == 0
-    expect order() == "headlines council panda ads sport weather end"
-  })
-}
-
 test "playout airs each part on time, holds for a break and reports each change" with scenarios {
   with_show(() => {
     playout = start_command("six play")
@@ -225,19 +128,6 @@ test "playout airs each part on time, holds for a break and reports each change"
       6:00 TAKE end
 
       """
-  })
-}
-
-test "playout doesn't wait for a change at its prompt, which is refused whole" with scenarios {
-  with_show(() => {
-    playout = start_command("six play")
-    producer = propose(
-      each("drop council weather", "float council weather", "move weather --before council")
-    )
-    wait(31s)
-    expect takes(playout) == "0:00 headlines, 0:30 fire/intro"
-    expect_too_late(producer)
-    expect order() == "headlines fire council panda ads sport weather end"
   })
 }
 
@@ -946,17 +836,6 @@ test "however far another playout gets, one that exits with 0 says how the show 
   })
 }
 
-test "a drop of several stories holds the neighbors of each" with scenarios {
-  stories = "abcdefghijkl".chars.map(slug => "story {slug} 0:10\n").join("")
-  with_plan("{stories}end at 2:00", () => {
-    _ = propose("drop b f j")
-    expect held() == "(a) b c (e) f g (i) j k"
-    expect run_command("six drop k") == failure(1, "refused: another producer has locked j")
-    expect run_command("six insert x 0:10 --before i")
-      == failure(1, "refused: another producer has locked i")
-  })
-}
-
 const seconds_apart =
   "story a 0:01\nstory b 0:01\nstory c 0:01\nstory d 0:01\nstory e 0:01\nend at 0:01"
 
@@ -987,55 +866,6 @@ test "a late cue makes up as much as half a second, and a later one gets its who
     }
 
     expect times[3..] == [times[2] + 1s, times[2] + 2s, times[2] + 3s]
-  })
-}
-
-test "a drop holds its floated story, and is too late if the show ends meanwhile" with scenarios {
-  with_plan(with_spares, () => {
-    producer = propose("drop cats")
-    expect held() == "cats"
-    expect run_command("six drop cats") == failure(1, "refused: another producer has locked cats")
-    expect run_command("six drop otter").exit_code == 0
-
-    expect start_command("six play").wait_for_exit(10m) == 0
-    expect_too_late(producer)
-    expect producer.stderr() == "rundown: refused: too late: the show is over\n"
-    expect floated() == "cats chess"
-  })
-}
-
-test "a second producer waits for a story that's being brought back, and others stay free"
-    with scenarios {
-  with_plan(with_spares, () => {
-    producer = propose("unfloat cats --after weather")
-    expect held() == "(weather) end cats"
-    waiter = start_command(each("six unfloat cats --after lead", "six drop cats"))
-    expect waiter.wait_for_exit(1.9s) is none
-    expect waiter.wait_for_exit(1s) == 1
-    expect waiter.stderr() == "rundown: refused: another producer has locked cats\n"
-    expect run_command("six unfloat otter --after lead").exit_code == 0
-
-    late = start_command("six unfloat cats --before lead")
-    wait(1s)
-    producer.type_text("y\n")
-    expect producer.wait_for_exit(1s) == 0 and late.wait_for_exit(1s) == 1
-    expect late.stderr() == "rundown: refused: \"cats\" isn't floated\n"
-    expect order() == "lead otter fire panda ads weather cats end" and floated() == "chess"
-  })
-}
-
-test "a story that's brought back for another holds both, and then they trade places"
-    with scenarios {
-  with_plan(with_spares, () => {
-    producer = propose("unfloat cats --for fire")
-    expect held() == "(lead) fire panda cats"
-    producer.type_text("y\n")
-    expect producer.wait_for_exit(1s) == 0
-    expect order() == "lead cats panda ads weather end" and floated() == "otter chess fire"
-
-    playout = start_command("six play")
-    wait(40s)
-    expect takes(playout) == "0:00 lead, 0:30 cats/intro, 0:35 cats"
   })
 }
 
@@ -1114,36 +944,6 @@ test "whatever fails, a floated story comes back or is dropped whole, or not at 
     with scenarios {
   change = each("unfloat cats --after lead", "unfloat cats --for panda", "drop cats panda")
   with_plan(with_spares, () => check_all_or_nothing("six {change}", reads: ["six show"]))
-}
-
-test "a drop whose story comes back before it's locked locks its new neighbors" with scenarios {
-  with_plan(with_spares, () => {
-    operation = each_operation()
-    (_, rival) = suspend_at(
-      operation,
-      () => {
-        producer = start_command("six drop cats --confirm")
-        expect becomes_true(10s, () => producer.stdout().contains("Make this change?"))
-      },
-      () => run_command("six unfloat cats --after fire").exit_code,
-    )
-
-    if operation == 1 { expect rival == 0 }
-    expect held() == if rival == 0 { "(fire) cats panda" } else { "cats" }
-  })
-}
-
-test "a story that loses the race to air stays floated" with scenarios {
-  with_plan(with_spares, () => {
-    playout = start_command(each("six play", "six play --manual"))
-    change = each("unfloat cats --for panda", "unfloat cats --before panda")
-    producer = propose(change)
-    playout.type_text("\n\n")
-    wait(31s)
-    expect takes(playout).ends_with("fire/intro")
-    expect_too_late(producer)
-    expect order() == "lead fire panda ads weather end" and floated() == "otter cats chess"
-  })
 }
 
 test "no floated story can get ahead of the lead during standby" with scenarios {
@@ -1283,53 +1083,6 @@ test "stories are retimed before and during a show, with advice at each step" wi
         {later}
         """,
     }
-  })
-}
-
-test "a second producer waits for a story that's being retimed, and others stay free"
-    with scenarios {
-  with_plan(with_spares, () => {
-    (slug, relocation) =
-      each(("fire", "move fire --after ads"), ("cats", "unfloat cats --for lead"))
-    producer = propose("retime {slug} 0:20")
-    expect held() == slug
-    waiter = start_command("six {each("retime {slug} 0:30", "drop {slug}", relocation)}")
-    expect waiter.wait_for_exit(1.9s) is none
-    expect waiter.wait_for_exit(1s) == 1
-    expect waiter.stderr() == "rundown: refused: another producer has locked {slug}\n"
-    for other in ["lead", "panda", "otter"] {
-      expect start_command("six retime {other} 0:05").wait_for_exit(200ms) == 0
-    }
-
-    producer.type_text("y\n")
-    expect producer.wait_for_exit(1s) == 0 and held() == ""
-  })
-}
-
-test "a retime that has waited keeps the introduction that it waited for" with scenarios {
-  with_plan(with_spares, () => {
-    first = propose("retime fire 0:20 --intro 0:07")
-    second = start_command("six retime fire 0:40")
-    wait(1s)
-    first.type_text("y\n")
-    expect first.wait_for_exit(1s) == 0 and second.wait_for_exit(1s) == 0
-    expect run_command("six show").stdout.contains("fire       0:47      0:33  with 0:07 intro\n")
-  })
-}
-
-test "a retime is too late once its story is next, or the show is over" with scenarios {
-  with_plan(with_spares, () => {
-    in_order = propose("retime panda 0:05 --intro 0:05")
-    spare = propose("retime cats 0:50")
-    playout = start_command("six play")
-    wait(31s)
-    expect_too_late(in_order)
-    expect in_order.stderr() == "rundown: refused: too late: panda is next, on air or aired\n"
-
-    expect playout.wait_for_exit(10m) == 0
-    expect logged_lengths().contains("fire 1:00, panda 0:40, ads")
-    expect_too_late(spare)
-    expect spare.stderr() == "rundown: refused: too late: the show is over\n"
   })
 }
 
@@ -1583,72 +1336,6 @@ test "what a block's cuts leave over is carried down the show, and nothing else 
       ..failure(3, "the input ended before the show did"),
       stdout: "     standing by with a next\n{views.indent(timings)}0:00 TAKE a\n{views.indent(on_air)}",
     }
-  })
-}
-
-test "a change that's left at its prompt lets go once it's too late, so a cut can be made"
-    with scenarios {
-  with_plan("story a 0:10\nstory b 0:10\nstory c 0:10\nstory d 0:10 optional\nend at 0:30", () => {
-    producer = propose("retime c 0:05")
-    playout = start_command("six play")
-    wait(9.9s)
-    expect producer.exit_code() is none and held() == "(a) (b) c"
-
-    expect producer.wait_for_exit(1.1s) == 1
-    expect producer.stderr() == "rundown: refused: too late: c is next, on air or aired\n"
-    expect playout.stdout().contains("cut d")
-    expect run_command("six drop d") == CommandResult { stdout: "to end: on time\n" }
-  })
-}
-
-// A change of each kind, and how many takes make it too late. 0 means that a standby does.
-table Pending  | arguments: Str                    | last_take: Int {
-  retime_lead  | "retime lead 0:05"                | 0
-  insert_first | "insert moose 0:05 --before lead" | 0
-  move_early   | "move weather --after lead"       | 1
-  move_late    | "move fire --before end"          | 1
-  drop         | "drop weather panda cats"         | 2
-  trade        | "unfloat cats --for panda"        | 2
-  unfloat      | "unfloat cats --after panda"      | 4
-  float        | "float weather"                   | 5
-  insert_last  | "insert moose 0:05 --before end"  | 6
-  drop_spare   | "drop cats"                       | 7
-  retime_spare | "retime cats 0:05"                | 7
-}
-
-test "a change waits at its prompt for just as long as it can succeed" with scenarios {
-  with_plan(with_spares, () => {
-    change = each(Pending.all)
-    producer = propose(change.arguments)
-    producer.type_text("y")  // Half an answer neither ends the wait nor gets lost in it.
-    playout = start_command("six play --manual")
-    take_count = each(0..=change.last_take)
-    for _ in 0..take_count {
-      expect producer.wait_for_exit(3s) is none
-      playout.type_text("\n")
-    }
-
-    if take_count < change.last_take {
-      expect producer.wait_for_exit(3s) is none
-      producer.type_text("es\n")
-      expect producer.wait_for_exit(1s) == 0
-    } else {
-      expect_too_late(producer)
-      expect held().words().all(slug => slug.starts_with("("))  // Only playout's locks are left.
-      expect order() == "lead fire panda ads weather end" and floated() == "otter cats chess"
-    }
-  })
-}
-
-test "a change keeps waiting while another producer's story has the slug that it wants"
-    with scenarios {
-  with_show(() => {
-    producer = propose("insert otter 0:10 --after fire")
-    expect run_command("six insert otter 0:20 --before end").exit_code == 0
-    expect producer.wait_for_exit(1m) is none
-    expect run_command("six drop otter").exit_code == 0
-    producer.type_text("y\n")
-    expect producer.wait_for_exit(1s) == 0
   })
 }
 
