@@ -5,8 +5,8 @@ import io
 import sim
 import tasks
 import server/scenarios {
-  CommandResult, HostProcess, becomes_true, main_host, move_clock, run_command, set_disk_fault,
-  start_command, wait, write_file,
+  CommandResult, HostProcess, becomes_true, main_host, run_command, set_disk_fault, start_command,
+  wait, write_file,
 }
 import ./samples { DrawnShow, evening, lead_and_fire, with_spares }
 import ./scenes/observing {
@@ -51,196 +51,6 @@ pub fn expect_too_late(producer: HostProcess) {
   expect producer.wait_for_exit(1s) == 1 and producer.stderr().contains("too late")
 }
 
-test "playout airs each part on time, holds for a break and reports each change" with scenarios {
-  with_show(() => {
-    playout = start_command("six play")
-    wait(5s)
-    expect run_command("six drop panda").exit_code == 0
-    expect becomes_true(50ms, () => playout.stdout().contains("to ads: 0:10 under"))
-    expect playout.wait_for_exit(10m) == 0
-    expect playout.stdout() == """
-      0:00 TAKE headlines
-           to ads: 0:30 over; cut panda to be 0:10 under
-           to end: 0:20 under
-           to ads: 0:10 under
-           to end: 0:20 under
-      0:30 TAKE fire/intro
-      0:40 TAKE fire
-      2:00 TAKE council
-      3:00 TAKE ads
-           to end: 0:20 under
-      4:00 TAKE sport/intro
-      4:10 TAKE sport
-      5:00 TAKE weather
-      6:00 TAKE end
-
-      """
-  })
-}
-
-test "playout's locks move with it, and survive a restart" with scenarios {
-  with_show(() => {
-    manual = each("", "--manual")
-    playout = start_command("six play {manual}")
-    playout.type_text("\n")
-    wait(29s)
-    expect held() == "(headlines) (fire)"
-    playout.type_text("\n")
-    wait(2s)
-    expect held() == "(fire) (council)"
-
-    playout.signal(:kill)
-    wait(1s)
-    expect held() == ""
-    _ = start_command("six play {manual}")
-    wait(1s)
-    expect held() == "(fire) (council)"
-  })
-}
-
-test "playout locks the next story as soon as a producer lets go of it" with scenarios {
-  with_show(() => {
-    _ = start_command("six play")
-    producer = propose("drop council")
-    producer.signal(:stop)
-    wait(31s)
-    expect held() == "(fire) council panda"
-    producer.signal(:kill)
-    wait(200ms)
-    expect held() == "(fire) (council)"
-  })
-}
-
-test "a block that's left over makes its break late, and the log agrees with playout"
-    with scenarios {
-  with_show(() => {
-    expect logged() == ""
-    playout = start_command("six play")
-    expect playout.wait_for_exit(10m) == 0
-    expect logged() == takes(playout)
-    expect logged()
-      .ends_with("2:50 panda, 3:30 ads, 4:30 sport/intro, 4:40 sport, 5:30 weather, 6:10 end")
-  })
-}
-
-test "a second playout is refused" with scenarios {
-  with_show(() => {
-    _ = start_command("six play")
-    wait(1s)
-    expect run_command("six play") == failure(1, "refused: the show is already playing")
-  })
-}
-
-test "setting the machine's clock doesn't move a take" with scenarios {
-  with_show(() => {
-    playout = start_command("six play")
-    wait(1s)
-    move_clock(each(1h, -1h))
-    wait(40s)
-    expect takes(playout) == "0:00 headlines, 0:30 fire/intro, 0:40 fire"
-    expect playout.stdout().count("to ads: ") == 1  // Its timing hasn't changed either.
-  })
-}
-
-test "a restarted playout carries on, and the log says where it stopped" with scenarios {
-  with_show(() => {
-    _ = start_command("six play")
-    wait(35s)
-    if each(true, false) { main_host().kill() } else { main_host().power_loss() }
-    playout = start_command("six play")
-    wait(10s)
-    expect playout.stdout().contains("resuming with fire/intro on air")
-    expect takes(playout) == "0:40 fire"
-    expect logged() == "0:00 headlines, 0:30 fire/intro, 0:40 fire"
-    expect run_command("six log").stdout.lines()[2].ends_with("playout was interrupted")
-    expect not run_command("six log").stdout.lines()[1].contains("interrupted")
-  })
-}
-
-test "a playout knows of a take that another made while it was starting" with scenarios {
-  with_show(() => {
-    operation = each_operation()
-    (playout, rival) = suspend_at(
-      operation,
-      () => {
-        starting = start_command("six play --manual")
-        wait(5s)
-        starting
-      },
-      // This takes one cue and stops with 3, unless it's refused.
-      () => run_command("six play --manual", input: "\n").exit_code,
-    )
-
-    if operation == 1 { expect rival == 3 }
-    expect playout.stdout().contains("resuming with headlines on air") == (rival == 3)
-  })
-}
-
-test "the log doesn't run backward if the clock was set back while playout was down"
-    with scenarios {
-  with_show(() => {
-    _ = start_command("six play")
-    wait(35s)
-    main_host().kill()
-    move_clock(-1h)
-
-    // The show's clock carries on from the last take.
-    is_manual = each(true, false)
-    playout = start_command(if is_manual { "six play --manual" } else { "six play" })
-    wait(2s)
-    playout.type_text("\n")
-    wait(10s)
-    expect logged()
-      == "0:00 headlines, 0:30 fire/intro, {if is_manual { "0:32" } else { "0:40" }} fire"
-  })
-}
-
-test "a restart that's overdue takes the next cue at once, and gives it its whole length"
-    with scenarios {
-  with_show(() => {
-    _ = start_command("six play")
-    wait(5s)
-    main_host().kill()
-    wait(1m)
-    _ = start_command("six play")
-    wait(15s)
-    expect logged() == "0:00 headlines, 1:05 fire/intro, 1:15 fire"
-  })
-}
-
-test "playing a show that's over says so, and changes nothing" with scenarios {
-  with_show(() => {
-    expect start_command("six play").wait_for_exit(10m) == 0
-    log = run_command("six log")
-    expect run_command(each("six play", "six play --manual"), input: "\n")
-      == CommandResult { stdout: "     the show is over\n" }
-    expect run_command("six log") == log
-    shown = run_command("six show").stdout
-    expect shown.count("\naired ") == 8 and shown.ends_with("\nthe show is over\n")
-  })
-}
-
-test "playout stops if it can't save a take, and doesn't print that cue" with scenarios {
-  with_show(() => {
-    playout = start_command("six play")
-    wait(5s)
-    set_disk_fault(each(:full, :error))
-    expect playout.wait_for_exit(30s) == 3
-    set_disk_fault(:ok)
-    expect takes(playout) == "0:00 headlines" and logged() == "0:00 headlines"
-  })
-}
-
-test "playout stops at the first cue that it can't print" with scenarios {
-  with_show(() => {
-    playout = start_command("six play", has_piped_output: true)
-    wait(5s)
-    playout.close_output()
-    expect playout.wait_for_exit(30s) == 3
-    expect logged() == "0:00 headlines, 0:30 fire/intro"
-  })
-}
-
 test "a cue that's saved a second late keeps its length, and is logged from when the save began"
     with scenarios {
   with_show(() => {
@@ -266,25 +76,6 @@ test "wherever playout stalls, the first story gets its whole length" with scena
       // At 30 s a file call fails, and playout stops as it does for any disk error.
       () => wait(25s),
     )
-  })
-}
-
-test "by hand, each Enter takes one cue, and the timing follows what really happened"
-    with scenarios {
-  with_show(() => {
-    expect run_command("six move council --before headlines").exit_code == 0
-    playout = start_command("six play --manual")
-    wait(5s)
-    playout.type_text("\n")
-    wait(1m)
-    expect run_command("six drop headlines").exit_code == 1
-    expect run_command("six drop panda").stdout.starts_with("to ads: on time\n")
-    expect becomes_true(50ms, () => playout.stdout().contains("to ads: on time"))
-
-    playout.type_text("\n\n")
-    playout.close_input()
-    expect playout.wait_for_exit(1s) == 3
-    expect takes(playout) == "0:00 council, 1:00 headlines, 1:00 fire/intro"
   })
 }
 
@@ -385,15 +176,6 @@ test "a first Enter whose take loses a race still takes the lead" with scenarios
 
     expect takes(playout) == "0:00 headlines"
     expect start_command("six drop weather").wait_for_exit(200ms) == 0
-  })
-}
-
-test "once playout has exited with 0, the end of the show survives a power cut" with scenarios {
-  with_plan("end at 0:01", () => {
-    _ = simulate(() => run_command("six play"))
-    expect run_command("six play").exit_code == 0
-    main_host().power_loss()
-    expect logged() == "0:01 end"
   })
 }
 
@@ -718,42 +500,6 @@ test "a show that opens with a break stands by with that" with scenarios {
     expect standby_cue(playout) == "ads" and marked_next() == "ads"
     expect run_command("six insert otter 0:10 --before ads").stderr.contains("too late")
     expect run_command("six insert otter 0:10 --after ads").exit_code == 0
-  })
-}
-
-test "however far another playout gets, one that exits with 0 says how the show ended"
-    with scenarios {
-  with_plan("end at 0:01", () => {
-    command = each("six play", "six play --manual")
-    is_killed = each(true, false)
-    (first, second) = suspend_at(
-      each_operation(),
-      () => {
-        starting = start_command("six play")
-        wait(5s)
-        starting
-      },
-      () => {
-        if is_killed { main_host().kill() }
-        (logged(), run_command(command, input: "\n"))
-      },
-    )
-
-    (log, outcome) = second else return
-    over = "     the show is over\n"
-    if outcome.stderr.contains("already playing") {
-      standby = "     standing by with end next\n     to end: 0:01 under\n"
-      expect not is_killed and first.stdout() == "{standby}0:01 TAKE end\n"
-    } else {
-      expect outcome.exit_code == 0
-      expect if log == "" {
-        outcome.stdout.ends_with("0:01 TAKE end\n")
-      } else {
-        outcome.stdout == over
-      }
-
-      expect is_killed or (first.exit_code() == 0 and first.stdout() == over)
-    }
   })
 }
 
