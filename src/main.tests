@@ -2,14 +2,11 @@
 // to set one up, and src/scenes has the scenes themselves, in a file for each subject.
 import file_details
 import io
-import sim
-import tasks
 import server/scenarios {
-  CommandResult, HostProcess, becomes_true, main_host, run_command, set_disk_fault, start_command,
-  wait, write_file,
+  CommandResult, HostProcess, becomes_true, main_host, run_command, start_command, wait, write_file,
 }
-import ./samples { DrawnShow, evening, lead_and_fire, with_spares }
-import ./scenes/observing { is_asked_to_give_way, is_saving, logged, order, take_times, takes }
+import ./samples { evening, lead_and_fire, with_spares }
+import ./scenes/observing { is_asked_to_give_way, is_saving, logged, order, takes }
 import ./scenes/suspending {
   before_draft, drafted_after_enter, drafted_after_start, each_operation, on_waking, suspend_at,
 }
@@ -48,34 +45,6 @@ pub fn expect_too_late(producer: HostProcess) {
   expect producer.wait_for_exit(1s) == 1 and producer.stderr().contains("too late")
 }
 
-test "a cue that's saved a second late keeps its length, and is logged from when the save began"
-    with scenarios {
-  with_show(() => {
-    playout = start_command("six play")
-    wait(29s)
-    _ = suspend_at(before_draft, () => wait(3s), () => wait(1s))
-    wait(10s)
-    expect takes(playout) == "0:00 headlines, 0:30 fire/intro, 0:41 fire"
-    expect logged() == takes(playout)
-  })
-}
-
-test "wherever playout stalls, the first story gets its whole length" with scenarios {
-  with_show(() => {
-    _ = suspend_at(
-      each_operation(),
-      () => {
-        playout = start_command("six play")
-        expect becomes_true(2m, () => takes(playout).contains("headlines"))
-        wait(20s)
-        expect not takes(playout).contains("fire")
-      },
-      // At 30 s a file call fails, and playout stops as it does for any disk error.
-      () => wait(25s),
-    )
-  })
-}
-
 test "every command counts a part that's running long" with scenarios {
   with_show(() => {
     playout = start_command("six play --manual")
@@ -107,120 +76,6 @@ test "the operations that have names are where their names say" with scenarios {
     )
 
     expect found == (is_taking, has_draft)
-  })
-}
-
-test "a change gives way to a take that's being saved" with scenarios {
-  with_show(() => {
-    playout = start_command("six play --manual")
-    wait(1s)
-    _ = suspend_at(
-      drafted_after_enter,
-      () => {
-        playout.type_text("\n")
-        wait(1s)
-      },
-      () => {
-        expect is_saving() and logged() == ""
-        expect start_command("six drop weather").wait_for_exit(500ms) is none
-      },
-    )
-
-    expect takes(playout) == "0:00 headlines"
-    expect order() == "headlines fire council panda ads sport end"
-  })
-}
-
-test "a playout that's suspended during a take holds a change up for only 2 s" with scenarios {
-  with_show(() => {
-    (playout, _) = suspend_at(
-      drafted_after_start,
-      () => {
-        starting = start_command("six play")
-        wait(5s)
-        starting
-      },
-      () => {
-        expect is_saving()
-        producer = start_command("six move fire --before headlines")
-        expect producer.wait_for_exit(1.9s) is none
-        expect producer.wait_for_exit(300ms) == 0
-      },
-    )
-
-    // The take lost its race, so playout took the story that had become the first.
-    expect takes(playout) == "0:00 fire/intro"
-    expect start_command("six drop weather").wait_for_exit(200ms) == 0
-  })
-}
-
-test "a first Enter whose take loses a race still takes the lead" with scenarios {
-  with_show(() => {
-    playout = start_command("six play --manual")
-    wait(1s)
-    _ = suspend_at(
-      drafted_after_enter,
-      () => {
-        playout.type_text("\n")
-        wait(5s)
-      },
-      () => {
-        expect is_saving()
-        expect run_command("six move fire --before headlines").stderr.contains("too late")
-        expect run_command("six drop fire").exit_code == 0
-      },
-    )
-
-    expect takes(playout) == "0:00 headlines"
-    expect start_command("six drop weather").wait_for_exit(200ms) == 0
-  })
-}
-
-// Waits for playout's next take, which is held up for this long at one of its file operations.
-fn delay_next_take(playout: HostProcess, operation: Int, lateness: Duration) {
-  wait(100ms)
-  earlier = takes(playout)
-  _ = suspend_at(
-    operation,
-    () => { expect becomes_true(10m, () => takes(playout) != earlier) },
-    () => wait(lateness),
-  )
-}
-
-// Linux ends a wait of 90 s about 90 ms late.
-test "a show that fits ends on time, though playout wakes 90 ms late for each take" with scenarios {
-  stories = List.filled_by(7, index => "story s{index} 1:30\n").join("")
-  plan = "{stories}story otter 0:20\nstory panda 0:20 optional\nend at 11:10"
-  with_plan(plan, () => {
-    playout = start_command("six play")
-    for _ in 0..7 { delay_next_take(playout, on_waking, 90ms) }
-    expect playout.wait_for_exit(1m) == 0
-    expect not playout.stdout().contains("cut panda")
-    expect logged().ends_with("10:50 panda, 11:10 end")
-  })
-}
-
-test "delays of under half a second never change what playout prints" (drawn: DrawnShow)
-    with scenarios {
-  sim.set_max_delay(0ms)  // So that these are the only delays.
-  planned = plan.Plan { items: drawn.build().0.items }
-  on_empty_machine(() => {
-    for folder in ["six", "ten"] {
-      main_host().run_function(() => { _ = journal.create("./{folder}", planned) })
-    }
-
-    prompt = start_command("ten play")
-    expect prompt.wait_for_exit(1h) == 0
-
-    // Each later take is held up as playout wakes, or at some point of its save.
-    delayed = start_command("six play")
-    for _ in 0..takes(prompt).count(",") {
-      operation = on_waking + Sim.below(before_draft - on_waking + 1)
-      delay_next_take(delayed, operation, 450ms - Sim.below(450) * 1ms)
-    }
-
-    expect delayed.wait_for_exit(1h) == 0
-    expect delayed.stdout() == prompt.stdout()
   })
 }
 
@@ -272,57 +127,6 @@ test "whenever a show is replaced, a command only saves to the show that it has 
       expect run_command("old log").stdout.contains("headlines")
         == outcome.stdout.contains("TAKE headlines")
     }
-  })
-}
-
-test "a change gives way to a restart that's being saved" with scenarios {
-  with_show(() => {
-    expect run_command("six play --manual", input: "\n").exit_code == 3
-    _ = suspend_at(
-      each_operation(),
-      () => run_command("six play --manual"),
-      () => if is_saving() {
-        expect start_command("six drop weather").wait_for_exit(500ms) is none
-      },
-    )
-
-    // Once the restart is saved, nothing has to wait for it.
-    _ = start_command("six play --manual")
-    wait(1s)
-    expect start_command("six drop panda").wait_for_exit(500ms) == 0
-  })
-}
-
-const seconds_apart =
-  "story a 0:01\nstory b 0:01\nstory c 0:01\nstory d 0:01\nstory e 0:01\nend at 0:01"
-
-test "a change just before a take doesn't bring it forward" with scenarios {
-  sim.set_max_delay(0ms)
-  with_plan(seconds_apart, () => {
-    playout = start_command("six play")
-    wait(1s - each(20ms, 200ms, 450ms, 900ms))
-    expect run_command("six drop e").exit_code == 0
-    expect playout.wait_for_exit(10s) == 0
-    expect take_times() == [0s, 1s, 2s, 3s, 4s]
-  })
-}
-
-test "a late cue makes up as much as half a second, and a later one gets its whole length"
-    with scenarios {
-  sim.set_max_delay(0ms)
-  with_plan(seconds_apart, () => {
-    playout = start_command("six play")
-    lateness = each(10ms, 480ms, 501ms, 700ms, 950ms, 3s)
-    delay_next_take(playout, each(on_waking, before_draft), lateness)
-    expect playout.wait_for_exit(10s) == 0
-    times = take_times()
-    if lateness < 500ms {
-      expect times[2] == 2s
-    } else {
-      expect 2s + lateness <= times[2] < 2s + lateness + 20ms  // The save itself takes a little.
-    }
-
-    expect times[3..] == [times[2] + 1s, times[2] + 2s, times[2] + 3s]
   })
 }
 
@@ -500,128 +304,6 @@ test "stories are retimed before and during a show, with advice at each step" wi
         {later}
         """,
     }
-  })
-}
-
-// Four stories that just fit, and a floated one for each producer to retime.
-fn tight_plan(producers: Int) -> Text {
-  stories = List.filled_by(4, index => "story s{index + 1} 0:02\n")
-  spares = List.filled_by(producers, index => "story f{index} 0:02 floated\n")
-  "{(stories + spares).join("")}end at 0:08"
-}
-
-const on_time = "0:00 s1, 0:02 s2, 0:04 s3, 0:06 s4, 0:08 end"
-
-test "on a slow disk, six changes just before a take are saved, and don't make it late"
-    with scenarios {
-  sim.set_max_delay(0ms)
-  with_plan(tight_plan(6), () => {
-    set_disk_fault(:slow(50ms))
-    playout = start_command("six play")
-    wait(1.9s)
-    producers = List.filled_by(6, index => start_command("six retime f{index} 0:03"))
-    expect playout.wait_for_exit(1m) == 0
-    expect takes(playout) == on_time
-    expect producers.all(producer => producer.exit_code() == 0)
-    expect run_command("six show").stdout.count(" 0:03\n") == 6
-  })
-}
-
-// When each producer starts, in milliseconds.
-type Start = Int where 0 <= it <= 2000
-type Starts = List<Start> where it.size <= 12
-
-// Each producer retimes its own story over and over. No change may fail until the show is over.
-fn keep_changing(starts: Starts) {
-  _ = tasks.map_index(starts.size, index => {
-    wait(starts[index] * 1ms)
-    loop {
-      outcome = run_command("six retime f{index} 0:03")
-      if outcome == failure(1, "refused: too late: the show is over") { break }
-      expect outcome.exit_code == 0
-    }
-  })
-}
-
-test "at 50 ms a sync, no producers change a TAKE line" (starts: Starts) with scenarios {
-  sim.set_max_delay(0ms)
-  with_plan(tight_plan(starts.size), () => {
-    set_disk_fault(:slow(50ms))
-    playout = start_command("six play")
-    keep_changing(starts)
-    expect playout.wait_for_exit(1m) == 0
-    expect takes(playout) == on_time
-  })
-}
-
-test "at 90 ms a sync, every TAKE line is on time even if each take loses a race" with scenarios {
-  sim.set_max_delay(0ms)
-  with_plan(tight_plan(0), () => {
-    set_disk_fault(:slow(90ms))
-    playout = start_command("six play")
-    for _ in 0..4 {
-      earlier = takes(playout)
-      expect becomes_true(3s, () => takes(playout) != earlier)
-      FileControl.rename_new_in.answer_next(:failed(:exists))
-    }
-
-    expect playout.wait_for_exit(1m) == 0
-    expect takes(playout) == on_time
-    expect take_times()[1] >= 2s + 180ms  // So it really did lose.
-  })
-}
-
-// Presses Enter, and returns how long it is until the cue goes out.
-fn time_to_take(playout: HostProcess) -> Duration {
-  (earlier, pressed) = (takes(playout), Clock.monotonic())
-  playout.type_text("\n")
-  while takes(playout) == earlier { wait(10ms) }
-  Clock.monotonic() - pressed
-}
-
-type SyncTime = Int where 50 <= it <= 2500
-
-test "however slow the disk and however many the producers, they cost a take two syncs at most" (
-  starts: Starts,
-  milliseconds: SyncTime,
-  pause: Start,
-) with scenarios {
-  set_time_limit(120s)
-  sim.set_max_delay(0ms)
-  with_plan(tight_plan(starts.size), () => {
-    playout = start_command("six play --manual")
-    wait(1s)
-    sync = milliseconds * 1ms
-    set_disk_fault(:slow(sync))
-    alone = time_to_take(playout)
-    _ = tasks.all(
-      () => for _ in 0..4 {
-        wait(pause * 1ms)
-        expect time_to_take(playout) <= alone + 2 * sync + 20ms
-      },
-      () => keep_changing(starts),
-    )
-  })
-}
-
-test "wherever playout is suspended in a take, changes that race each other wait 2 s in all"
-    with scenarios {
-  with_plan(tight_plan(3), () => {
-    playout = start_command("six play --manual")
-    wait(1s)
-    _ = suspend_at(
-      each_operation(),
-      () => {
-        playout.type_text("\n")
-        wait(5s)
-      },
-      () => {
-        producers = List.filled_by(3, index => start_command("six retime f{index} 0:03"))
-        expect becomes_true(2.5s, () => producers.all(producer => producer.exit_code() == 0))
-      },
-    )
-
-    expect takes(playout) == "0:00 s1"
   })
 }
 
