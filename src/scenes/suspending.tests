@@ -1,5 +1,8 @@
 // Suspends a command just before one of its file operations, so that something else can happen.
 import sim
+import server/scenarios { start_command, wait }
+import ../main { with_show }
+import ./observing { is_asked_to_give_way, is_saving }
 
 // Timed playout's operations, counted from while it waits for its next take. At the first it has
 // just woken. At the other it has begun to save the take, but has no draft yet.
@@ -28,4 +31,27 @@ pub fn suspend_at<A, B>(
   if operation == 1 { expect interrupted is not none }
   if operation == past_the_end { expect interrupted is none }  // So no operation was left out.
   (acted, interrupted)
+}
+
+test "the operations that have names are where their names say" with scenarios {
+  with_show(() => {
+    (operation, arguments, lead_time, is_taking, has_draft) = each(
+      (on_waking, "play", 29s, false, false),
+      (before_draft, "play", 29s, true, false),
+      (drafted_after_enter, "play --manual", 1s, true, true),
+      (drafted_after_start, "play", 0s, true, true),
+    )
+    playout = start_command("six {arguments}")
+    if lead_time > 0s { wait(lead_time) }
+    (_, found) = suspend_at(
+      operation,
+      () => {
+        playout.type_text("\n")
+        wait(3s)
+      },
+      () => (is_asked_to_give_way(), is_saving()),
+    )
+
+    expect found == (is_taking, has_draft)
+  })
 }
