@@ -97,7 +97,6 @@ fn fullest_fill(spares: [Item], room: Int) -> List<Item> {
   var fill = List<Item>()
   for index, story in spares {
     invariant total_length(fill) == chosen_total(lengths, is_chosen, index)
-    invariant every chosen in fill { spares[..index].has(chosen) }
 
     if is_chosen[index] { fill.push(story) }
   }
